@@ -51,7 +51,113 @@ pub fn Sketch.of(listeners: [Hash], capacity: Capacity) -> Sketch {
 // Whether no hash has been discarded.
 pub fn Sketch.is_exact(self) -> Bool { @cutoff == hash_space }
 
+pub type Operation = union | intersection | difference
+
+pub table includes(operation: Operation, in_left: Bool, in_right: Bool) -> Bool {
+  :union        | false | false => false
+  :union        | _     | _     => true
+  :intersection | true  | true  => true
+  :difference   | true  | false => true
+  _             | _     | _     => false
+}
+
+// Above the lower cutoff, one side no longer knows who listened, so the result stops there.
+pub fn combine(operation: Operation, left: Sketch, right: Sketch) -> Sketch {
+  claim result.cutoff == min(left.cutoff, right.cutoff)
+  claim every hash: Hash {
+    result.hashes.has(hash)
+      == (hash < result.cutoff
+        and includes(operation, left.hashes.has(hash), right.hashes.has(hash)))
+  }
+
+  cutoff = min(left.cutoff, right.cutoff)
+  var hashes = List<Hash>(), left_at = 0, right_at = 0
+  spec var done = 0
+  loop {
+    invariant 0 <= left_at <= left.hashes.size and 0 <= right_at <= right.hashes.size
+    invariant done <= cutoff
+    invariant every i in 0..left.hashes.size { (i < left_at) == (left.hashes[i] < done) }
+    invariant every i in 0..right.hashes.size { (i < right_at) == (right.hashes[i] < done) }
+    invariant is_increasing(hashes)
+    invariant every kept in hashes { kept < done }
+    invariant every hash: Hash {
+      hashes.has(hash)
+        == (hash < done and includes(operation, left.hashes.has(hash), right.hashes.has(hash)))
+    }
+
+    next_left: Int = left.hashes.get(left_at) else hash_space
+    next_right: Int = right.hashes.get(right_at) else hash_space
+    next = min(next_left, next_right)
+    if next >= cutoff { break }
+    prove left.hashes.has(next) == (next == next_left)
+    prove right.hashes.has(next) == (next == next_right)
+    if includes(operation, next == next_left, next == next_right) { hashes.push(next) }
+    if next == next_left { left_at += 1 }
+    if next == next_right { right_at += 1 }
+    spec done = next + 1
+  }
+
+  Sketch { hashes, cutoff }
+}
+
+pub fn merge(left: Sketch, right: Sketch, capacity: Capacity) -> Sketch {
+  combine(:union, left, right).trimmed(capacity)
+}
+
 fn Sketch.trimmed(take self, capacity: Capacity) -> Sketch {
   if @hashes.size <= capacity { return self }
   Sketch { hashes: copy @hashes[..capacity], cutoff: @hashes[capacity] }
+}
+
+// A merged sketch is identical to one built directly from the same connections.
+pub proof fn merging_matches_building(
+  first: [Hash],
+  second: [Hash],
+  both: [Hash],
+  capacity: Capacity,
+) {
+  require every hash: Hash { both.has(hash) == (first.has(hash) or second.has(hash)) }
+  claim merge(Sketch.of(first, capacity), Sketch.of(second, capacity), capacity)
+    == Sketch.of(both, capacity)
+
+  left = Sketch.of(first, capacity)
+  right = Sketch.of(second, capacity)
+  merging_sketches_the_union(left, right, first, second, both, capacity)
+  a_set_has_one_sketch(merge(left, right, capacity), Sketch.of(both, capacity), both, capacity)
+}
+
+// Merging in connections that a sketch has already seen changes nothing.
+pub proof fn merging_again_changes_nothing(seen: [Hash], again: [Hash], capacity: Capacity) {
+  require every hash in again { seen.has(hash) }
+  claim merge(Sketch.of(seen, capacity), Sketch.of(again, capacity), capacity)
+    == Sketch.of(seen, capacity)
+
+  merging_matches_building(seen, again, seen, capacity)
+}
+
+proof fn merging_sketches_the_union(
+  left: Sketch,
+  right: Sketch,
+  first: [Hash],
+  second: [Hash],
+  both: [Hash],
+  capacity: Capacity,
+) {
+  require left.is_sketch_of(first, capacity), right.is_sketch_of(second, capacity)
+  require every hash: Hash { both.has(hash) == (first.has(hash) or second.has(hash)) }
+  claim merge(left, right, capacity).is_sketch_of(both, capacity)
+
+  union = combine(:union, left, right)
+  lower = if left.cutoff <= right.cutoff { left } else { right }
+  pigeonhole(lower.hashes, hash => hash, union.hashes)
+}
+
+proof fn a_set_has_one_sketch(one: Sketch, other: Sketch, listeners: [Hash], capacity: Capacity) {
+  require one.is_sketch_of(listeners, capacity), other.is_sketch_of(listeners, capacity)
+  claim one == other
+
+  if one.cutoff < other.cutoff { pigeonhole(one.hashes, hash => hash, other.hashes) }
+  if other.cutoff < one.cutoff { pigeonhole(other.hashes, hash => hash, one.hashes) }
+  prove one.cutoff == other.cutoff
+  same_members_sorted(one.hashes, other.hashes, (a, b) => a < b)
 }

@@ -16,3 +16,32 @@ test "a sketch that's just full has discarded nothing" {
 test "discarding the largest possible hash is noticed" {
   expect not Sketch.of([0, hash_space - 1], 1).is_exact()
 }
+
+test "sketches combine below the lower cutoff" {
+  jazz = Sketch.of([1, 3, 5, 7], 3)
+  news = Sketch.of([3, 4, 7], 3)
+  expect combine(:union, jazz, news) == Sketch { hashes: [1, 3, 4, 5], cutoff: 7 }
+  expect combine(:intersection, jazz, news) == Sketch { hashes: [3], cutoff: 7 }
+  expect combine(:difference, jazz, news) == Sketch { hashes: [1, 5], cutoff: 7 }
+
+  // Jazz discarded 7, which mustn't pass for someone who only heard the news.
+  expect combine(:difference, news, jazz) == Sketch { hashes: [4], cutoff: 7 }
+}
+
+// These are small, so that sets overlap and sketches overflow.
+type SmallHash = Int where 0 <= it < 12
+type SmallCapacity = Int where 1 <= it <= 6
+
+test "any number of merges match one direct build" (
+  logs: List<List<SmallHash>>,
+  capacity: SmallCapacity,
+) {
+  var merged = Sketch.empty(), everyone = List<Hash>()
+  for log in logs {
+    hashes = log.map(hash => Hash(hash))
+    merged = merge(merged, Sketch.of(hashes, capacity), capacity)
+    everyone.extend(hashes)
+  }
+
+  expect merged == Sketch.of(everyone, capacity)
+}
