@@ -1,0 +1,79 @@
+// Turns a sketch into a number of listeners, and says how far that number can be trusted.
+import ./sketch { Sketch, hash_space }
+
+// With fewer hashes than this, an estimate can be off by more than a fifth.
+const min_reliable_hashes = 100
+
+// A normal variable is within this many standard deviations of its mean 95% of the time.
+const deviations = 1.96
+
+pub type Count = exact(Int) | estimated(Estimate) | unreliable(Estimate)
+
+// `low` and `high` are the ends of a 95% confidence interval.
+pub data Estimate { listeners: Int, low: Int, high: Int, hashes: Int }
+
+pub fn count(sample: Sketch) -> Count {
+  claim (result is :exact(_)) == (sample.cutoff == hash_space)
+  claim if result is :exact(listeners) { listeners == sample.hashes.size }
+  claim (result is :unreliable(_)) == (sample.cutoff < hash_space and sample.hashes.size < 100)
+
+  if sample.is_exact() { return :exact(sample.hashes.size) }
+  estimate = scale_up(sample)
+  if sample.hashes.size < min_reliable_hashes {
+    :unreliable(estimate)
+  } else {
+    :estimated(estimate)
+  }
+}
+
+// Every listener had the same chance of a hash below the cutoff, so the number of hashes is about
+// binomial. The range is its score interval with a continuity correction. Unlike a margin of two
+// standard errors, that doesn't shrink to nothing when an overlap has no hashes at all.
+fn scale_up(sample: Sketch) -> Estimate {
+  hashes = sample.hashes.size
+  rate = F64(sample.cutoff) / F64(hash_space)
+  low = if hashes == 0 { 0.0 } else { interval_end(F64(hashes) - 0.5, rate, -deviations) }
+  high = interval_end(F64(hashes) + 0.5, rate, deviations)
+  Estimate {
+    listeners: nearest_possible(F64(hashes) / rate, hashes),
+    low: nearest_possible(low, hashes),
+    high: nearest_possible(high, hashes),
+    hashes,
+  }
+}
+
+// Solves n * rate - seen = score * sqrt(n * rate * (1 - rate)) for n.
+fn interval_end(seen: F64, rate: F64, score: F64) -> F64 {
+  half_spread = score * (1.0 - rate).sqrt() / 2.0
+  (half_spread + (seen + half_spread * half_spread).sqrt()).powi(2) / rate
+}
+
+// Each hash that was kept is a listener, and no set has more hashes than exist.
+fn nearest_possible(listeners: F64, hashes: Size) -> Int {
+  listeners.round().to_int_clamped(hashes, hash_space)
+}
+
+pub fn Count.report(self) -> Text {
+  match self {
+    :exact(listeners) => "{listeners.with_noun("listener", "listeners")} (exact)\n"
+    :estimated(estimate) => estimate.report()
+    :unreliable(estimate) =>
+      estimate.report() + "unreliable: this rests on fewer than {min_reliable_hashes} hashes\n"
+  }
+}
+
+fn Estimate.report(self) -> Text {
+  listeners = @listeners.with_noun("listener", "listeners")
+  range = "{@low.with_commas()} to {@high.with_commas()}"
+  "about {listeners} (estimate from {@hashes.with_noun("hash", "hashes")}, 95% range {range})\n"
+}
+
+// A count that's called exact has missed nobody, made nobody up and counted nobody twice.
+pub proof fn an_exact_count_is_true(listeners: [sketch.Hash], capacity: sketch.Capacity) {
+  spec sample = Sketch.of(listeners, capacity)
+  claim if count(sample) is :exact(total) {
+    total == sample.hashes.size
+      and sample.hashes.all_distinct(hash => hash)
+      and every hash: sketch.Hash { sample.hashes.has(hash) == listeners.has(hash) }
+  }
+}
