@@ -1,0 +1,91 @@
+// Hours, days and ISO weeks in UTC, and the periods that a query can ask about.
+import time
+
+// Hours are counted from the start of the year 1. That was a Monday, so every day starts at a
+// multiple of 24 and every week at a multiple of 168.
+pub type Hour = Int where 0 <= it < end_of_time
+
+const days_before_1970 = 719_162
+const end_of_time = 3_652_059 * 24  // This is the end of the year 9999.
+
+pub table Level | hours: Int {
+  hour          | 1
+  day           | 24
+  week          | 168
+}
+
+// One whole hour, day or week.
+pub data Span { level: Level, start: Hour } where start % level.hours == 0
+
+// The hours from `start` up to `end`, which isn't one of them.
+pub data Period { start: Int, end: Int }
+
+pub const all_time = Period { start: 0, end: end_of_time }
+
+pub fn hour_of(moment: Moment) -> Hour? {
+  Hour.of(moment.micros().floor_div(3_600_000_000) + days_before_1970 * 24)
+}
+
+pub fn Span.around(hour: Hour, level: Level) -> Span {
+  claim result.level == level and result.contains(hour)
+
+  Span { level, start: hour - hour % level.hours }
+}
+
+pub fn Span.end(self) -> Int { @start + @level.hours }
+
+pub fn Span.contains(self, hour: Hour) -> Bool { @start <= hour < @end() }
+
+pub fn Period.contains(self, hour: Hour) -> Bool { @start <= hour < @end }
+
+// Returns the span's name, in a form that `Period.parse` reads.
+pub fn Span.label(self) -> Text {
+  date = time.Date.from_day_number(@start / 24 - days_before_1970)
+  match @level {
+    :hour => "{date}T{(@start % 24).zero_pad(2)}"
+    :day => "{date}"
+    :week => {
+      (year, week) = date.iso_week()
+      "{year.zero_pad(4)}-W{week.zero_pad(2)}"
+    }
+  }
+}
+
+// Reads a week (2026-W41), a day (2026-10-05) or an hour (2026-10-05T20). It's in UTC unless an
+// offset of whole hours follows, as in 2026-10-05-04:00.
+pub fn Period.parse(text: [u8]) -> Period? {
+  has_offset = text.size > 6 and text.ends_with(":00")
+  name_size = if has_offset { text.size - 6 } else { text.size }
+  span = try parse_span(text[..name_size])
+  offset = if has_offset { try parse_offset(text[name_size..name_size + 3]) } else { 0 }
+  Period { start: span.start - offset, end: span.end() - offset }
+}
+
+fn parse_span(text: [u8]) -> Span? {
+  if text.cut_bytes("-W") is (year, some(week)) { return parse_week(year, week) }
+  (date, clock) = text.cut('T')
+  midnight = try hour_of((try time.Date.parse(date)).start_of_day())
+  digits = clock else return Span.around(midnight, :day)
+  Span.around(midnight + try parse_hours(digits), :hour)
+}
+
+fn parse_week(year_digits: [u8], week_digits: [u8]) -> Span? {
+  if year_digits.size != 4 or week_digits.size != 2 { return none }
+  year = try year_digits.parse_digits(10)
+  week = try week_digits.parse_digits(10)
+
+  // January 4 is always in week 1.
+  date = try (try time.Date.of(year, 1, 4)).plus_days((week - 1) * 7)
+  if date.iso_week() != (year, week) { return none }
+  Span.around(try hour_of(date.start_of_day()), :week)
+}
+
+fn parse_offset(text: [u8]) -> Int? {
+  if text.strip_prefix("+") is some(digits) { return parse_hours(digits) }
+  parse_hours(try text.strip_prefix("-")).map(hours => -hours)
+}
+
+fn parse_hours(digits: [u8]) -> Int? {
+  hours = try digits.parse_digits(10)
+  if digits.size == 2 and hours < 24 { hours } else { none }
+}

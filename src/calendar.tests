@@ -1,0 +1,48 @@
+fn hour_at(timestamp: Str) -> Hour {
+  hour_of(time.parse(timestamp) else panic("that's a timestamp")) else panic("that's in range")
+}
+
+fn hours_from(timestamp: Str, hours: Int) -> Period {
+  Period { start: hour_at(timestamp), end: hour_at(timestamp) + hours }
+}
+
+test "a moment belongs to its UTC hour, day and ISO week" {
+  hour = hour_at("2026-12-31T21:59:59-05:00")
+  expect Span.around(hour, :hour).label() == "2027-01-01T02"
+  expect Span.around(hour, :day).label() == "2027-01-01"
+  expect Span.around(hour, :week).label() == "2026-W53"
+  expect Span.around(hour_at("1969-12-31T23:59:59.5Z"), :hour).label() == "1969-12-31T23"
+  expect hour_at("0001-01-01T00:00:00Z") == 0
+  expect hour_at("9999-12-31T23:59:59Z") == end_of_time - 1
+}
+
+test "periods are read in UTC or at an offset" {
+  expect Period.parse("2026-W41") == hours_from("2026-10-05T00:00:00Z", 168)
+  expect Period.parse("2026-10-05") == hours_from("2026-10-05T00:00:00Z", 24)
+  expect Period.parse("2026-10-05T20") == hours_from("2026-10-05T20:00:00Z", 1)
+  expect Period.parse("2026-10-05-04:00") == hours_from("2026-10-05T00:00:00-04:00", 24)
+  expect Period.parse("2026-10-05T00+02:00") == hours_from("2026-10-04T22:00:00Z", 1)
+}
+
+test "anything but a whole hour, day or week is refused" {
+  text = each(
+    "",
+    "2026",
+    "2026-02-30",
+    "2027-W53",
+    "2026-W00",
+    "2026-W1",
+    "2026-10-05T24",
+    "2026-10-05T",
+    "2026-10-05T20:00",
+    "2026-10-05T20:15:00",
+    "2026-10-05+05:30",
+    "0000-12-31",
+  )
+  expect Period.parse(text) is none
+}
+
+test "a span's label reads back as its hours" (hour: Hour, level: Level) {
+  span = Span.around(hour, level)
+  expect Period.parse(span.label()) == Period { start: span.start, end: span.end() }
+}
