@@ -1,0 +1,60 @@
+fn read_all(log: [u8]) -> List<(Text, Text, Hash)> {
+  var unread: List<u8>? = copy log, connections = List<(Text, Text, Hash)>()
+  each_connection(
+    () => unread.take(),
+    connection => {
+      label = calendar.Span.around(connection.hour, :hour).label()
+      connections.push((label, "{connection.show}", connection.listener))
+    },
+  )
+
+  connections
+}
+
+expect read_all("").is_empty()
+expect read_all("time,show,token\n").is_empty()
+
+test "columns are found by name, whatever else the log has" {
+  log =
+    "\u{feff}token,bitrate,show,time\r\n\r\n ann ,128,\"Rock, Café\",2026-10-05T20:15:00-04:00\r\n"
+  expect read_all(log) == [("2026-10-06T00", "Rock, Café", sketch.hash_token("ann"))]
+}
+
+test "a log needs its header" {
+  expect read_all("2026-10-05T20:15:00Z,jazz,ann\n") fails InvalidLog {
+    line: 1,
+    problem: :bad_header,
+  }
+
+  expect read_all("\ntime,show\n") fails InvalidLog { line: 2, problem: :bad_header }
+  expect read_all("time,show,token,show\n") fails InvalidLog { line: 1, problem: :not_csv }
+}
+
+fn problem_with(row: [u8]) -> Problem? {
+  _ = read_all(concat(["time,show,token\n", row])) catch InvalidLog { line: 2, problem } {
+    return problem
+  }
+
+  none
+}
+
+test "a doubtful row is refused" {
+  expect problem_with("2026-10-05T20:15:00Z,jazz,ann\n") is none
+  expect problem_with("2026-10-05T20:15:00Z,jazz,an") == :cut_short
+  expect problem_with("2026-10-05T20:15:00Z,jazz, \n") == :no_token
+  expect problem_with("2026-10-05T20:15:00Z,,ann\n") == :bad_show
+  expect problem_with("2026-10-05T20:15:00Z,\u{1b}[2J,ann\n") == :bad_show
+  expect problem_with("2026-10-05T20:15:00,jazz,ann\n") == :bad_time
+  expect problem_with("0000-10-05T20:15:00Z,jazz,ann\n") == :bad_time
+  expect problem_with("9999-12-31T23:15:00-01:00,jazz,ann\n") == :bad_time
+  expect problem_with("2026-10-05T20:15:00Z,jazz\n") == :not_csv
+  expect problem_with("2026-10-05T20:15:00Z,jazz,\"ann\nbob\"\n") == :not_csv
+  expect problem_with(concat(["2026-10-05T20:15:00Z,jazz,", [0xff], "\n"])) == :not_csv
+}
+
+test "a damaged log is read or refused, without a panic" (position: u16, byte: u8) {
+  var log = copy "time,show,token\n2026-10-05T20:15:00Z,\"jazz\",ann\n".bytes
+  log[Int(position) % log.size] = byte
+  connections = read_all(log) catch InvalidLog(_) { return }
+  expect connections.size <= 1
+}
