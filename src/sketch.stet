@@ -1,5 +1,6 @@
 // A sketch stands for a set of listeners by the smallest of their hashes. It's known elsewhere as a
 // k-minimum-values or theta sketch.
+import bytes { Bytes }
 import sha256
 
 // Hashes have 62 bits, so that a cutoff above all of them still fits in an Int.
@@ -107,6 +108,24 @@ pub fn merge(left: Sketch, right: Sketch, capacity: Capacity) -> Sketch {
 fn Sketch.trimmed(take self, capacity: Capacity) -> Sketch {
   if @hashes.size <= capacity { return self }
   Sketch { hashes: copy @hashes[..capacity], cutoff: @hashes[capacity] }
+}
+
+// A Sketch isn't saved as it is, since a reader would test its order on every pair of hashes.
+data SavedSketch { hashes: List<Hash>, cutoff: Cutoff }
+
+SavedSketch is Bytes { is_saved = true }
+
+pub fn Sketch.encode(self) -> List<u8> { bytes.encode(SavedSketch { hashes: @hashes, cutoff: @cutoff }) }
+
+pub fn Sketch.decode(contents: [u8]) -> Sketch? {
+  SavedSketch { hashes, cutoff } = try bytes.try_decode<SavedSketch>(contents)
+  for at, hash in hashes {
+    invariant is_increasing(hashes[..at])
+    invariant every done in hashes[..at] { done < cutoff }
+    if hash >= cutoff or (at > 0 and hash <= hashes[at - 1]) { return none }
+  }
+
+  Sketch { hashes, cutoff }
 }
 
 // A merged sketch is identical to one built directly from the same connections.

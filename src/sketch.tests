@@ -45,3 +45,13 @@ test "any number of merges match one direct build" (
 
   expect merged == Sketch.of(everyone, capacity)
 }
+
+test "a saved sketch reads back" (listeners: List<Hash>, capacity: SmallCapacity) {
+  sketch = Sketch.of(listeners, capacity)
+  expect Sketch.decode(sketch.encode()) == sketch
+}
+
+test "hashes that are out of order, repeated or past the cutoff aren't a sketch" {
+  hashes: List<Hash> = [2, each(1, 2, 9)]
+  expect Sketch.decode(bytes.encode(SavedSketch { hashes, cutoff: 9 })) is none
+}
