@@ -115,13 +115,16 @@ data SavedSketch { hashes: List<Hash>, cutoff: Cutoff }
 
 SavedSketch is Bytes { is_saved = true }
 
-pub fn Sketch.encode(self) -> List<u8> { bytes.encode(SavedSketch { hashes: @hashes, cutoff: @cutoff }) }
+pub fn Sketch.encode(self) -> List<u8> {
+  bytes.encode(SavedSketch { hashes: @hashes, cutoff: @cutoff })
+}
 
 pub fn Sketch.decode(contents: [u8]) -> Sketch? {
   SavedSketch { hashes, cutoff } = try bytes.try_decode<SavedSketch>(contents)
   for at, hash in hashes {
     invariant is_increasing(hashes[..at])
     invariant every done in hashes[..at] { done < cutoff }
+
     if hash >= cutoff or (at > 0 and hash <= hashes[at - 1]) { return none }
   }
 

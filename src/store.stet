@@ -1,0 +1,118 @@
+// A store is a folder that holds a file `catalog` and a folder `sketches`. A sketch's file is named
+// by its digest, so it never changes, and equal sketches share one. An import saves new files
+// beside the old ones, and takes effect all at once when it replaces the catalog.
+import codec
+import file_changes
+import io
+import sha256
+import ./batch { Batch }
+import ./catalog { Catalog, Digest }
+import ./sketch { Capacity, Sketch }
+
+pub type StoreError = no_store | exists | damaged(file: Text)
+
+pub type Store { folder: Path, pub readonly catalog: Catalog }
+
+pub fn create(folder: Path, capacity: Capacity) {
+  io.make_folders(folder)
+  _lock = io.lock("{folder}/")
+  io.make_folders("{folder}/sketches")
+
+  // Sketches that have lost their catalog count too, since the next import would remove them.
+  if io.exists("{folder}/catalog") or not io.list_names("{folder}/sketches").is_empty() {
+    fail StoreError.exists
+  }
+
+  io.save("{folder}/catalog", Catalog.new(capacity).encode())
+}
+
+// Readers share the lock, and an import has it alone.
+fn with_store<R: Owned, E>(folder: Path, shared: Bool, work: fn(edit Store) -> R fails E) -> R {
+  _lock = io.lock("{folder}/", shared: shared) catch io.Error { reason: :missing, .. } {
+    fail StoreError.no_store
+  }
+
+  contents = io.read("{folder}/catalog") catch io.Error { reason: :missing, .. } {
+    fail StoreError.no_store
+  }
+
+  saved = Catalog.decode(contents) else fail StoreError.damaged("catalog")
+  var store = Store { folder, catalog: saved }
+  work(edit store)
+}
+
+fn Store.load(self, digest: Digest) -> Sketch {
+  name = codec.hex(digest)
+  damaged = StoreError.damaged("sketches/{name}")
+  contents = io.read("{@folder}/sketches/{name}") catch io.Error { reason: :missing, .. } {
+    fail damaged
+  }
+
+  if sha256.sha256(contents) != digest { fail damaged }
+  Sketch.decode(contents) else fail damaged
+}
+
+pub data Imported { connections: Int, changed_sketches: Int }
+
+// Imports the connections that `fill` adds to a batch, or none of them if it fails.
+pub fn import_batch<E>(folder: Path, fill: fn(edit Batch) fails E) -> Imported {
+  with_store(folder, shared: false, store => {
+    var incoming = Batch.new(store.catalog.capacity)
+    fill(edit incoming)
+    connections = incoming.connections
+    changed_sketches = store.save_merged(incoming)
+    store.commit()
+    Imported { connections, changed_sketches }
+  })
+}
+
+// Saves each sketch that the batch changes, and returns how many it did. They're entered in the
+// catalog, but only in memory.
+fn Store.save_merged(edit self, take incoming: Batch) -> Int {
+  capacity = @catalog.capacity
+  weeks = incoming.seal()
+  sketches = io.Folder.open_to_edit("{@folder}/sketches")
+  file_changes.save_many(saves => {
+    var changed = 0, written = Set<Digest>()
+    for _, hours in weeks {
+      for (audience, span), added in batch.roll_up(hours, capacity) {
+        before = @catalog.get(audience, span)
+        stored = if before is some(digest) { @load(digest) } else { Sketch.empty() }
+        contents = sketch.merge(stored, added, capacity).encode()
+        after = sha256.sha256(contents)
+        if before == after { continue }
+        if not written.has(after) {
+          saves.stage(
+            sketches,
+            codec.hex(after),
+            file_changes.SaveOptions { mode: 0o666 },
+            add => add(contents),
+          )
+          written.add(after)
+        }
+
+        @catalog.put(audience, span, after)
+        changed += 1
+      }
+    }
+
+    changed
+  })
+}
+
+// The catalog is saved even if it's unchanged. An import that was killed may have put it there
+// without syncing it, and a power cut would then bring back one that needs the files removed here.
+fn Store.commit(self) {
+  io.save("{@folder}/catalog", @catalog.encode())
+  in_use = Set.of(@catalog.digests().map(digest => codec.hex(digest)))
+  for name in io.list_names("{@folder}/sketches") {
+    if is_sketch_name(name) and not in_use.has(name) {
+      io.remove("{@folder}/sketches/{name}", durable: false)
+    }
+  }
+
+  _ = file_changes.remove_temps("{@folder}/sketches")
+  io.sync("{@folder}/sketches")
+}
+
+fn is_sketch_name(name: Str) -> Bool { name.size == 64 and codec.from_hex(name) is not none }
