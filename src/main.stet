@@ -1,9 +1,13 @@
 // The `listeners` command, which drives a store of audience sketches.
 import cli
 import io
+import scan
 import system
 import ./batch { Batch }
+import ./calendar { Period }
 import ./logs
+import ./query
+import ./reports
 import ./sketch { Capacity }
 import ./store
 
@@ -16,18 +20,28 @@ data Options {
 Options is cli.Cli { store as "-s --store FOLDER", command as "COMMAND" }
 
 type Command =
-  | init(Init)               // create an empty store
-  | import_logs(logs: Logs)  // add CSV logs with the columns time, show and token
+  | init(Init)                  // create an empty store
+  | import_logs(logs: Logs)     // add CSV logs with the columns time, show and token
+  | count(query: Words, Count)  // count listeners, as in: all, jazz and news, (a or b) except c
 
 Command is cli.Cli { import_logs as "import" }
 
 type Logs = List<cli.FileOrDash> where it.size > 0
+type Words = List<Text> where it.size > 0
 
 data Init {
   hashes: Capacity = 4096,  // how many hashes each sketch keeps
 }
 
-type Failure = bad_log(name: Text, logs.InvalidLog)
+data Count {
+  from: Text?,     // the first week, day or hour: 2026-W41, 2026-10-05 or 2026-10-05T20
+  through: Text?,  // the last one; both are in UTC, unless an offset such as -04:00 follows
+  explain: Bool,   // list the sketches that were read
+}
+
+Count is cli.Cli { from as "--from WHEN", through as "--through WHEN" }
+
+type Failure = bad_log(name: Text, logs.InvalidLog) | bad_period(message: Text)
 
 fn import_logs(folder: Path, files: Logs) -> Text {
   imported = store.import_batch(folder, incoming => {
@@ -48,6 +62,20 @@ fn read_log(file: cli.FileOrDash, edit incoming: Batch) {
   }
 }
 
+fn count_listeners(folder: Path, words: Words, options: Count) -> Text {
+  asked = query.parse(words.join(" "))
+  period = Period { start: parse_bound(options.from).start, end: parse_bound(options.through).end }
+  if period.start >= period.end { fail Failure.bad_period("--from is after --through") }
+  store.with_reader(folder, opened => reports.answer(opened, asked, period, options.explain))
+}
+
+fn parse_bound(bound: Text?) -> Period {
+  text = bound else return calendar.all_time
+  Period.parse(text) else fail Failure.bad_period(
+    "expected a time like 2026-W41, 2026-10-05 or 2026-10-05T20, not {text}"
+  )
+}
+
 // Returns what to print.
 fn run(folder: Path, command: Command) -> Text {
   match command {
@@ -56,6 +84,7 @@ fn run(folder: Path, command: Command) -> Text {
       "created a store whose sketches keep {init.hashes.with_noun("hash", "hashes")}\n"
     }
     :import_logs(files) => import_logs(folder, files)
+    :count(words, options) => count_listeners(folder, words, options)
   }
 }
 
@@ -78,6 +107,9 @@ fn main() -> u8 {
         :bad_input,
         "{name}, line {invalid.line}: {invalid.problem.message}; nothing was imported",
       )
+      Failure(:bad_period(message)) => stop(:bad_input, message)
+      scan.ParseError(e) => stop(:bad_input, "query, column {e.column}: {e.message}")
+      reports.UnknownShow(e) => stop(:bad_input, "no log has named the show {e.label}")
       store.StoreError(:no_store) =>
         stop(:failed, "there's no store; run `init`, or name one with --store")
       store.StoreError(:exists) => stop(:failed, "that folder already holds a store")

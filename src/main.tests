@@ -97,3 +97,56 @@ test "a store has to be created, and only once" with scenarios {
     expect run_command("init") == refusal(1, "that folder already holds a store")
   })
 }
+
+test "listeners are counted once, in the period asked for" with scenarios {
+  with_monday(() => {
+    _ = output_of("import later.csv")
+    expect output_of("count all") == "4 listeners (exact)\n"
+    expect output_of("count jazz and news") == "2 listeners (exact)\n"
+    expect output_of("count 'jazz and news' --through 2026-W41") == "1 listener (exact)\n"
+    expect output_of("count jazz --from 2026-10-05T21 --through 2026-10-05T21")
+      == "2 listeners (exact)\n"
+    expect output_of("count jazz --through 2026-10-05+03:00") == "1 listener (exact)\n"
+    expect output_of("count news --from 2026-10-06") == "0 listeners (exact)\n"
+  })
+}
+
+test "a query needs no files but those of its cover" with scenarios {
+  with_monday(() => {
+    _ = output_of("import later.csv")
+    command = "count all --from 2026-10-05T21 --explain"
+    output = output_of(command)
+    sources = output.lines()[1..].map(line => line.words().map(word => "{word}"))
+    expect sources.map(source => source[..2].join(" ")) == ["all 2026-10-05T21", "all 2026-W42"]
+    for name, _ in files_in("audience/sketches") {
+      if not sources.any(source => name.starts_with(source[2])) {
+        scenarios.remove_file("audience/sketches/{name}")
+      }
+    }
+
+    expect output_of(command) == output
+  })
+}
+
+test "a mistaken query is refused, and not answered with zero" with scenarios {
+  with_monday(() => {
+    expect run_command("count jazz and nwes") == refusal(2, "no log has named the show nwes")
+    expect run_command("count jazz and")
+      == refusal(2, "query, column 9: expected a show's name or `all`")
+    expect run_command("count all --from 2026-10-06 --through 2026-10-05")
+      == refusal(2, "--from is after --through")
+    expect run_command("count all --from May")
+      == refusal(2, "expected a time like 2026-W41, 2026-10-05 or 2026-10-05T20, not May")
+  })
+}
+
+test "a count is an estimate once hashes are discarded" with scenarios {
+  with_machine(() => {
+    _ = output_of("init --hashes 2")
+    expect output_of("count all") == "0 listeners (exact)\n"
+    _ = output_of("import monday.csv later.csv")
+    expect output_of("count news") == "2 listeners (exact)\n"
+    expect output_of("count jazz").contains("(estimate from 2 hashes, 95% range ")
+    expect output_of("count jazz and news").contains("\nunreliable: ")
+  })
+}

@@ -26,6 +26,10 @@ pub fn create(folder: Path, capacity: Capacity) {
   io.save("{folder}/catalog", Catalog.new(capacity).encode())
 }
 
+pub fn with_reader<R: Owned, E>(folder: Path, work: fn(Store) -> R fails E) -> R {
+  with_store(folder, shared: true, store => work(store))
+}
+
 // Readers share the lock, and an import has it alone.
 fn with_store<R: Owned, E>(folder: Path, shared: Bool, work: fn(edit Store) -> R fails E) -> R {
   _lock = io.lock("{folder}/", shared: shared) catch io.Error { reason: :missing, .. } {
@@ -50,6 +54,16 @@ fn Store.load(self, digest: Digest) -> Sketch {
 
   if sha256.sha256(contents) != digest { fail damaged }
   Sketch.decode(contents) else fail damaged
+}
+
+// Merges the sketches in these files, reading each file once.
+pub fn Store.merged(self, files: [Digest]) -> Sketch {
+  var merged = Sketch.empty()
+  for digest in Set.of(files) {
+    merged = sketch.merge(merged, @load(digest), @catalog.capacity)
+  }
+
+  merged
 }
 
 pub data Imported { connections: Int, changed_sketches: Int }

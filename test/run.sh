@@ -25,6 +25,10 @@ expect_exit 0 "$PROGRAM" import log.csv
 expect_text out 'changed 6 sketches'
 expect_exit 0 "$PROGRAM" --store "$PWD/audience" import - < log.csv
 expect_text out 'changed 0 sketches'
+rm log.csv
+expect_exit 0 "$PROGRAM" count jazz
+expect_text out '1 listener (exact)'
+expect_exit 2 "$PROGRAM" count polka
 
 expect_exit 0 "$PROGRAM" --help
 expect_text out usage
