@@ -23,6 +23,8 @@ type Command =
   | init(Init)                  // create an empty store
   | import_logs(logs: Logs)     // add CSV logs with the columns time, show and token
   | count(query: Words, Count)  // count listeners, as in: all, jazz and news, (a or b) except c
+  | shows                       // list the shows, and when they were recorded
+  | verify                      // check every file of the store for damage
 
 Command is cli.Cli { import_logs as "import" }
 
@@ -85,6 +87,11 @@ fn run(folder: Path, command: Command) -> Text {
     }
     :import_logs(files) => import_logs(folder, files)
     :count(words, options) => count_listeners(folder, words, options)
+    :shows => store.with_reader(folder, opened => reports.list_shows(opened.catalog))
+    :verify => {
+      files = store.with_reader(folder, opened => opened.verify())
+      "the catalog and {files.with_noun("sketch file", "sketch files")} are intact\n"
+    }
   }
 }
 
@@ -113,8 +120,8 @@ fn main() -> u8 {
       store.StoreError(:no_store) =>
         stop(:failed, "there's no store; run `init`, or name one with --store")
       store.StoreError(:exists) => stop(:failed, "that folder already holds a store")
-      store.StoreError(:damaged(file)) =>
-        stop(:damaged, "the store's file {file} is damaged or missing")
+      store.StoreError(:damaged(files)) =>
+        stop(:damaged, "damaged or missing in the store: {files.join(", ")}")
       io.Error(e) => stop(:failed, "{e}")
     }
   }

@@ -150,3 +150,60 @@ test "a count is an estimate once hashes are discarded" with scenarios {
     expect output_of("count jazz and news").contains("\nunreliable: ")
   })
 }
+
+test "shows are listed by the names that queries use" with scenarios {
+  with_monday(() => {
+    _ = output_of("import -", "time,show,token\n2026-10-06T09:00:00Z,all,token-eve\n")
+    expect output_of("shows") == """
+      show   hours  first          last
+      "all"      1  2026-10-06T09  2026-10-06T09
+      jazz       2  2026-10-05T20  2026-10-05T21
+      news       1  2026-10-05T18  2026-10-05T18
+
+      """
+    expect output_of(`count 'all except "all"'`) == "3 listeners (exact)\n"
+  })
+}
+
+type Damage = removed | emptied | flipped | swapped
+
+fn Damage.apply(self, path: Str) {
+  var contents = scenarios.read_file_bytes(path) else panic("the file is there")
+  contents[contents.size / 2] ^= 1
+  match self {
+    :removed => scenarios.remove_file(path)
+    :emptied => write_file(path, "")
+    :flipped => write_file(path, contents)
+    :swapped => write_file(path, sketch.Sketch.empty().encode())
+  }
+}
+
+test "a damaged sketch is reported, and never counted or merged" with scenarios {
+  damage = each(Damage.all)
+  with_monday(() => {
+    expect output_of("verify") == "the catalog and 5 sketch files are intact\n"
+    names = files_in("audience/sketches").keys()
+    for name in names { damage.apply("audience/sketches/{name}") }
+    before = files_in("audience")
+    for command in ["verify", "count jazz", "import later.csv"] {
+      expect run_command(command) is CommandResult { exit_code: 3, stdout: "", .. }
+    }
+
+    report = run_command("verify").stderr
+    expect names.all(name => report.contains(name))
+    expect files_in("audience") == before
+  })
+}
+
+test "a damaged catalog is reported, and never replaced" with scenarios {
+  damage = each(Damage.emptied, Damage.flipped, Damage.swapped)
+  with_monday(() => {
+    damage.apply("audience/catalog")
+    before = files_in("audience")
+    for command in ["verify", "shows", "count jazz", "import later.csv"] {
+      expect run_command(command) == refusal(3, "damaged or missing in the store: catalog")
+    }
+
+    expect files_in("audience") == before
+  })
+}

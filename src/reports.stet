@@ -1,7 +1,8 @@
 // What the commands that only read a store print.
 import codec
 import unicode
-import ./calendar { Period }
+import ./calendar { Period, Span }
+import ./catalog { Catalog }
 import ./estimate
 import ./query { Query }
 import ./store { Store }
@@ -27,4 +28,21 @@ pub fn answer(opened: Store, asked: Query, period: Period, explain: Bool) -> Tex
 
   count = estimate.count(listeners).report()
   if explain { count + unicode.format_table(sources, []) } else { count }
+}
+
+pub fn list_shows(saved: Catalog) -> Text {
+  var rows: List<List<Text>> = [["show", "hours", "first", "last"]]
+  for audience in saved.files.keys().filter(audience => audience is :show(_)) {
+    hours = saved.recorded_hours(audience)
+    (some(first), some(last)) =
+      (hours.min(), hours.max()) else panic("a show is only entered with an hour")
+    rows.push([
+      audience.label(),
+      hours.size.with_commas(),
+      Span.around(first, :hour).label(),
+      Span.around(last, :hour).label(),
+    ])
+  }
+
+  unicode.format_table(rows, [:left, :right])
 }

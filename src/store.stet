@@ -9,7 +9,7 @@ import ./batch { Batch }
 import ./catalog { Catalog, Digest }
 import ./sketch { Capacity, Sketch }
 
-pub type StoreError = no_store | exists | damaged(file: Text)
+pub type StoreError = no_store | exists | damaged(files: List<Text>)
 
 pub type Store { folder: Path, pub readonly catalog: Catalog }
 
@@ -40,14 +40,14 @@ fn with_store<R: Owned, E>(folder: Path, shared: Bool, work: fn(edit Store) -> R
     fail StoreError.no_store
   }
 
-  saved = Catalog.decode(contents) else fail StoreError.damaged("catalog")
+  saved = Catalog.decode(contents) else fail StoreError.damaged(["catalog"])
   var store = Store { folder, catalog: saved }
   work(edit store)
 }
 
 fn Store.load(self, digest: Digest) -> Sketch {
   name = codec.hex(digest)
-  damaged = StoreError.damaged("sketches/{name}")
+  damaged = StoreError.damaged(["sketches/{name}"])
   contents = io.read("{@folder}/sketches/{name}") catch io.Error { reason: :missing, .. } {
     fail damaged
   }
@@ -64,6 +64,18 @@ pub fn Store.merged(self, files: [Digest]) -> Sketch {
   }
 
   merged
+}
+
+// Reads every sketch's file, and returns how many there are. It fails with all that are damaged.
+pub fn Store.verify(self) -> Int {
+  digests = @catalog.digests()
+  var damaged = List<Text>()
+  for digest in digests {
+    _ = @load(digest) catch StoreError(:damaged(files)) { damaged.extend(files) }
+  }
+
+  if not damaged.is_empty() { fail StoreError.damaged(damaged) }
+  digests.size
 }
 
 pub data Imported { connections: Int, changed_sketches: Int }
