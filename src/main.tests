@@ -1,5 +1,7 @@
 // These tests run the real main on a simulated machine.
-import server/scenarios { CommandResult, run_command, write_file }
+import server/scenarios {
+  CommandResult, check_all_or_nothing, check_concurrent, run_command, write_file,
+}
 
 const monday_log = """
   time,show,token
@@ -206,4 +208,29 @@ test "a damaged catalog is reported, and never replaced" with scenarios {
 
     expect files_in("audience") == before
   })
+}
+
+const state_reads: List<Text> = ["verify", "count jazz --explain", "count all --explain"]
+
+test "whatever fails, an import happens completely or not at all" with scenarios {
+  set_time_limit(120s)
+  with_monday(() => check_all_or_nothing("import later.csv", reads: state_reads))
+}
+
+test "whatever fails, a store is created completely or not at all" with scenarios {
+  with_machine(() => check_all_or_nothing("init", reads: ["verify"]))
+}
+
+test "two commands at once act as if one ran after the other" with scenarios {
+  set_time_limit(120s)
+  commands = ["import later.csv", "import other.csv", "count jazz or news", "verify"]
+  (first, second) = (each(commands), each(commands))
+  with_monday(() => {
+    write_file("other.csv", "time,show,token\n2026-10-05T21:45:00Z,jazz,token-eve\n")
+    check_concurrent(first, second, reads: state_reads)
+  })
+}
+
+test "of two commands that create a store at once, one does" with scenarios {
+  with_machine(() => check_concurrent("init --hashes 2", "init --hashes 3"))
 }
