@@ -234,3 +234,80 @@ test "two commands at once act as if one ran after the other" with scenarios {
 test "of two commands that create a store at once, one does" with scenarios {
   with_machine(() => check_concurrent("init --hashes 2", "init --hashes 3"))
 }
+
+// Generated logs have few shows, times and tokens, so that listeners return and sketches overflow.
+type Show = jazz | news
+type Token = Int where 0 <= it < 8
+type SmallCapacity = Int where 1 <= it <= 6
+data Row { show: Show, airtime: Airtime, token: Token }
+
+table Airtime   | hour: Str {
+  thursday_last | "2026-12-31T23"
+  friday_first  | "2027-01-01T00"
+  friday_noon   | "2027-01-01T12"
+  sunday_last   | "2027-01-03T23"
+  monday_first  | "2027-01-04T00"
+}
+
+fn log_of(rows: [Row]) -> Text {
+  "time,show,token\n"
+    + rows.map(row => "{row.airtime.hour}:30:00Z,{row.show.name},{row.token}\n").join("")
+}
+
+test "the store's files don't depend on how connections were split, ordered or repeated" (
+  first: List<Row>,
+  second: List<Row>,
+  capacity: SmallCapacity,
+) with scenarios {
+  with_machine(() => {
+    _ = output_of("-s direct init --hashes {capacity}")
+    _ = output_of("-s direct import -", log_of(first + second))
+    _ = output_of("-s merged init --hashes {capacity}")
+    for rows in [second.reversed(), first, second] {
+      _ = output_of("-s merged import -", log_of(rows))
+    }
+
+    expect files_in("merged") == files_in("direct")
+  })
+}
+
+test "counts match a model that keeps every token" (
+  drawn: List<Row>,
+  one_end: Airtime,
+  other_end: Airtime,
+  capacity: SmallCapacity,
+) with scenarios {
+  rows = drawn + Show.all.map(show => Row { show, airtime: :friday_noon, token: 0 })
+  (from, through) = if one_end.hour <= other_end.hour {
+    (one_end.hour, other_end.hour)
+  } else {
+    (other_end.hour, one_end.hour)
+  }
+
+  heard = rows.filter(row => from <= row.airtime.hour <= through)
+  jazz = Set.of(heard.filter(row => row.show is :jazz).map(row => row.token))
+  news = Set.of(heard.filter(row => row.show is :news).map(row => row.token))
+  everyone = jazz.union(news).size
+  larger = max(jazz.size, news.size)
+
+  // Each has a query, its true count, and the size of the largest audience that it names.
+  cases: List<(Text, Int, Int)> = [
+    ("jazz", jazz.size, jazz.size),
+    ("all", everyone, everyone),
+    ("jazz or news", everyone, larger),
+    ("jazz and news", jazz.intersection(news).size, larger),
+    ("jazz except news", jazz.difference(news).size, larger),
+  ]
+  with_machine(() => {
+    _ = output_of("init --hashes {capacity}")
+    _ = output_of("import -", log_of(rows))
+    for (asked, truth, largest) in cases {
+      output = output_of("count {asked} --from {from} --through {through}")
+      if largest <= capacity {
+        expect output == "{truth.with_noun("listener", "listeners")} (exact)\n"
+      } else {
+        expect output.contains("(estimate from ") and output.contains("\nunreliable: ")
+      }
+    }
+  })
+}
