@@ -62,6 +62,13 @@ pub table includes(operation: Operation, in_left: Bool, in_right: Bool) -> Bool 
   _             | _     | _     => false
 }
 
+// The claims below rely on the table, so it's checked against the usual definitions.
+pub proof fn operations_are_those_of_sets(in_left: Bool, in_right: Bool) {
+  claim includes(:union, in_left, in_right) == (in_left or in_right)
+  claim includes(:intersection, in_left, in_right) == (in_left and in_right)
+  claim includes(:difference, in_left, in_right) == (in_left and not in_right)
+}
+
 // Above the lower cutoff, one side no longer knows who listened, so the result stops there.
 pub fn combine(operation: Operation, left: Sketch, right: Sketch) -> Sketch {
   claim result.cutoff == min(left.cutoff, right.cutoff)
