@@ -75,18 +75,7 @@ pub proof fn no_cover_is_smaller(recorded: [Hour], period: Period, other: [Span]
     every span in other {
       if span.contains(hour) { widest_span(span.start, reach) == widest_span(hour, reach) }
     }
-  } by {
-    if span.contains(hour) {
-      prove fits(span, reach)
-      spans_nest(span, hour, reach)
-    }
   }
 
-  prove every span in ours { grown.has(span) }
   pigeonhole(ours, span => span, grown)
-}
-
-proof fn spans_nest(span: Span, hour: Hour, reach: Period) {
-  require span.contains(hour), fits(span, reach)
-  claim widest_span(span.start, reach) == widest_span(hour, reach) by { cases span.level }
 }

@@ -82,12 +82,11 @@ pub fn combine(operation: Operation, left: Sketch, right: Sketch) -> Sketch {
   var hashes = List<Hash>(), left_at = 0, right_at = 0
   spec var done = 0
   loop {
-    invariant 0 <= left_at <= left.hashes.size and 0 <= right_at <= right.hashes.size
     invariant done <= cutoff
     invariant every i in 0..left.hashes.size { (i < left_at) == (left.hashes[i] < done) }
     invariant every i in 0..right.hashes.size { (i < right_at) == (right.hashes[i] < done) }
-    invariant is_increasing(hashes)
-    invariant every kept in hashes { kept < done }
+
+    // Every hash below `done` has been decided.
     invariant every hash: Hash {
       hashes.has(hash)
         == (hash < done and includes(operation, left.hashes.has(hash), right.hashes.has(hash)))
@@ -97,8 +96,6 @@ pub fn combine(operation: Operation, left: Sketch, right: Sketch) -> Sketch {
     next_right: Int = right.hashes.get(right_at) else hash_space
     next = min(next_left, next_right)
     if next >= cutoff { break }
-    prove left.hashes.has(next) == (next == next_left)
-    prove right.hashes.has(next) == (next == next_right)
     if includes(operation, next == next_left, next == next_right) { hashes.push(next) }
     if next == next_left { left_at += 1 }
     if next == next_right { right_at += 1 }
@@ -129,9 +126,6 @@ pub fn Sketch.encode(self) -> List<u8> {
 pub fn Sketch.decode(contents: [u8]) -> Sketch? {
   SavedSketch { hashes, cutoff } = try bytes.try_decode<SavedSketch>(contents)
   for at, hash in hashes {
-    invariant is_increasing(hashes[..at])
-    invariant every done in hashes[..at] { done < cutoff }
-
     if hash >= cutoff or (at > 0 and hash <= hashes[at - 1]) { return none }
   }
 
@@ -187,6 +181,4 @@ proof fn a_set_has_one_sketch(one: Sketch, other: Sketch, listeners: [Hash], cap
 
   if one.cutoff < other.cutoff { pigeonhole(one.hashes, hash => hash, other.hashes) }
   if other.cutoff < one.cutoff { pigeonhole(other.hashes, hash => hash, one.hashes) }
-  prove one.cutoff == other.cutoff
-  same_members_sorted(one.hashes, other.hashes, (a, b) => a < b)
 }
