@@ -18,3 +18,17 @@
 5. An import happens completely or not at all, whatever fails and whoever else is running.
 6. A damaged file is reported, and never counted.
 7. No connection token is ever written to the store.
+
+## Other rules
+- A log whose last line has no line ending is refused, since half a token would be a new listener.
+- One invalid row refuses the whole import, since nothing can be taken back out of a sketch.
+- Shows and tokens are compared byte for byte, once the spaces around them are trimmed.
+- A show's name can't be empty or have control characters, and no cell can span lines.
+- A query that names a show which no log has is refused. A known show that was off the air in the
+  period has 0 listeners.
+- A show that's called `all`, `and`, `or` or `except` is named in quotes. A quote in a name is doubled.
+- A query's parentheses nest less than 1,000 deep.
+- The number of hashes is fixed when the store is created.
+- Other commands wait while an import runs, including while it reads its logs.
+- An import that exits with 1 may have failed after taking effect. Running it again is always safe.
+- A damaged file isn't repaired, and stops the commands that need it until it's restored.
