@@ -404,3 +404,90 @@ test "counts match a model that keeps every token" (
     }
   })
 }
+
+table Joiner | word: Str {
+  either     | "or"
+  both       | "and"
+  only_first | "except"
+}
+
+type Question = everyone | show(Show) | chain(Joiner, Question, Question, more: Question?)
+
+fn Question.text(self) -> Text {
+  match self {
+    :everyone => "all"
+    :show(show) => show.name
+    :chain(joiner, first, second, more) => {
+      third = if more is some(operand) { " {joiner.word} {operand.text()}" } else { "" }
+      "({first.text()} {joiner.word} {second.text()}{third})"
+    }
+  }
+}
+
+// The hash of everyone who should be counted, and the lowest that any audience had to discard.
+data Truth { listeners: Set<Int>, first_discarded: Int }
+
+const nothing_discarded = 1 << 62
+
+fn Truth.of(rows: [Row], capacity: Int) -> Truth {
+  listeners = Set.of(rows.map(row => Int(sketch.hash_token("{row.token}"))))
+  first_discarded = listeners.keys().sorted().get(capacity) else nothing_discarded
+  Truth { listeners, first_discarded }
+}
+
+fn Truth.joined(self, joiner: Joiner, other: Truth) -> Truth {
+  Truth {
+    listeners: match joiner {
+      :either => @listeners.union(other.listeners)
+      :both => @listeners.intersection(other.listeners)
+      :only_first => @listeners.difference(other.listeners)
+    },
+    first_discarded: min(@first_discarded, other.first_discarded),
+  }
+}
+
+fn Question.truth(self, rows: [Row], capacity: Int) -> Truth {
+  match self {
+    :everyone => Truth.of(rows, capacity)
+    :show(show) => Truth.of(rows.filter(row => row.show == show), capacity)
+    :chain(joiner, first, second, more) => {
+      two = first.truth(rows, capacity).joined(joiner, second.truth(rows, capacity))
+      if more is some(third) { two.joined(joiner, third.truth(rows, capacity)) } else { two }
+    }
+  }
+}
+
+fn expect_count(output: Str, truth: Truth) {
+  if truth.first_discarded == nothing_discarded {
+    expect output == "{truth.listeners.size.with_noun("listener", "listeners")} (exact)\n"
+    return
+  }
+
+  kept = truth.listeners.count(hash => hash < truth.first_discarded)
+  scaled = kept.mul_div(nothing_discarded, truth.first_discarded, :half_even) else panic("it fits")
+  listeners = scaled.with_noun("listener", "listeners")
+  expect output.starts_with("about {listeners} (estimate from {kept.with_noun("hash", "hashes")}, ")
+  expect output.ends_with(")\nunreliable: this rests on fewer than 100 hashes\n")
+}
+
+test "nested queries match the model, whether or not hashes were discarded" (
+  drawn: List<Row>,
+  late: List<Row>,
+  operands: (Question, Question),
+  ends: (Airtime, Airtime),
+  capacity: SmallCapacity,
+) with scenarios {
+  rows = drawn + Show.all.map(show => Row { show, airtime: :friday_noon, token: 0 })
+  hours = [ends.0.hour, ends.1.hour].sorted()
+  heard = (rows + late).filter(row => hours[0] <= row.airtime.hour <= hours[1])
+  with_machine(() => {
+    _ = output_of("init --hashes {capacity}")
+    _ = output_of("import -", log_of(rows))
+    _ = output_of("import -", log_of(late))
+    for joiner in Joiner.all {
+      question = Question.chain(joiner, operands.0, operands.1, none)
+      output = output_of("count '{question.text()}' --from {hours[0]} --through {hours[1]}")
+      expect_count(output, question.truth(heard, capacity))
+    }
+  })
+}

@@ -79,6 +79,8 @@ def check_period(term, first, last):
         ("jazz and news", jazz & news, [jazz, news]),
         ("jazz and polka", jazz & polka, [jazz, polka]),
         ("all except (jazz or news)", everyone - jazz - news, [everyone, jazz, news]),
+        ("(jazz or polka) and (all except news)", (jazz | polka) - news, [everyone, jazz, news, polka]),
+        ("news except (jazz except polka)", news - (jazz - polka), [jazz, news, polka]),
     ]:
         output = run("merged", "count", query, "--from", hour_name(first), "--through", hour_name(last))
         print(f"{query}, truly {len(truth):,}: {output}", end="")
