@@ -158,7 +158,7 @@ pub proof fn merging_again_changes_nothing(seen: [Hash], again: [Hash], capacity
   merging_matches_building(seen, again, seen, capacity)
 }
 
-proof fn merging_sketches_the_union(
+pub proof fn merging_sketches_the_union(
   left: Sketch,
   right: Sketch,
   first: [Hash],
