@@ -1,7 +1,9 @@
 // Gathers the connections of one import into a sketch for each show's hour, and merges those into
 // days, weeks and the whole station.
 import ./calendar { Hour, Level, Span }
-import ./history { Listen }
+import ./history {
+  Listen, Slot, is_counted, is_right_for, an_untouched_slot_stays_right, merging_keeps_a_slot_right,
+}
 import ./logs { Connection }
 import ./query { Audience }
 import ./sketch { Capacity, Hash, Sketch }
@@ -23,14 +25,14 @@ pub type Batch {
 type OpenHour { merged: Sketch, pending: List<Hash> = [] }
 
 // Whether `merged` is the sketch of these listeners, but for the ones that are pending.
-spec fn OpenHour.stands_for(self, listeners: [Hash], capacity: Int) -> Bool {
-  (every hash in @pending { listeners.has(hash) })
-    and (every hash in @merged.hashes { listeners.has(hash) })
-    and (every hash in listeners {
+spec fn OpenHour.stands_for(self, heard: [Hash], capacity: Int) -> Bool {
+  (every hash in @pending { heard.has(hash) })
+    and (every hash in @merged.hashes { heard.has(hash) })
+    and (every hash in heard {
       hash >= @merged.cutoff or @merged.hashes.has(hash) or @pending.has(hash)
     })
     and @merged.hashes.size <= capacity
-    and (@merged.is_exact() or (@merged.hashes.size == capacity and listeners.has(@merged.cutoff)))
+    and (@merged.is_exact() or (@merged.hashes.size == capacity and heard.has(@merged.cutoff)))
 }
 
 spec fn heard_in(added: [Listen], show: Text, hour: Hour) -> [Hash] {
@@ -97,8 +99,9 @@ pub fn Batch.seal(take self) -> Map<Span, List<SealedHour>> {
   for at, ((show, hour), open) in take entries {
     invariant every key in keys[..at] { has_in_week(weeks, key.0, key.1) }
 
-    listeners = open.merged_with_pending(capacity, proof_only(heard_in(added, show, hour)))
-    weeks.get_or_insert(Span.around(hour, :week), []).push(SealedHour { show, hour, listeners })
+    merged = open.merged_with_pending(capacity, proof_only(heard_in(added, show, hour)))
+    weeks.get_or_insert(Span.around(hour, :week), [])
+      .push(SealedHour { show, hour, listeners: merged })
   }
 
   weeks
@@ -112,19 +115,108 @@ pub spec fn has_in_week(weeks: Map<Span, List<SealedHour>>, show: Text, hour: Ho
   weeks.get(Span.around(hour, :week)) is some(hours) and has_hour(hours, show, hour)
 }
 
+spec fn SealedHour.connections(self, added: [Listen]) -> [Listen] {
+  added.filter(listen => listen.show == @show and listen.hour == @hour)
+}
+
+// The connections that were made in these hours.
+pub spec fn made_in(hours: [SealedHour], added: [Listen]) -> [Listen] {
+  hours.flat_map(sealed => sealed.connections(added))
+}
+
+pub spec fn is_roll_up(sketches: Map<Slot, Sketch>, past: [Listen], capacity: Int) -> Bool {
+  every slot: Slot { is_right_for(sketches.get(slot), slot, past, capacity) }
+}
+
 // Returns the sketch of every hour, day and week that these hours are part of, both for their
 // shows and for the station.
-pub fn roll_up(hours: [SealedHour], capacity: Capacity) -> Map<(Audience, Span), Sketch> {
-  var sketches = Map<(Audience, Span), Sketch>()
-  for sealed in hours {
-    for audience in [Audience.show(sealed.show), Audience.station] {
-      for level in Level.all {
-        edit merged =
-          sketches.get_or_insert((audience, Span.around(sealed.hour, level)), Sketch.empty())
-        merged = sketch.merge(merged, sealed.listeners, capacity)
+pub fn roll_up(
+  hours: [SealedHour],
+  capacity: Capacity,
+  added: ProofOnly<List<Listen>>,
+) -> Map<Slot, Sketch> {
+  proved require every sealed in hours { sealed.is_hour_of(added, capacity) }
+  claim is_roll_up(result, made_in(hours, added), capacity)
+
+  var sketches = Map<Slot, Sketch>()
+  for at, sealed in hours {
+    invariant is_roll_up(sketches, made_in(hours[..at], added), capacity)
+
+    spec before = made_in(hours[..at], added)
+    spec fresh = sealed.connections(added)
+    slots = sealed.slots()
+    prove every slot: Slot {
+      is_right_for(if slots.has(slot) { sealed.listeners } else { none }, slot, fresh, capacity)
+    } by {
+      an_hour_is_right_for_its_slots(sealed, slot, added, capacity)
+    }
+
+    for done, slot in slots {
+      invariant every other: Slot {
+        past = if slots[..done].has(other) { before + fresh } else { before }
+        is_right_for(sketches.get(other), other, past, capacity)
+      }
+
+      proof merging_keeps_a_slot_right(
+        sketches.get(slot),
+        sealed.listeners,
+        slot,
+        before,
+        fresh,
+        capacity,
+      )
+      edit merged = sketches.get_or_insert(slot, Sketch.empty())
+      merged = sketch.merge(merged, sealed.listeners, capacity)
+    }
+
+    prove every slot: Slot {
+      is_right_for(sketches.get(slot), slot, before + fresh, capacity)
+    } by {
+      if not slots.has(slot) {
+        an_untouched_slot_stays_right(sketches.get(slot), slot, before, fresh, capacity)
       }
     }
+
+    prove made_in(hours[..at + 1], added) == before + fresh
   }
 
   sketches
+}
+
+fn SealedHour.slots(self) -> List<Slot> {
+  claim every slot: Slot {
+    result.has(slot) == is_counted(@show, @hour, slot.0, slot.1.period())
+  }
+
+  claim result.all_distinct(slot => slot)
+
+  var slots = List<Slot>()
+  for audience in [Audience.show(@show), Audience.station] {
+    for level in Level.all { slots.push((audience, Span.around(@hour, level))) }
+  }
+
+  slots
+}
+
+proof fn an_hour_is_right_for_its_slots(
+  sealed: SealedHour,
+  slot: Slot,
+  added: [Listen],
+  capacity: Capacity,
+) {
+  require sealed.is_hour_of(added, capacity)
+
+  spec counts = is_counted(sealed.show, sealed.hour, slot.0, slot.1.period())
+  claim is_right_for(
+    if counts { sealed.listeners } else { none },
+    slot,
+    sealed.connections(added),
+    capacity,
+  )
+
+  heard = heard_in(added, sealed.show, sealed.hour)
+  found = history.listeners_in(sealed.connections(added), slot)
+  prove every hash: Hash { found.has(hash) == (counts and heard.has(hash)) }
+  prove heard.has(heard[0])
+  if found.first() is some(hash) { prove found.has(hash) }
 }

@@ -26,8 +26,9 @@ test "every rolled-up sketch is identical to one built directly" (
   }
 
   expect batch.connections == log.size
+  added = batch.added
   for _, hours in batch.seal() {
-    for key, merged in roll_up(hours, capacity) {
+    for key, merged in roll_up(hours, capacity, added) {
       expect heard.swap_remove(key).map(listeners => Sketch.of(listeners, capacity)) == merged
     }
   }

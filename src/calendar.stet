@@ -34,6 +34,8 @@ pub fn Span.around(hour: Hour, level: Level) -> Span {
 
 pub fn Span.end(self) -> Int { @start + @level.hours }
 
+pub fn Span.period(self) -> Period { Period { start: @start, end: @end() } }
+
 pub fn Span.contains(self, hour: Hour) -> Bool { @start <= hour < @end() }
 
 pub fn Period.contains(self, hour: Hour) -> Bool { @start <= hour < @end }

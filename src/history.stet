@@ -1,12 +1,97 @@
 // The words that claims use for what really happened. A history lists every connection. The program
 // never keeps one, and the claims say how its sketches stand for it.
-import ./calendar { Hour }
+import ./calendar { Hour, Period, Span }
 import ./logs { Connection }
-import ./sketch { Hash }
+import ./query { Audience }
+import ./sketch { Capacity, Hash, Sketch }
 
 // One connection, as a history has it.
 pub data Listen { show: Text, hour: Hour, listener: Hash }
 
 pub fn Listen.of(connection: Connection) -> Listen {
   Listen { show: connection.show, hour: connection.hour, listener: connection.listener }
+}
+
+// Whether this show's hour counts toward an audience during a period.
+pub spec fn is_counted(show: Text, hour: Hour, audience: Audience, period: Period) -> Bool {
+  period.contains(hour) and match audience {
+    :station => true
+    :show(name) => name == show
+  }
+}
+
+// Everyone who was in the audience during the period, once for each time that they connected.
+pub spec fn listeners(past: [Listen], audience: Audience, period: Period) -> [Hash] {
+  opaque
+
+  claim every listen in past {
+    if is_counted(listen.show, listen.hour, audience, period) { result.has(listen.listener) }
+  }
+
+  claim every hash in result {
+    any listen in past {
+      listen.listener == hash and is_counted(listen.show, listen.hour, audience, period)
+    }
+  }
+
+  past
+    .filter(listen => is_counted(listen.show, listen.hour, audience, period))
+    .map(listen => listen.listener)
+}
+
+// What one sketch counts.
+pub type Slot = (Audience, Span)
+
+pub spec fn listeners_in(past: [Listen], slot: Slot) -> [Hash] {
+  listeners(past, slot.0, slot.1.period())
+}
+
+// Whether this is what a slot should hold: the sketch that's built directly from its connections,
+// or nothing if it had none.
+pub spec fn is_right_for(kept: Sketch?, slot: Slot, past: [Listen], capacity: Int) -> Bool {
+  opaque
+
+  heard = listeners_in(past, slot)
+  match kept {
+    some(sample) => not heard.is_empty() and sample.is_sketch_of(heard, capacity)
+    none => heard.is_empty()
+  }
+}
+
+pub proof fn merging_keeps_a_slot_right(
+  kept: Sketch?,
+  added: Sketch,
+  slot: Slot,
+  before: [Listen],
+  fresh: [Listen],
+  capacity: Capacity,
+) {
+  require is_right_for(kept, slot, before, capacity), is_right_for(added, slot, fresh, capacity)
+
+  spec stored = kept else Sketch.empty()
+  claim is_right_for(sketch.merge(stored, added, capacity), slot, before + fresh, capacity)
+
+  first = listeners_in(before, slot)
+  second = listeners_in(fresh, slot)
+  both = listeners_in(before + fresh, slot)
+  listeners_of_both(before, fresh, slot)
+  prove both.has(second[0])
+  sketch.merging_sketches_the_union(stored, added, first, second, both, capacity)
+}
+
+pub proof fn an_untouched_slot_stays_right(
+  kept: Sketch?,
+  slot: Slot,
+  before: [Listen],
+  fresh: [Listen],
+  capacity: Capacity,
+) {
+  require is_right_for(kept, slot, before, capacity), is_right_for(none, slot, fresh, capacity)
+  claim is_right_for(kept, slot, before + fresh, capacity)
+
+  listeners_of_both(before, fresh, slot)
+}
+
+proof fn listeners_of_both(first: [Listen], second: [Listen], slot: Slot) {
+  claim listeners_in(first + second, slot) == listeners_in(first, slot) + listeners_in(second, slot)
 }

@@ -95,13 +95,16 @@ pub fn import_batch<E>(folder: Path, fill: fn(edit Batch) fails E) -> Imported {
 // Saves each sketch that the batch changes, and returns how many it did. They're entered in the
 // catalog, but only in memory.
 fn Store.save_merged(edit self, take incoming: Batch) -> Int {
+  require incoming.capacity == @catalog.capacity
+
   capacity = @catalog.capacity
+  incoming_history = incoming.added
   weeks = incoming.seal()
   sketches = io.Folder.open_to_edit("{@folder}/sketches")
   file_changes.save_many(saves => {
     var changed = 0, written = Set<Digest>()
     for _, hours in weeks {
-      for (audience, span), added in batch.roll_up(hours, capacity) {
+      for (audience, span), added in batch.roll_up(hours, capacity, incoming_history) {
         before = @catalog.get(audience, span)
         stored = if before is some(digest) { @load(digest) } else { Sketch.empty() }
         contents = sketch.merge(stored, added, capacity).encode()
