@@ -3,6 +3,7 @@ import bytes { Bytes }
 import sha256
 import ./calendar { Hour, Period, Span }
 import ./cover
+import ./history { Slot }
 import ./query { Audience }
 import ./sketch { Capacity }
 
@@ -15,6 +16,21 @@ pub type Catalog {
   pub readonly capacity: Capacity,
   pub readonly files: Map<Audience, Map<Span, Digest>>,
 }
+  // Each hour has its day and its week, and each audience has an hour. A saved catalog is tested
+  // against these as it's read.
+  claim every _, spans in @files { has_days_and_weeks(spans) and has_an_hour(spans) }
+
+spec fn has_days_and_weeks(spans: Map<Span, Digest>) -> Bool {
+  every span, _ in spans {
+    if span.level is :hour {
+      spans.has(Span.around(span.start, :day)) and spans.has(Span.around(span.start, :week))
+    }
+  }
+}
+
+spec fn has_an_hour(spans: Map<Span, Digest>) -> Bool {
+  any span, _ in spans { span.level is :hour }
+}
 
 Catalog is Bytes { is_saved = true }
 
@@ -24,8 +40,75 @@ pub fn Catalog.get(self, audience: Audience, span: Span) -> Digest? {
   (try @files.get(audience)).get(span)
 }
 
-pub fn Catalog.put(edit self, audience: Audience, span: Span, digest: Digest) {
-  @files.get_or_insert(audience, Map())[span] = digest
+// Whether each hour comes with its day and week, and each audience with an hour.
+pub spec fn is_whole(entries: Map<Slot, Digest>) -> Bool {
+  every slot, _ in entries { is_supported(slot, entries) }
+}
+
+pub spec fn is_supported(slot: Slot, entries: Map<Slot, Digest>) -> Bool {
+  (audience, span) = slot
+  if span.level is :hour {
+    entries.has((audience, Span.around(span.start, :day)))
+      and entries.has((audience, Span.around(span.start, :week)))
+  } else {
+    any other, _ in entries { other.0 == audience and other.1.level is :hour }
+  }
+}
+
+pub fn Catalog.put_all(edit self, entries: Map<Slot, Digest>) {
+  proved require is_whole(entries)
+  claim @capacity == old @capacity
+  claim every slot: Slot {
+    @get(slot.0, slot.1) == (entries.get(slot) else (old self).get(slot.0, slot.1))
+  }
+
+  spec before = @files
+  for (audience, span), digest in entries {
+    invariant every slot: Slot {
+      lookup(@files, slot)
+        == if entries.has(slot) and not _rest.has(slot) {
+          entries.get(slot)
+        } else {
+          lookup(before, slot)
+        }
+    }
+
+    invariant every known, _ in @files {
+      before.has(known) or any slot, _ in entries { slot.0 == known }
+    }
+
+    @files.get_or_insert(audience, Map())[span] = digest
+  }
+
+  prove every audience, spans in @files { has_days_and_weeks(spans) and has_an_hour(spans) } by {
+    prove every span: Span { spans.get(span) == lookup(@files, (audience, span)) }
+    prove every span: Span {
+      spans.has(span)
+        == (entries.has((audience, span)) or (before.get(audience) is some(had) and had.has(span)))
+    }
+
+    prove every span, _ in spans {
+      if span.level is :hour {
+        spans.has(Span.around(span.start, :day)) and spans.has(Span.around(span.start, :week))
+      }
+    } by {
+      if entries.has((audience, span)) {
+        prove is_supported((audience, span), entries)
+      } else {
+        prove has_days_and_weeks(before[audience])
+      }
+    }
+
+    if before.has(audience) {
+      prove has_an_hour(before[audience])
+    } else {
+      prove any slot, _ in entries { slot.0 == audience and slot.1.level is :hour }
+    }
+  }
+}
+
+spec fn lookup(files: Map<Audience, Map<Span, Digest>>, slot: Slot) -> Digest? {
+  (try files.get(slot.0)).get(slot.1)
 }
 
 pub fn Catalog.digests(self) -> Set<Digest> {
@@ -35,12 +118,21 @@ pub fn Catalog.digests(self) -> Set<Digest> {
 }
 
 pub fn Catalog.recorded_hours(self, audience: Audience) -> List<Hour> {
+  claim result.is_empty() == not @files.has(audience)
+  claim every hour: Hour {
+    result.has(hour) == (@get(audience, Span.around(hour, :hour)) is not none)
+  }
+
   spans = @files.get(audience) else return []
   spans.keys().filter(span => span.level is :hour).map(span => span.start)
 }
 
 // Returns the fewest files that hold just this audience's hours in the period.
 pub fn Catalog.cover(self, audience: Audience, period: Period) -> List<(Span, Digest)> {
+  claim never panics
+  claim every file in result { @get(audience, file.0) == file.1 }
+  claim result.map(file => file.0) == cover.fewest_spans(@recorded_hours(audience), period)
+
   cover.fewest_spans(@recorded_hours(audience), period).map(span => {
     (span, @get(audience, span) else panic("an hour is always saved with its day and week"))
   })
@@ -48,15 +140,38 @@ pub fn Catalog.cover(self, audience: Audience, period: Period) -> List<(Span, Di
 
 // Entries are sorted, so that the bytes don't depend on the order of the imports.
 pub fn Catalog.encode(self) -> List<u8> {
-  var ordered = Catalog.new(@capacity)
-  for audience in @files.keys().sorted_by(audience => audience.label()) {
-    entries = @files[audience].map((span, digest) => (span, digest))
-    ordered.files[audience] =
-      Map.of_pairs(entries.sorted_by(((span, _)) => (span.start, span.end())))
+  body = bytes.encode(@sorted())
+  concat([sha256.sha256(body), body])
+}
+
+fn Catalog.sorted(self) -> Catalog {
+  claim result.capacity == @capacity
+  claim every slot: Slot { result.get(slot.0, slot.1) == @get(slot.0, slot.1) }
+
+  var files = Map<Audience, Map<Span, Digest>>()
+  audiences = @files.keys().sorted_by(audience => audience.label())
+  for at, audience in audiences {
+    invariant every done in audiences[..at] { files.has(done) }
+    invariant every done, spans in files {
+      @files.get(done) is some(had) and has_same_files(spans, had)
+    }
+
+    files[audience] = sorted_by_time(@files[audience])
   }
 
-  body = bytes.encode(ordered)
-  concat([sha256.sha256(body), body])
+  Catalog { capacity: @capacity, files }
+}
+
+spec fn has_same_files(one: Map<Span, Digest>, other: Map<Span, Digest>) -> Bool {
+  every span: Span { one.get(span) == other.get(span) }
+}
+
+fn sorted_by_time(spans: Map<Span, Digest>) -> Map<Span, Digest> {
+  claim has_same_files(result, spans)
+
+  Map.of_pairs(
+    spans.map((span, digest) => (span, digest)).sorted_by(((span, _)) => (span.start, span.end()))
+  )
 }
 
 pub fn Catalog.decode(contents: [u8]) -> Catalog? {

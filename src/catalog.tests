@@ -1,10 +1,8 @@
 fn catalog_of(entries: [(Audience, Hour)]) -> Catalog {
   var catalog = Catalog.new(8)
   for (audience, hour) in entries {
-    for level in calendar.Level.all {
-      span = Span.around(hour, level)
-      catalog.put(audience, span, sha256.sha256(span.label()))
-    }
+    spans = calendar.Level.all.map(level => Span.around(hour, level))
+    catalog.put_all(Map.of(spans, span => ((audience, span), sha256.sha256(span.label()))))
   }
 
   catalog
@@ -35,4 +33,24 @@ test "a catalog that's cut short or has a changed byte is refused" {
     expect Catalog.decode(changed) is none
     expect Catalog.decode(contents[..at]) is none
   }
+}
+
+// This is saved as a Catalog is, but nothing stops it from lacking an entry.
+data UncheckedCatalog { capacity: Capacity, files: Map<Audience, Map<Span, Digest>> }
+
+UncheckedCatalog is Bytes
+
+fn read_with_only(levels: [calendar.Level]) -> Catalog? {
+  spans = Map.of(levels, level => (Span.around(30, level), sha256.sha256("")))
+  files = Map.of_pairs([(Audience.station, spans)])
+  body = bytes.encode(UncheckedCatalog { capacity: 8, files })
+  Catalog.decode(concat([sha256.sha256(body), body]))
+}
+
+test "a catalog that lacks an hour, its day or its week is refused, despite its checksum" {
+  expect read_with_only([:hour, :day, :week]) is not none
+  expect read_with_only([:hour, :day]) is none
+  expect read_with_only([:hour, :week]) is none
+  expect read_with_only([:day, :week]) is none
+  expect read_with_only([]) is none
 }

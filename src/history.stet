@@ -95,3 +95,18 @@ pub proof fn an_untouched_slot_stays_right(
 proof fn listeners_of_both(first: [Listen], second: [Listen], slot: Slot) {
   claim listeners_in(first + second, slot) == listeners_in(first, slot) + listeners_in(second, slot)
 }
+
+pub proof fn a_slot_is_kept_if_heard(
+  kept: Sketch?,
+  slot: Slot,
+  past: [Listen],
+  capacity: Capacity,
+) {
+  require is_right_for(kept, slot, past, capacity)
+  claim (kept is not none) == any listen in past {
+    is_counted(listen.show, listen.hour, slot.0, slot.1.period())
+  }
+
+  heard = listeners_in(past, slot)
+  if heard.first() is some(hash) { prove heard.has(hash) }
+}

@@ -2,11 +2,13 @@
 // by its digest, so it never changes, and equal sketches share one. An import saves new files
 // beside the old ones, and takes effect all at once when it replaces the catalog.
 import codec
-import file_changes
+import file_changes { SaveBatch, SaveOptions }
 import io
 import sha256
 import ./batch { Batch }
 import ./catalog { Catalog, Digest }
+import ./calendar { Span }
+import ./history { Listen, Slot, is_counted }
 import ./sketch { Capacity, Sketch }
 
 pub type StoreError = no_store | exists | damaged(files: List<Text>)
@@ -97,36 +99,61 @@ pub fn import_batch<E>(folder: Path, fill: fn(edit Batch) fails E) -> Imported {
 fn Store.save_merged(edit self, take incoming: Batch) -> Int {
   require incoming.capacity == @catalog.capacity
 
-  capacity = @catalog.capacity
-  incoming_history = incoming.added
+  added = incoming.added
   weeks = incoming.seal()
-  sketches = io.Folder.open_to_edit("{@folder}/sketches")
+  var new_files = NewFiles { folder: io.Folder.open_to_edit("{@folder}/sketches") }
   file_changes.save_many(saves => {
-    var changed = 0, written = Set<Digest>()
     for _, hours in weeks {
-      for (audience, span), added in batch.roll_up(hours, capacity, incoming_history) {
-        before = @catalog.get(audience, span)
-        stored = if before is some(digest) { @load(digest) } else { Sketch.empty() }
-        contents = sketch.merge(stored, added, capacity).encode()
-        after = sha256.sha256(contents)
-        if before == after { continue }
-        if not written.has(after) {
-          saves.stage(
-            sketches,
-            codec.hex(after),
-            file_changes.SaveOptions { mode: 0o666 },
-            add => add(contents),
-          )
-          written.add(after)
-        }
+      sketches = batch.roll_up(hours, @catalog.capacity, added)
+      entries = @merged_entries(sketches, edit new_files, edit saves)
+      proof a_roll_up_is_whole(sketches, entries, batch.made_in(hours, added), @catalog.capacity)
+      @catalog.put_all(entries)
+    }
+  })
 
-        @catalog.put(audience, span, after)
-        changed += 1
-      }
+  new_files.changed_sketches
+}
+
+// Merges each sketch with the one that its slot has now, and returns the files of the results.
+fn Store.merged_entries(
+  self,
+  sketches: Map<Slot, Sketch>,
+  edit new_files: NewFiles,
+  edit saves: SaveBatch,
+) -> Map<Slot, Digest> {
+  claim if succeeds {
+    every slot: Slot { result.has(slot) == sketches.has(slot) }
+  }
+
+  var entries = Map<Slot, Digest>()
+  for slot, added in sketches {
+    invariant every other: Slot {
+      entries.has(other) == (sketches.has(other) and not _rest.has(other))
     }
 
-    changed
-  })
+    current = @catalog.get(slot.0, slot.1)
+    stored = if current is some(digest) { @load(digest) } else { Sketch.empty() }
+    entries[slot] =
+      new_files.save(sketch.merge(stored, added, @catalog.capacity), current, edit saves)
+  }
+
+  entries
+}
+
+type NewFiles { folder: io.Folder, written: Set<Digest> = Set(), changed_sketches: Int = 0 }
+
+// Returns the file that holds the sketch. It's only written if it isn't the `current` one.
+fn NewFiles.save(edit self, merged: Sketch, current: Digest?, edit saves: SaveBatch) -> Digest {
+  contents = merged.encode()
+  digest = sha256.sha256(contents)
+  if current == digest { return digest }
+  @changed_sketches += 1
+  if not @written.has(digest) {
+    saves.stage(@folder, codec.hex(digest), SaveOptions { mode: 0o666 }, add => add(contents))
+    @written.add(digest)
+  }
+
+  digest
 }
 
 // The catalog is saved even if it's unchanged. An import that was killed may have put it there
@@ -145,3 +172,31 @@ fn Store.commit(self) {
 }
 
 fn is_sketch_name(name: Str) -> Bool { name.size == 64 and codec.from_hex(name) is not none }
+
+proof fn a_roll_up_is_whole(
+  sketches: Map<Slot, Sketch>,
+  entries: Map<Slot, Digest>,
+  past: [Listen],
+  capacity: Capacity,
+) {
+  require batch.is_roll_up(sketches, past, capacity)
+  require every slot: Slot { entries.has(slot) == sketches.has(slot) }
+  claim catalog.is_whole(entries)
+
+  prove every slot: Slot {
+    entries.has(slot) == any listen in past {
+      is_counted(listen.show, listen.hour, slot.0, slot.1.period())
+    }
+  } by {
+    history.a_slot_is_kept_if_heard(sketches.get(slot), slot, past, capacity)
+  }
+
+  prove every slot, _ in entries { catalog.is_supported(slot, entries) } by {
+    if past.first_where(listen => is_counted(listen.show, listen.hour, slot.0, slot.1.period()))
+        is some(listen) {
+      prove entries.has((slot.0, Span.around(listen.hour, :hour)))
+      prove entries.has((slot.0, Span.around(listen.hour, :day)))
+      prove entries.has((slot.0, Span.around(listen.hour, :week)))
+    }
+  }
+}
