@@ -85,12 +85,7 @@ fn OpenHour.merged_with_pending(self, capacity: Capacity, heard: ProofOnly<List<
 
 // Returns the sealed hours of each week, so that a caller can work on one week at a time.
 pub fn Batch.seal(take self) -> Map<Span, List<SealedHour>> {
-  // Each sealed hour is the sketch of its connections, and no connection's hour is left out.
-  claim every _, hours in result {
-    every sealed in hours { sealed.is_hour_of(old @added, old @capacity) }
-  }
-
-  claim every listen in old @added { has_in_week(result, listen.show, listen.hour) }
+  claim is_sealed(result, old @added, old @capacity)
 
   Batch { capacity, hours: open_hours, added, .. } = take self
   var weeks = Map<Span, List<SealedHour>>()
@@ -98,6 +93,9 @@ pub fn Batch.seal(take self) -> Map<Span, List<SealedHour>> {
   spec keys = entries.map(entry => entry.0)
   for at, ((show, hour), open) in take entries {
     invariant every key in keys[..at] { has_in_week(weeks, key.0, key.1) }
+    invariant every _, hours in weeks {
+      every sealed in hours { sealed.is_hour_of(added, capacity) }
+    }
 
     merged = open.merged_with_pending(capacity, proof_only(heard_in(added, show, hour)))
     weeks.get_or_insert(Span.around(hour, :week), [])
@@ -107,11 +105,18 @@ pub fn Batch.seal(take self) -> Map<Span, List<SealedHour>> {
   weeks
 }
 
-pub spec fn has_hour(hours: [SealedHour], show: Text, hour: Hour) -> Bool {
+// Whether each sealed hour is the sketch of its connections, and no connection's hour is left out.
+pub spec fn is_sealed(weeks: Map<Span, List<SealedHour>>, added: [Listen], capacity: Int) -> Bool {
+  (every _, hours in weeks {
+    every sealed in hours { sealed.is_hour_of(added, capacity) }
+  }) and every listen in added { has_in_week(weeks, listen.show, listen.hour) }
+}
+
+spec fn has_hour(hours: [SealedHour], show: Text, hour: Hour) -> Bool {
   any sealed in hours { sealed.show == show and sealed.hour == hour }
 }
 
-pub spec fn has_in_week(weeks: Map<Span, List<SealedHour>>, show: Text, hour: Hour) -> Bool {
+spec fn has_in_week(weeks: Map<Span, List<SealedHour>>, show: Text, hour: Hour) -> Bool {
   weeks.get(Span.around(hour, :week)) is some(hours) and has_hour(hours, show, hour)
 }
 
@@ -121,6 +126,11 @@ spec fn SealedHour.connections(self, added: [Listen]) -> [Listen] {
 
 // The connections that were made in these hours.
 pub spec fn made_in(hours: [SealedHour], added: [Listen]) -> [Listen] {
+  claim every listen in result { added.has(listen) }
+  claim every listen in added {
+    if has_hour(hours, listen.show, listen.hour) { result.has(listen) }
+  }
+
   hours.flat_map(sealed => sealed.connections(added))
 }
 
@@ -214,9 +224,6 @@ proof fn an_hour_is_right_for_its_slots(
     capacity,
   )
 
-  heard = heard_in(added, sealed.show, sealed.hour)
   found = history.listeners_in(sealed.connections(added), slot)
-  prove every hash: Hash { found.has(hash) == (counts and heard.has(hash)) }
-  prove heard.has(heard[0])
   if found.first() is some(hash) { prove found.has(hash) }
 }

@@ -6,6 +6,7 @@ import ./cover
 import ./history { Slot }
 import ./query { Audience }
 import ./sketch { Capacity }
+import ./truth { Facts }
 
 const digest_size = 32
 
@@ -38,6 +39,11 @@ pub fn Catalog.new(capacity: Capacity) -> Catalog { Catalog { capacity, files: M
 
 pub fn Catalog.get(self, audience: Audience, span: Span) -> Digest? {
   (try @files.get(audience)).get(span)
+}
+
+// Whether every hour, day and week, of every show and of the station, has the file that it should.
+pub spec fn Catalog.is_true_to(self, facts: Facts) -> Bool {
+  every slot: Slot { facts.agree_with(slot, @get(slot.0, slot.1), @capacity) }
 }
 
 // Whether each hour comes with its day and week, and each audience with an hour.

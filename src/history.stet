@@ -74,8 +74,6 @@ pub proof fn merging_keeps_a_slot_right(
   first = listeners_in(before, slot)
   second = listeners_in(fresh, slot)
   both = listeners_in(before + fresh, slot)
-  listeners_of_both(before, fresh, slot)
-  prove both.has(second[0])
   sketch.merging_sketches_the_union(stored, added, first, second, both, capacity)
 }
 
@@ -88,12 +86,6 @@ pub proof fn an_untouched_slot_stays_right(
 ) {
   require is_right_for(kept, slot, before, capacity), is_right_for(none, slot, fresh, capacity)
   claim is_right_for(kept, slot, before + fresh, capacity)
-
-  listeners_of_both(before, fresh, slot)
-}
-
-proof fn listeners_of_both(first: [Listen], second: [Listen], slot: Slot) {
-  claim listeners_in(first + second, slot) == listeners_in(first, slot) + listeners_in(second, slot)
 }
 
 pub proof fn a_slot_is_kept_if_heard(
@@ -106,7 +98,34 @@ pub proof fn a_slot_is_kept_if_heard(
   claim (kept is not none) == any listen in past {
     is_counted(listen.show, listen.hour, slot.0, slot.1.period())
   }
+}
 
-  heard = listeners_in(past, slot)
-  if heard.first() is some(hash) { prove heard.has(hash) }
+pub spec fn has_same_connections(one: [Listen], other: [Listen]) -> Bool {
+  (every listen in one { other.has(listen) }) and (every listen in other { one.has(listen) })
+}
+
+pub proof fn order_and_repeats_are_ignored(
+  kept: Sketch?,
+  slot: Slot,
+  one: [Listen],
+  other: [Listen],
+  capacity: Capacity,
+) {
+  require has_same_connections(one, other), is_right_for(kept, slot, one, capacity)
+  claim is_right_for(kept, slot, other, capacity)
+}
+
+pub proof fn only_one_sketch_is_right(
+  one: Sketch?,
+  other: Sketch?,
+  slot: Slot,
+  past: [Listen],
+  capacity: Capacity,
+) {
+  require is_right_for(one, slot, past, capacity), is_right_for(other, slot, past, capacity)
+  claim one == other
+
+  if one is some(first) and other is some(second) {
+    sketch.a_set_has_one_sketch(first, second, listeners_in(past, slot), capacity)
+  }
 }

@@ -82,7 +82,6 @@ pub fn combine(operation: Operation, left: Sketch, right: Sketch) -> Sketch {
   var hashes = List<Hash>(), left_at = 0, right_at = 0
   spec var done = 0
   loop {
-    invariant done <= cutoff
     invariant every i in 0..left.hashes.size { (i < left_at) == (left.hashes[i] < done) }
     invariant every i in 0..right.hashes.size { (i < right_at) == (right.hashes[i] < done) }
 
@@ -175,7 +174,12 @@ pub proof fn merging_sketches_the_union(
   pigeonhole(lower.hashes, hash => hash, union.hashes)
 }
 
-proof fn a_set_has_one_sketch(one: Sketch, other: Sketch, listeners: [Hash], capacity: Capacity) {
+pub proof fn a_set_has_one_sketch(
+  one: Sketch,
+  other: Sketch,
+  listeners: [Hash],
+  capacity: Capacity,
+) {
   require one.is_sketch_of(listeners, capacity), other.is_sketch_of(listeners, capacity)
   claim one == other
 

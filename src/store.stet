@@ -5,15 +5,30 @@ import codec
 import file_changes { SaveBatch, SaveOptions }
 import io
 import sha256
-import ./batch { Batch }
-import ./catalog { Catalog, Digest }
+import ./batch { Batch, SealedHour }
 import ./calendar { Span }
-import ./history { Listen, Slot, is_counted }
+import ./catalog { Catalog, Digest }
+import ./history { Listen, Slot }
 import ./sketch { Capacity, Sketch }
+import ./truth { Facts }
 
 pub type StoreError = no_store | exists | damaged(files: List<Text>)
 
 pub type Store { folder: Path, pub readonly catalog: Catalog }
+
+// The claims suppose that a digest names one sketch: each file that's read or written is as the
+// facts have it.
+pub spec fn files_match(facts: Facts) -> Bool {
+  (every Store.load(_, digest) returned loaded { facts.files.get(digest) == loaded })
+    and (every NewFiles.save(_, saved, _, _) returned digest { facts.files.get(digest) == saved })
+}
+
+// Whether a catalog that was true to its history is now true to that and to these connections.
+spec fn has_imported(before: Catalog, after: Catalog, added: [Listen]) -> Bool {
+  after.capacity == before.capacity and every facts: Facts {
+    if files_match(facts) and before.is_true_to(facts) { after.is_true_to(facts.plus(added)) }
+  }
+}
 
 pub fn create(folder: Path, capacity: Capacity) {
   io.make_folders(folder)
@@ -98,20 +113,72 @@ pub fn import_batch<E>(folder: Path, fill: fn(edit Batch) fails E) -> Imported {
 // catalog, but only in memory.
 fn Store.save_merged(edit self, take incoming: Batch) -> Int {
   require incoming.capacity == @catalog.capacity
+  claim if succeeds { has_imported(old @catalog, @catalog, old incoming.added) }
 
   added = incoming.added
   weeks = incoming.seal()
   var new_files = NewFiles { folder: io.Folder.open_to_edit("{@folder}/sketches") }
-  file_changes.save_many(saves => {
-    for _, hours in weeks {
-      sketches = batch.roll_up(hours, @catalog.capacity, added)
-      entries = @merged_entries(sketches, edit new_files, edit saves)
-      proof a_roll_up_is_whole(sketches, entries, batch.made_in(hours, added), @catalog.capacity)
-      @catalog.put_all(entries)
-    }
-  })
-
+  file_changes.save_many(saves => @save_weeks(weeks, edit new_files, edit saves, added))
   new_files.changed_sketches
+}
+
+fn Store.save_weeks(
+  edit self,
+  weeks: Map<Span, List<SealedHour>>,
+  edit new_files: NewFiles,
+  edit saves: SaveBatch,
+  added: ProofOnly<List<Listen>>,
+) {
+  proved require batch.is_sealed(weeks, added, @catalog.capacity)
+  claim if succeeds { has_imported(old @catalog, @catalog, added) }
+
+  spec var done: List<Listen> = []
+  for _, hours in weeks {
+    invariant has_imported(old @catalog, @catalog, done)
+    invariant every listen in done { added.has(listen) }
+    invariant every listen in added {
+      done.has(listen) or _rest.has(Span.around(listen.hour, :week))
+    }
+
+    @save_week(hours, edit new_files, edit saves, added)
+    spec done = done + batch.made_in(hours, added)
+  }
+
+  prove every facts: Facts {
+    if @catalog.is_true_to(facts.plus(done)) { @catalog.is_true_to(facts.plus(added)) }
+  } by {
+    truth.order_and_repeats_are_ignored(@catalog, facts.plus(done), facts.plus(added))
+  }
+}
+
+fn Store.save_week(
+  edit self,
+  hours: [SealedHour],
+  edit new_files: NewFiles,
+  edit saves: SaveBatch,
+  added: ProofOnly<List<Listen>>,
+) {
+  proved require every sealed in hours { sealed.is_hour_of(added, @catalog.capacity) }
+  claim if succeeds {
+    has_imported(old @catalog, @catalog, batch.made_in(hours, added))
+  }
+
+  capacity = @catalog.capacity
+  spec fresh = batch.made_in(hours, added)
+  sketches = batch.roll_up(hours, capacity, added)
+  entries = @merged_entries(sketches, edit new_files, edit saves, proof_only(fresh))
+  proof truth.a_roll_up_is_whole(sketches, entries, fresh, capacity)
+  spec before = @catalog
+  @catalog.put_all(entries)
+  prove every facts: Facts {
+    if files_match(facts) and before.is_true_to(facts) { @catalog.is_true_to(facts.plus(fresh)) }
+  } by {
+    prove every slot: Slot {
+      facts.plus(fresh).agree_with(slot, @catalog.get(slot.0, slot.1), capacity)
+    } by {
+      truth.an_untouched_slot_agrees(before, facts, slot, fresh)
+    }
+  }
 }
 
 // Merges each sketch with the one that its slot has now, and returns the files of the results.
@@ -120,7 +187,17 @@ fn Store.merged_entries(
   sketches: Map<Slot, Sketch>,
   edit new_files: NewFiles,
   edit saves: SaveBatch,
+  fresh: ProofOnly<List<Listen>>,
 ) -> Map<Slot, Digest> {
+  proved require batch.is_roll_up(sketches, fresh, @catalog.capacity)
+  claim every facts: Facts {
+    if succeeds and files_match(facts) and @catalog.is_true_to(facts) {
+      every slot, digest in result {
+        facts.plus(fresh).agree_with(slot, digest, @catalog.capacity)
+      }
+    }
+  }
+
   claim if succeeds {
     every slot: Slot { result.has(slot) == sketches.has(slot) }
   }
@@ -131,10 +208,26 @@ fn Store.merged_entries(
       entries.has(other) == (sketches.has(other) and not _rest.has(other))
     }
 
+    invariant every facts: Facts {
+      if files_match(facts) and @catalog.is_true_to(facts) {
+        every done, digest in entries {
+          facts.plus(fresh).agree_with(done, digest, @catalog.capacity)
+        }
+      }
+    }
+
     current = @catalog.get(slot.0, slot.1)
     stored = if current is some(digest) { @load(digest) } else { Sketch.empty() }
-    entries[slot] =
-      new_files.save(sketch.merge(stored, added, @catalog.capacity), current, edit saves)
+    merged = sketch.merge(stored, added, @catalog.capacity)
+    prove every facts: Facts {
+      if files_match(facts) and @catalog.is_true_to(facts) {
+        history.is_right_for(merged, slot, facts.past + fresh, @catalog.capacity)
+      }
+    } by {
+      truth.a_merged_slot_is_right(@catalog, facts, slot, added, fresh)
+    }
+
+    entries[slot] = new_files.save(merged, current, edit saves)
   }
 
   entries
@@ -172,31 +265,3 @@ fn Store.commit(self) {
 }
 
 fn is_sketch_name(name: Str) -> Bool { name.size == 64 and codec.from_hex(name) is not none }
-
-proof fn a_roll_up_is_whole(
-  sketches: Map<Slot, Sketch>,
-  entries: Map<Slot, Digest>,
-  past: [Listen],
-  capacity: Capacity,
-) {
-  require batch.is_roll_up(sketches, past, capacity)
-  require every slot: Slot { entries.has(slot) == sketches.has(slot) }
-  claim catalog.is_whole(entries)
-
-  prove every slot: Slot {
-    entries.has(slot) == any listen in past {
-      is_counted(listen.show, listen.hour, slot.0, slot.1.period())
-    }
-  } by {
-    history.a_slot_is_kept_if_heard(sketches.get(slot), slot, past, capacity)
-  }
-
-  prove every slot, _ in entries { catalog.is_supported(slot, entries) } by {
-    if past.first_where(listen => is_counted(listen.show, listen.hour, slot.0, slot.1.period()))
-        is some(listen) {
-      prove entries.has((slot.0, Span.around(listen.hour, :hour)))
-      prove entries.has((slot.0, Span.around(listen.hour, :day)))
-      prove entries.has((slot.0, Span.around(listen.hour, :week)))
-    }
-  }
-}
