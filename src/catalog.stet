@@ -133,9 +133,24 @@ pub fn Catalog.recorded_hours(self, audience: Audience) -> List<Hour> {
   spans.keys().filter(span => span.level is :hour).map(span => span.start)
 }
 
+// Whether the files' spans hold every hour of the period that the audience has, and no other.
+pub spec fn Catalog.is_covered_by(
+  self,
+  files: [(Span, Digest)],
+  audience: Audience,
+  period: Period,
+) -> Bool {
+  every hour: Hour {
+    if @get(audience, Span.around(hour, :hour)) is not none {
+      period.contains(hour) == any file in files { file.0.contains(hour) }
+    }
+  }
+}
+
 // Returns the fewest files that hold just this audience's hours in the period.
 pub fn Catalog.cover(self, audience: Audience, period: Period) -> List<(Span, Digest)> {
   claim never panics
+  claim @is_covered_by(result, audience, period)
   claim every file in result { @get(audience, file.0) == file.1 }
   claim result.map(file => file.0) == cover.fewest_spans(@recorded_hours(audience), period)
 

@@ -4,7 +4,7 @@ import unicode
 import ./calendar { Period, Span }
 import ./catalog { Catalog }
 import ./estimate
-import ./query { Query }
+import ./query { Audience, Query }
 import ./store { Store }
 
 pub data UnknownShow { label: Text }
@@ -18,16 +18,20 @@ pub fn answer(opened: Store, asked: Query, period: Period, explain: Bool) -> Tex
       fail UnknownShow { label: audience.label() }
     }
 
-    files = opened.catalog.cover(audience, period)
-    for (span, digest) in files {
-      sources.push([audience.label(), span.label(), codec.hex(digest[..6])])
+    if explain {
+      sources.extend(list_sources(opened.catalog, audience, period))
     }
 
-    opened.merged(files.map(((_, digest)) => digest))
+    opened.merged(audience, period)
   })
 
   count = estimate.count(listeners).report()
   if explain { count + unicode.format_table(sources, []) } else { count }
+}
+
+fn list_sources(saved: Catalog, audience: Audience, period: Period) -> List<List<Text>> {
+  saved.cover(audience, period)
+    .map(((span, digest)) => [audience.label(), span.label(), codec.hex(digest[..6])])
 }
 
 pub fn list_shows(saved: Catalog) -> Text {

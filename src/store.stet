@@ -6,9 +6,10 @@ import file_changes { SaveBatch, SaveOptions }
 import io
 import sha256
 import ./batch { Batch, SealedHour }
-import ./calendar { Span }
+import ./calendar { Period, Span }
 import ./catalog { Catalog, Digest }
 import ./history { Listen, Slot }
+import ./query { Audience }
 import ./sketch { Capacity, Sketch }
 import ./truth { Facts }
 
@@ -73,11 +74,54 @@ fn Store.load(self, digest: Digest) -> Sketch {
   Sketch.decode(contents) else fail damaged
 }
 
-// Merges the sketches in these files, reading each file once.
-pub fn Store.merged(self, files: [Digest]) -> Sketch {
+// Returns the sketch of an audience during a period, reading each file of its cover once.
+pub fn Store.merged(self, audience: Audience, period: Period) -> Sketch {
+  claim every facts: Facts {
+    if succeeds and files_match(facts) and @catalog.is_true_to(facts) {
+      result.is_sketch_of(history.listeners(facts.past, audience, period), @catalog.capacity)
+    }
+  }
+
+  claim before Store.load(_, digest) {
+    any file in @catalog.cover(audience, period) { file.1 == digest }
+  }
+
+  claim Store.load.calls.size <= @catalog.cover(audience, period).size
+
+  files = @catalog.cover(audience, period)
+  digests = Set.of(files.map(file => file.1)).keys()
   var merged = Sketch.empty()
-  for digest in Set.of(files) {
-    merged = sketch.merge(merged, @load(digest), @catalog.capacity)
+  for at, digest in digests {
+    invariant every facts: Facts {
+      if files_match(facts) and @catalog.is_true_to(facts) {
+        merged.is_sketch_of(
+          facts.listeners_behind(audience, files, digests[..at]),
+          @catalog.capacity,
+        )
+      }
+    }
+
+    loaded = @load(digest)
+    spec so_far = merged
+    merged = sketch.merge(merged, loaded, @catalog.capacity)
+    prove every facts: Facts {
+      if files_match(facts) and @catalog.is_true_to(facts) {
+        merged.is_sketch_of(
+          facts.listeners_behind(audience, files, digests[..at + 1]),
+          @catalog.capacity,
+        )
+      }
+    } by {
+      truth.merging_adds_a_file(@catalog, facts, audience, files, digests, at, so_far, loaded)
+    }
+  }
+
+  prove every facts: Facts {
+    if files_match(facts) and @catalog.is_true_to(facts) {
+      merged.is_sketch_of(history.listeners(facts.past, audience, period), @catalog.capacity)
+    }
+  } by {
+    truth.a_cover_has_the_periods_listeners(@catalog, facts, audience, period, files, digests)
   }
 
   merged

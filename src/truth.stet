@@ -1,9 +1,10 @@
 // What it means for a store to be true to the connections that were imported. Only proofs use this.
 import ./batch
-import ./calendar { Span }
+import ./calendar { Hour, Period, Span }
 import ./catalog { Catalog, Digest }
 import ./history { Listen, Slot, is_counted }
-import ./sketch { Capacity, Sketch }
+import ./query { Audience }
+import ./sketch { Capacity, Hash, Sketch }
 
 // What no catalog can tell by itself: every connection that was imported, and what each file holds.
 pub spec data Facts { past: List<Listen>, files: SpecMap<Digest, Sketch> }
@@ -133,5 +134,93 @@ pub proof fn a_roll_up_is_whole(
         is some(listen) {
       prove entries.has((slot.0, Span.around(listen.hour, :hour)))
     }
+  }
+}
+
+// The listeners of the spans whose files are among `digests`.
+pub spec fn Facts.listeners_behind(
+  self,
+  audience: Audience,
+  files: [(Span, Digest)],
+  digests: [Digest],
+) -> [Hash] {
+  opaque
+
+  claim every hash: Hash {
+    result.has(hash) == any file in files {
+      digests.has(file.1) and history.listeners_in(@past, (audience, file.0)).has(hash)
+    }
+  }
+
+  files
+    .filter(file => digests.has(file.1))
+    .flat_map(file => history.listeners_in(@past, (audience, file.0)))
+}
+
+pub proof fn merging_adds_a_file(
+  saved: Catalog,
+  facts: Facts,
+  audience: Audience,
+  files: [(Span, Digest)],
+  digests: [Digest],
+  at: Size,
+  merged: Sketch,
+  loaded: Sketch,
+) {
+  require saved.is_true_to(facts), every file in files { saved.get(audience, file.0) == file.1 }
+  require at < digests.size,
+    facts.files.get(digests[at]) == loaded,
+    any file in files { file.1 == digests[at] }
+
+  spec before = facts.listeners_behind(audience, files, digests[..at])
+  spec after = facts.listeners_behind(audience, files, digests[..at + 1])
+
+  require merged.is_sketch_of(before, saved.capacity)
+
+  claim sketch.merge(merged, loaded, saved.capacity).is_sketch_of(after, saved.capacity)
+
+  // Spans with different listeners share a file if they differ only in what was discarded.
+  fresh = facts.listeners_behind(audience, files, [digests[at]])
+  prove every file in files {
+    if file.1 == digests[at] {
+      loaded.is_sketch_of(history.listeners_in(facts.past, (audience, file.0)), saved.capacity)
+    }
+  } by {
+    prove facts.agree_with((audience, file.0), file.1, saved.capacity)
+  }
+
+  prove loaded.is_sketch_of(fresh, saved.capacity)
+  sketch.merging_sketches_the_union(merged, loaded, before, fresh, after, saved.capacity)
+}
+
+pub proof fn a_cover_has_the_periods_listeners(
+  saved: Catalog,
+  facts: Facts,
+  audience: Audience,
+  period: Period,
+  files: [(Span, Digest)],
+  digests: [Digest],
+) {
+  require saved.is_true_to(facts),
+    saved.is_covered_by(files, audience, period),
+    every file in files { digests.has(file.1) }
+  claim every hash: Hash {
+    facts.listeners_behind(audience, files, digests).has(hash)
+      == history.listeners(facts.past, audience, period).has(hash)
+  }
+
+  prove every listen in facts.past {
+    is_counted(listen.show, listen.hour, audience, period) == any file in files {
+      is_counted(listen.show, listen.hour, audience, file.0.period())
+    }
+  } by {
+    slot = (audience, Span.around(listen.hour, :hour))
+    prove facts.agree_with(slot, saved.get(slot.0, slot.1), saved.capacity)
+    history.a_slot_is_kept_if_heard(
+      facts.sketch_in(saved.get(slot.0, slot.1)),
+      slot,
+      facts.past,
+      saved.capacity,
+    )
   }
 }
