@@ -130,6 +130,13 @@ test "a query needs no files but those of its cover" with scenarios {
   })
 }
 
+test "an audience that's named twice is read once" with scenarios {
+  with_monday(() => {
+    expect output_of("count 'jazz and (news or jazz)' --explain").lines()[1..]
+      == output_of("count jazz and news --explain").lines()[1..]
+  })
+}
+
 test "a mistaken query is refused, and not answered with zero" with scenarios {
   with_monday(() => {
     expect run_command("count jazz and nwes") == refusal(2, "no log has named the show nwes")

@@ -1,6 +1,9 @@
 // Questions about audiences, such as `(jazz or "Blues Hour") except news`.
 import scan
-import ./sketch { Operation, Sketch }
+import ./calendar { Period }
+import ./history { Listen }
+import ./sketch { Hash, Operation, Sketch }
+import ./truth { Facts }
 
 // Whose listeners a sketch counts. The whole station has sketches of its own, so that counting
 // everyone takes no more files than counting one show.
@@ -19,13 +22,124 @@ table operation_named(word: Str) -> Operation? {
   else     => none
 }
 
-pub fn Query.evaluate<E>(self, sketch_of: fn(Audience) -> Sketch fails E) -> Sketch {
+// What a query means: whether it asks for this listener, given all the connections.
+pub spec fn Query.selects(self, listener: Hash, past: [Listen], period: Period) -> Bool {
   match self {
-    :audience(audience) => sketch_of(audience)
+    :audience(audience) => history.listeners(past, audience, period).has(listener)
     :combined(operation, first, rest) => {
-      var combined = first.evaluate(sketch_of)
-      for operand in rest {
-        combined = sketch.combine(operation, combined, operand.evaluate(sketch_of))
+      matching = rest.count(operand => operand.selects(listener, past, period))
+      chain_selects(operation, first.selects(listener, past, period), matching, rest.size)
+    }
+  }
+}
+
+// The listener is in `matching` of the `others`, which are the operands after the first.
+spec fn chain_selects(operation: Operation, in_first: Bool, matching: Int, others: Int) -> Bool {
+  match operation {
+    :union => in_first or matching > 0
+    :intersection => in_first and matching == others
+    :difference => in_first and matching == 0
+  }
+}
+
+pub spec fn Query.names(self, audience: Audience) -> Bool {
+  match self {
+    :audience(named) => named == audience
+    :combined(_, first, rest) => first.names(audience)
+      or any operand in rest { operand.names(audience) }
+  }
+}
+
+// Returns the audiences in the order that they're first named.
+pub fn Query.audiences(self) -> Set<Audience> {
+  claim every audience: Audience { result.has(audience) == @names(audience) }
+
+  match self {
+    :audience(audience) => Set.of([audience])
+    :combined(_, first, rest) => {
+      var named = first.audiences()
+      for at, operand in rest {
+        invariant every audience: Audience {
+          named.has(audience)
+            == (first.names(audience) or any done in rest[..at] { done.names(audience) })
+        }
+
+        named.add_all(operand.audiences())
+      }
+
+      named
+    }
+  }
+}
+
+// Whether each sketch holds just its audience's listeners, up to its cutoff.
+pub spec fn are_samples(sketches: Map<Audience, Sketch>, past: [Listen], period: Period) -> Bool {
+  every audience, sample in sketches {
+    every hash: Hash {
+      sample.hashes.has(hash)
+        == (hash < sample.cutoff and history.listeners(past, audience, period).has(hash))
+    }
+  }
+}
+
+// Whether the sketch holds just the listeners that the query asks for, up to its cutoff.
+pub spec fn Query.is_sampled_by(self, sample: Sketch, past: [Listen], period: Period) -> Bool {
+  every hash: Hash {
+    sample.hashes.has(hash) == (hash < sample.cutoff and @selects(hash, past, period))
+  }
+}
+
+pub fn Query.evaluate(self, sketches: Map<Audience, Sketch>) -> Sketch {
+  proved require every audience: Audience {
+    if @names(audience) { sketches.has(audience) }
+  }
+
+  claim every facts: Facts {
+    every period: Period {
+      if are_samples(sketches, facts.past, period) { @is_sampled_by(result, facts.past, period) }
+    }
+  }
+
+  // It's cut off at the first hash that any of its audiences discarded.
+  claim every audience, sample in sketches {
+    if @names(audience) { result.cutoff <= sample.cutoff }
+  }
+
+  claim any audience, sample in sketches { @names(audience) and result.cutoff == sample.cutoff }
+
+  match self {
+    :audience(audience) => sketches[audience]
+    :combined(operation, first, rest) => {
+      var combined = first.evaluate(sketches)
+      for at, operand in rest {
+        invariant every facts: Facts {
+          every period: Period {
+            if are_samples(sketches, facts.past, period) {
+              every hash: Hash {
+                combined.hashes.has(hash)
+                  == (hash < combined.cutoff
+                    and chain_selects(
+                      operation,
+                      first.selects(hash, facts.past, period),
+                      rest[..at].count(done => done.selects(hash, facts.past, period)),
+                      at,
+                    ))
+              }
+            }
+          }
+        }
+
+        invariant every audience, sample in sketches {
+          if first.names(audience) or any done in rest[..at] { done.names(audience) } {
+            combined.cutoff <= sample.cutoff
+          }
+        }
+
+        invariant any audience, sample in sketches {
+          @names(audience) and combined.cutoff == sample.cutoff
+        }
+
+        combined = sketch.combine(operation, combined, operand.evaluate(sketches))
       }
 
       combined

@@ -1,13 +1,11 @@
 fn answer(text: Str) -> List<sketch.Hash> {
-  combined = parse(text).evaluate(audience => match audience {
-    :station => Sketch.of([1, 2, 3, 4, 5], 9)
-    :show("jazz") => Sketch.of([1, 2, 3], 9)
-    :show("news") => Sketch.of([2, 3, 4], 9)
-    :show("Blues Hour") => Sketch.of([3, 5], 9)
-    :show(_) => panic("there's no such show")
-  })
-
-  combined.hashes
+  sketches = Map<Audience, Sketch>.of_pairs([
+    (:station, Sketch.of([1, 2, 3, 4, 5], 9)),
+    (:show("jazz"), Sketch.of([1, 2, 3], 9)),
+    (:show("news"), Sketch.of([2, 3, 4], 9)),
+    (:show("Blues Hour"), Sketch.of([3, 5], 9)),
+  ])
+  parse(text).evaluate(sketches).hashes
 }
 
 expect answer(" jazz ") == [1, 2, 3]

@@ -5,28 +5,32 @@ import ./calendar { Period, Span }
 import ./catalog { Catalog }
 import ./estimate
 import ./query { Audience, Query }
+import ./sketch
 import ./store { Store }
 
 pub data UnknownShow { label: Text }
 
 // With `explain`, the count is followed by a line for each sketch behind it.
 pub fn answer(opened: Store, asked: Query, period: Period, explain: Bool) -> Text {
-  var sources = List<List<Text>>()
-  listeners = asked.evaluate(audience => {
+  report = count(opened, asked, period).report()
+  if not explain { return report }
+  sources =
+    asked.audiences().keys().flat_map(audience => list_sources(opened.catalog, audience, period))
+  report + unicode.format_table(sources, [])
+}
+
+fn count(opened: Store, asked: Query, period: Period) -> estimate.Count {
+  var sketches = Map<Audience, sketch.Sketch>()
+  for audience in asked.audiences() {
     // A misspelled name mustn't pass for a show that nobody heard.
     if audience is :show(_) and not opened.catalog.files.has(audience) {
       fail UnknownShow { label: audience.label() }
     }
 
-    if explain {
-      sources.extend(list_sources(opened.catalog, audience, period))
-    }
+    sketches[audience] = opened.merged(audience, period)
+  }
 
-    opened.merged(audience, period)
-  })
-
-  count = estimate.count(listeners).report()
-  if explain { count + unicode.format_table(sources, []) } else { count }
+  estimate.count(asked.evaluate(sketches))
 }
 
 fn list_sources(saved: Catalog, audience: Audience, period: Period) -> List<List<Text>> {
