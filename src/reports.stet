@@ -3,10 +3,12 @@ import codec
 import unicode
 import ./calendar { Period, Span }
 import ./catalog { Catalog }
-import ./estimate
+import ./estimate { Count }
+import ./history { Listen }
 import ./query { Audience, Query }
-import ./sketch
+import ./sketch { Sketch }
 import ./store { Store }
+import ./truth { Facts }
 
 pub data UnknownShow { label: Text }
 
@@ -19,9 +21,28 @@ pub fn answer(opened: Store, asked: Query, period: Period, explain: Bool) -> Tex
   report + unicode.format_table(sources, [])
 }
 
-fn count(opened: Store, asked: Query, period: Period) -> estimate.Count {
-  var sketches = Map<Audience, sketch.Sketch>()
-  for audience in asked.audiences() {
+fn count(opened: Store, asked: Query, period: Period) -> Count {
+  claim every facts: Facts {
+    if succeeds and store.files_match(facts) and opened.catalog.is_true_to(facts) {
+      is_true_count(result, asked, facts.past, period)
+        and (result is :exact(_)) == all_fit(asked, facts.past, period, opened.catalog.capacity)
+    }
+  }
+
+  capacity = opened.catalog.capacity
+  audiences = asked.audiences()
+  var sketches = Map<Audience, Sketch>()
+  for audience in audiences {
+    invariant every other: Audience {
+      sketches.has(other) == (audiences.has(other) and not _rest.has(other))
+    }
+
+    invariant every facts: Facts {
+      if store.files_match(facts) and opened.catalog.is_true_to(facts) {
+        are_sketches(sketches, facts.past, period, capacity)
+      }
+    }
+
     // A misspelled name mustn't pass for a show that nobody heard.
     if audience is :show(_) and not opened.catalog.files.has(audience) {
       fail UnknownShow { label: audience.label() }
@@ -30,7 +51,58 @@ fn count(opened: Store, asked: Query, period: Period) -> estimate.Count {
     sketches[audience] = opened.merged(audience, period)
   }
 
-  estimate.count(asked.evaluate(sketches))
+  listeners = asked.evaluate(sketches)
+  prove every facts: Facts {
+    if are_sketches(sketches, facts.past, period, capacity) {
+      asked.is_sampled_by(listeners, facts.past, period)
+        and listeners.is_exact() == all_fit(asked, facts.past, period, capacity)
+    }
+  } by {
+    prove query.are_samples(sketches, facts.past, period)
+    prove every audience, sample in sketches {
+      sample.is_exact() == sketch.fits(history.listeners(facts.past, audience, period), capacity)
+    } by {
+      sketch.exact_just_when_all_fit(
+        sample,
+        history.listeners(facts.past, audience, period),
+        capacity,
+      )
+    }
+  }
+
+  estimate.count(listeners)
+}
+
+// An exact count is the number of different listeners that the query asks for. An estimate rests on
+// all of those who are below some cutoff, and on nobody else.
+spec fn is_true_count(counted: Count, asked: Query, past: [Listen], period: Period) -> Bool {
+  any sample: Sketch {
+    asked.is_sampled_by(sample, past, period) and match counted {
+      :exact(total) => sample.is_exact() and total == sample.hashes.size
+      :estimated(guess) => guess.hashes == sample.hashes.size and guess.hashes >= 100
+      :unreliable(guess) => guess.hashes == sample.hashes.size and guess.hashes < 100
+    }
+  }
+}
+
+// Whether no audience that the query names had more different listeners than a sketch keeps.
+spec fn all_fit(asked: Query, past: [Listen], period: Period, capacity: Int) -> Bool {
+  every audience: Audience {
+    if asked.names(audience) {
+      sketch.fits(history.listeners(past, audience, period), capacity)
+    }
+  }
+}
+
+spec fn are_sketches(
+  sketches: Map<Audience, Sketch>,
+  past: [Listen],
+  period: Period,
+  capacity: Int,
+) -> Bool {
+  every audience, sample in sketches {
+    sample.is_sketch_of(history.listeners(past, audience, period), capacity)
+  }
 }
 
 fn list_sources(saved: Catalog, audience: Audience, period: Period) -> List<List<Text>> {

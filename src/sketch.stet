@@ -38,6 +38,15 @@ pub spec fn Sketch.is_sketch_of(self, listeners: [Hash], capacity: Int) -> Bool 
     and (@cutoff == hash_space or (@hashes.size == capacity and listeners.has(@cutoff)))
 }
 
+// Whether there are no more different listeners than `capacity`.
+pub spec fn fits(listeners: [Hash], capacity: Int) -> Bool {
+  opaque
+
+  any different: List<Hash> {
+    different.size <= capacity and every hash in listeners { different.has(hash) }
+  }
+}
+
 pub fn Sketch.empty() -> Sketch { Sketch { hashes: [], cutoff: hash_space } }
 
 // Builds a sketch directly from hashes, which may repeat and come in any order.
@@ -185,4 +194,20 @@ pub proof fn a_set_has_one_sketch(
 
   if one.cutoff < other.cutoff { pigeonhole(one.hashes, hash => hash, other.hashes) }
   if other.cutoff < one.cutoff { pigeonhole(other.hashes, hash => hash, one.hashes) }
+}
+
+pub proof fn exact_just_when_all_fit(sample: Sketch, listeners: [Hash], capacity: Capacity) {
+  require sample.is_sketch_of(listeners, capacity)
+  claim sample.is_exact() == fits(listeners, capacity)
+
+  if sample.is_exact() {
+    prove every hash in listeners { sample.hashes.has(hash) }
+  } else {
+    prove every different: List<Hash> {
+      if every hash in listeners { different.has(hash) } { different.size > capacity }
+    } by {
+      prove different.has(sample.cutoff)
+      pigeonhole(sample.hashes, hash => hash, different)
+    }
+  }
 }
