@@ -118,6 +118,10 @@ spec fn lookup(files: Map<Audience, Map<Span, Digest>>, slot: Slot) -> Digest? {
 }
 
 pub fn Catalog.digests(self) -> Set<Digest> {
+  claim every slot: Slot {
+    if @get(slot.0, slot.1) is some(digest) { result.has(digest) }
+  }
+
   var digests = Set<Digest>()
   for _, spans in @files { digests.extend(spans.values()) }
   digests
@@ -159,10 +163,19 @@ pub fn Catalog.cover(self, audience: Audience, period: Period) -> List<(Span, Di
   })
 }
 
+// Whether the file starts with the checksum of the rest.
+spec fn is_checked(contents: [u8]) -> Bool {
+  contents.size >= digest_size and contents[..digest_size] == sha256.sha256(contents[digest_size..])
+}
+
 // Entries are sorted, so that the bytes don't depend on the order of the imports.
 pub fn Catalog.encode(self) -> List<u8> {
+  claim is_checked(result) and bytes.spells(result[digest_size..], @sorted())
+
   body = bytes.encode(@sorted())
-  concat([sha256.sha256(body), body])
+  contents = concat([sha256.sha256(body), body])
+  prove contents[digest_size..] == body
+  contents
 }
 
 fn Catalog.sorted(self) -> Catalog {
@@ -196,7 +209,33 @@ fn sorted_by_time(spans: Map<Span, Digest>) -> Map<Span, Digest> {
 }
 
 pub fn Catalog.decode(contents: [u8]) -> Catalog? {
+  claim if result is not none { is_checked(contents) }
+  claim if is_checked(contents) {
+    identical(result, bytes.try_decode<Catalog>(contents[digest_size..]))
+  }
+
   body = try contents.slice(digest_size, contents.size)
   if not contents.starts_with(sha256.sha256(body)) { return none }
   bytes.try_decode<Catalog>(body)
+}
+
+pub proof fn a_saved_catalog_reads_back(saved: Catalog, slot: Slot) {
+  claim if saved.encode() returns contents {
+    if Catalog.decode(contents) returns loaded {
+      loaded is some(again)
+        and again.capacity == saved.capacity
+        and again.get(slot.0, slot.1) == saved.get(slot.0, slot.1)
+    }
+  }
+
+  prove if saved.encode() returns contents {
+    if Catalog.decode(contents) returns loaded { bytes.is_copy(loaded, saved.sorted()) }
+  }
+
+  prove every again: Catalog {
+    if bytes.is_copy(again, saved.sorted()) {
+      again.capacity == saved.capacity
+        and again.get(slot.0, slot.1) == saved.sorted().get(slot.0, slot.1)
+    }
+  }
 }

@@ -14,6 +14,8 @@ pub data UnknownShow { label: Text }
 
 // With `explain`, the count is followed by a line for each sketch behind it.
 pub fn answer(opened: Store, asked: Query, period: Period, explain: Bool) -> Text {
+  claim never uses files except [files.read]
+
   report = count(opened, asked, period).report()
   if not explain { return report }
   sources =

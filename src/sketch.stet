@@ -140,6 +140,10 @@ pub fn Sketch.decode(contents: [u8]) -> Sketch? {
   Sketch { hashes, cutoff }
 }
 
+pub proof fn a_saved_sketch_reads_back(saved: Sketch) {
+  claim Sketch.decode(saved.encode()) == saved
+}
+
 // A merged sketch is identical to one built directly from the same connections.
 pub proof fn merging_matches_building(
   first: [Hash],

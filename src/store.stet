@@ -64,6 +64,13 @@ fn with_store<R: Owned, E>(folder: Path, shared: Bool, work: fn(edit Store) -> R
 }
 
 fn Store.load(self, digest: Digest) -> Sketch {
+  // A damaged file is never counted.
+  claim if succeeds {
+    any io.read(_, _) returned contents {
+      sha256.sha256(contents) == digest and Sketch.decode(contents) == result
+    }
+  }
+
   name = codec.hex(digest)
   damaged = StoreError.damaged(["sketches/{name}"])
   contents = io.read("{@folder}/sketches/{name}") catch io.Error { reason: :missing, .. } {
@@ -143,6 +150,11 @@ pub data Imported { connections: Int, changed_sketches: Int }
 
 // Imports the connections that `fill` adds to a batch, or none of them if it fails.
 pub fn import_batch<E>(folder: Path, fill: fn(edit Batch) fails E) -> Imported {
+  // The catalog is replaced once, and only after all of the new files have been saved.
+  claim before Store.commit(_) { Store.save_merged returned _ }
+  claim Store.commit.calls.size <= 1
+  claim if succeeds { Store.commit returned _ }
+
   with_store(folder, shared: false, store => {
     var incoming = Batch.new(store.catalog.capacity)
     fill(edit incoming)
@@ -281,6 +293,8 @@ type NewFiles { folder: io.Folder, written: Set<Digest> = Set(), changed_sketche
 
 // Returns the file that holds the sketch. It's only written if it isn't the `current` one.
 fn NewFiles.save(edit self, merged: Sketch, current: Digest?, edit saves: SaveBatch) -> Digest {
+  claim if succeeds { result == sha256.sha256(merged.encode()) }
+
   contents = merged.encode()
   digest = sha256.sha256(contents)
   if current == digest { return digest }
@@ -296,16 +310,34 @@ fn NewFiles.save(edit self, merged: Sketch, current: Digest?, edit saves: SaveBa
 // The catalog is saved even if it's unchanged. An import that was killed may have put it there
 // without syncing it, and a power cut would then bring back one that needs the files removed here.
 fn Store.commit(self) {
+  claim before io.save(_, contents, _) { contents == @catalog.encode() }
+  claim if succeeds { io.save returned _ }
+
+  // A sketch's file is only removed once a catalog that doesn't need it has been saved.
+  claim before Store.remove_sketch(_, name) {
+    io.save returned _ and every slot: Slot {
+      if @catalog.get(slot.0, slot.1) is some(digest) { codec.hex(digest) != name }
+    }
+  }
+
+  claim never uses files except [
+    files.read,
+    io.save,
+    io.sync,
+    Store.remove_sketch,
+    file_changes.remove_temps,
+  ]
+
   io.save("{@folder}/catalog", @catalog.encode())
   in_use = Set.of(@catalog.digests().map(digest => codec.hex(digest)))
   for name in io.list_names("{@folder}/sketches") {
-    if is_sketch_name(name) and not in_use.has(name) {
-      io.remove("{@folder}/sketches/{name}", durable: false)
-    }
+    if is_sketch_name(name) and not in_use.has(name) { @remove_sketch(name) }
   }
 
   _ = file_changes.remove_temps("{@folder}/sketches")
   io.sync("{@folder}/sketches")
 }
+
+fn Store.remove_sketch(self, name: Str) { io.remove("{@folder}/sketches/{name}", durable: false) }
 
 fn is_sketch_name(name: Str) -> Bool { name.size == 64 and codec.from_hex(name) is not none }
