@@ -31,4 +31,5 @@
 - The number of hashes is fixed when the store is created.
 - Other commands wait while an import runs, including while it reads its logs.
 - An import that exits with 1 may have failed after taking effect. Running it again is always safe.
-- A damaged file isn't repaired, and stops the commands that need it until it's restored.
+- A damaged file isn't repaired, and stops the commands that need it until it's restored. A store
+  that has sketches but no catalog is damaged, and so is one that has lost its folder of sketches.

@@ -205,7 +205,7 @@ test "a damaged sketch is reported, and never counted or merged" with scenarios 
 }
 
 test "a damaged catalog is reported, and never replaced" with scenarios {
-  damage = each(Damage.emptied, Damage.flipped, Damage.swapped)
+  damage = each(Damage.all)
   with_monday(() => {
     damage.apply("audience/catalog")
     before = files_in("audience")
@@ -214,6 +214,19 @@ test "a damaged catalog is reported, and never replaced" with scenarios {
     }
 
     expect files_in("audience") == before
+  })
+}
+
+test "a lost folder of sketches is reported as damage" with scenarios {
+  with_monday(() => {
+    scenarios.main_host().edit_disk(disk => {
+      disk.files.retain((path, _) => not path.starts_with("audience/sketches/"))
+      disk.folders.retain((path, _) => path != "audience/sketches")
+    })
+
+    for command in ["verify", "count jazz", "import later.csv"] {
+      expect run_command(command) is CommandResult { exit_code: 3, stdout: "", .. }
+    }
   })
 }
 

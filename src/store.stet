@@ -37,11 +37,17 @@ pub fn create(folder: Path, capacity: Capacity) {
   io.make_folders("{folder}/sketches")
 
   // Sketches that have lost their catalog count too, since the next import would remove them.
-  if io.exists("{folder}/catalog") or not io.list_names("{folder}/sketches").is_empty() {
-    fail StoreError.exists
-  }
+  if io.exists("{folder}/catalog") or has_sketches(folder) { fail StoreError.exists }
 
   io.save("{folder}/catalog", Catalog.new(capacity).encode())
+}
+
+fn has_sketches(folder: Path) -> Bool {
+  names = io.list_names("{folder}/sketches") catch io.Error { reason: :missing, .. } {
+    return false
+  }
+
+  not names.is_empty()
 }
 
 pub fn with_reader<R: Owned, E>(folder: Path, work: fn(Store) -> R fails E) -> R {
@@ -55,7 +61,7 @@ fn with_store<R: Owned, E>(folder: Path, shared: Bool, work: fn(edit Store) -> R
   }
 
   contents = io.read("{folder}/catalog") catch io.Error { reason: :missing, .. } {
-    fail StoreError.no_store
+    fail if has_sketches(folder) { StoreError.damaged(["catalog"]) } else { StoreError.no_store }
   }
 
   saved = Catalog.decode(contents) else fail StoreError.damaged(["catalog"])
@@ -173,7 +179,11 @@ fn Store.save_merged(edit self, take incoming: Batch) -> Int {
 
   added = incoming.added
   weeks = incoming.seal()
-  var new_files = NewFiles { folder: io.Folder.open_to_edit("{@folder}/sketches") }
+  folder = io.Folder.open_to_edit("{@folder}/sketches") catch io.Error { reason: :missing, .. } {
+    fail StoreError.damaged(["sketches"])
+  }
+
+  var new_files = NewFiles { folder }
   file_changes.save_many(saves => @save_weeks(weeks, edit new_files, edit saves, added))
   new_files.changed_sketches
 }
