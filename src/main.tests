@@ -77,6 +77,22 @@ test "no token is written to the store" with scenarios {
   })
 }
 
+test "no token is printed when a log is refused" with scenarios {
+  row = each(
+    "token-eve,jazz,2026-10-05T20:15:00Z\n",
+    "2026-10-05T20:15:00Z,,token-eve\n",
+    "2026-10-05T20:15:00Z,token-eve\n",
+    "2026-10-05T20:15:00Z,jazz,\"token-eve\n",
+    "2026-10-05T20:15:00Z,jazz,token-eve",
+  )
+  header = each("time,show,token\n", "")
+  with_monday(() => {
+    ended = run_command("import -", header + row)
+    expect ended is CommandResult { exit_code: 2, stdout: "", .. }
+    expect not ended.stderr.contains("eve")
+  })
+}
+
 test "one bad log stops the whole import" with scenarios {
   with_monday(() => {
     before = files_in("audience")
