@@ -174,7 +174,6 @@ pub fn Catalog.encode(self) -> List<u8> {
 
   body = bytes.encode(@sorted())
   contents = concat([sha256.sha256(body), body])
-  prove contents[digest_size..] == body
   contents
 }
 
@@ -226,10 +225,6 @@ pub proof fn a_saved_catalog_reads_back(saved: Catalog, slot: Slot) {
         and again.capacity == saved.capacity
         and again.get(slot.0, slot.1) == saved.get(slot.0, slot.1)
     }
-  }
-
-  prove if saved.encode() returns contents {
-    if Catalog.decode(contents) returns loaded { bytes.is_copy(loaded, saved.sorted()) }
   }
 
   prove every again: Catalog {

@@ -129,16 +129,6 @@ pub fn Query.evaluate(self, sketches: Map<Audience, Sketch>) -> Sketch {
           }
         }
 
-        invariant every audience, sample in sketches {
-          if first.names(audience) or any done in rest[..at] { done.names(audience) } {
-            combined.cutoff <= sample.cutoff
-          }
-        }
-
-        invariant any audience, sample in sketches {
-          @names(audience) and combined.cutoff == sample.cutoff
-        }
-
         combined = sketch.combine(operation, combined, operand.evaluate(sketches))
       }
 

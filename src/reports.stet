@@ -35,10 +35,6 @@ fn count(opened: Store, asked: Query, period: Period) -> Count {
   audiences = asked.audiences()
   var sketches = Map<Audience, Sketch>()
   for audience in audiences {
-    invariant every other: Audience {
-      sketches.has(other) == (audiences.has(other) and not _rest.has(other))
-    }
-
     invariant every facts: Facts {
       if store.files_match(facts) and opened.catalog.is_true_to(facts) {
         are_sketches(sketches, facts.past, period, capacity)

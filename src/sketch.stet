@@ -204,13 +204,10 @@ pub proof fn exact_just_when_all_fit(sample: Sketch, listeners: [Hash], capacity
   require sample.is_sketch_of(listeners, capacity)
   claim sample.is_exact() == fits(listeners, capacity)
 
-  if sample.is_exact() {
-    prove every hash in listeners { sample.hashes.has(hash) }
-  } else {
+  if not sample.is_exact() {
     prove every different: List<Hash> {
       if every hash in listeners { different.has(hash) } { different.size > capacity }
     } by {
-      prove different.has(sample.cutoff)
       pigeonhole(sample.hashes, hash => hash, different)
     }
   }

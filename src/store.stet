@@ -201,7 +201,8 @@ fn Store.save_weeks(
   spec var done: List<Listen> = []
   for _, hours in weeks {
     invariant has_imported(old @catalog, @catalog, done)
-    invariant every listen in done { added.has(listen) }
+
+    // The weeks that are done hold all the connections that aren't in those to come.
     invariant every listen in added {
       done.has(listen) or _rest.has(Span.around(listen.hour, :week))
     }

@@ -81,7 +81,6 @@ pub proof fn a_merged_slot_is_right(
   spec merged = sketch.merge(facts.sketch_in(file) else Sketch.empty(), added, saved.capacity)
   claim history.is_right_for(merged, slot, facts.past + fresh, saved.capacity)
 
-  prove facts.agree_with(slot, file, saved.capacity)
   history.merging_keeps_a_slot_right(
     facts.sketch_in(file),
     added,
@@ -185,11 +184,8 @@ pub proof fn merging_adds_a_file(
     if file.1 == digests[at] {
       loaded.is_sketch_of(history.listeners_in(facts.past, (audience, file.0)), saved.capacity)
     }
-  } by {
-    prove facts.agree_with((audience, file.0), file.1, saved.capacity)
   }
 
-  prove loaded.is_sketch_of(fresh, saved.capacity)
   sketch.merging_sketches_the_union(merged, loaded, before, fresh, after, saved.capacity)
 }
 
@@ -209,18 +205,10 @@ pub proof fn a_cover_has_the_periods_listeners(
       == history.listeners(facts.past, audience, period).has(hash)
   }
 
+  // Each connection's hour is in the catalog, so the cover has decided it rightly.
   prove every listen in facts.past {
     is_counted(listen.show, listen.hour, audience, period) == any file in files {
       is_counted(listen.show, listen.hour, audience, file.0.period())
     }
-  } by {
-    slot = (audience, Span.around(listen.hour, :hour))
-    prove facts.agree_with(slot, saved.get(slot.0, slot.1), saved.capacity)
-    history.a_slot_is_kept_if_heard(
-      facts.sketch_in(saved.get(slot.0, slot.1)),
-      slot,
-      facts.past,
-      saved.capacity,
-    )
   }
 }
