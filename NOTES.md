@@ -18,6 +18,8 @@
 5. An import happens completely or not at all, whatever fails and whoever else is running.
 6. A damaged file is reported, and never counted.
 7. No connection token is ever written to the store.
+8. A store from any earlier release can still be counted and imported into, since its logs are gone.
+   So the hash, the calendar and the files in test/first_store never change.
 
 ## Other rules
 - A log whose last line has no line ending is refused, since half a token would be a new listener.
@@ -27,6 +29,7 @@
 - A query that names a show which no log has is refused. A known show that was off the air in the
   period has 0 listeners.
 - A show that's called `all`, `and`, `or` or `except` is named in quotes. A quote in a name is doubled.
+- An audience that a query names twice is read once, and `--explain` lists its sketches once.
 - A query's parentheses nest less than 1,000 deep.
 - The number of hashes is fixed when the store is created.
 - Other commands wait while an import runs, including while it reads its logs.

@@ -63,23 +63,45 @@ token that they've guessed, so tokens should be random, and not addresses or stu
 
 ## What's proved
 
-- Merging two sketches gives the one that's built directly from the connections of both, and merging
-  in connections that a sketch has already seen changes nothing.
-- A union, intersection or difference holds exactly the right hashes, up to the first hash that
-  either side discarded.
-- A sketch's count is classed as exact just when no hash was discarded, and it's then the number of
-  different hashes. Any other is an estimate, which is unreliable just when it has under 100 hashes.
-- Given the hours that were recorded, the hours, days and weeks that are chosen for a period hold all
-  of those inside it and none outside, and no fewer would do.
+The claims compare the store with a history of every connection, which the program never keeps.
+src/history.stet and src/truth.stet define their terms.
+
+- **Imports.** A store is *true* if each hour, day and week, of each show and of the station, has the
+  sketch that's built directly from its connections, and has none if it had none. A new catalog is
+  true, and an import that succeeds keeps it true. So the sketches are the same however the logs
+  were split, ordered or repeated.
+- **Counts.** On a true store, for any period and a query of any depth, a count is exact just when
+  every audience that it names fits in a sketch. It's then the number of different listeners that
+  the query asks for. Any other rests on just those of them whose hashes are below a cutoff, and is
+  unreliable just when they're fewer than 100.
+- **Covers.** Each hour in a catalog has its day and week. The spans that are chosen for a period
+  hold all of its recorded hours and no others, no fewer would do, and only their files are merged.
+- **Files.** A sketch or a catalog reads back from its bytes, and is only used if it matches its
+  checksum. Working out a count writes nothing. An import replaces the catalog once, after its new
+  sketches are saved, and then removes no sketch whose name is in that catalog.
+
+These proofs start from connections whose times have been read and tokens hashed, and from a parsed
+query and period. They end at the catalog that an import hands over to be saved, and at the count
+before it's printed. They say nothing of a command that fails, or that any command succeeds.
 
 ## What's only tested
 
-- That imports and queries pass the right sketches and hours to those functions, and print what they
-  return. Whole stores are compared byte for byte, and counts with models that keep every token, on
-  up to a million connections.
-- That estimates are unbiased, and that about 95% of ranges hold the true count.
-- That an import is all or nothing under kills, power cuts, disk faults and other runs.
-- That no token is stored, and the reading of logs, queries and dates.
+- Reading logs, queries and dates, which hours belong to a day, a week or a period, and printing.
+- That new sketches reach their files, and that the next command opens the catalog that the last
+  import made. Whole stores are compared byte for byte, and the counts of nested queries with models
+  that keep every token, on up to a million connections.
+- The size of an estimate: that it's unbiased, and that about 95% of ranges hold the true count.
+- That an import is all or nothing under kills, power cuts, disk faults and other runs, and that
+  damaged or missing files are reported.
+- That no token is stored, or printed when a log is refused.
+- That a store from the first release, which is kept in test/first_store, gives the same counts and
+  takes new logs.
 
-Each file's checksum is checked whenever it's read. It's assumed that no two tokens share a hash,
-which among a million listeners fails about once in ten million stores.
+## What's checked at run time, or assumed
+
+A file's checksum is checked whenever it's read. So are the order of a sketch's hashes, and that
+each hour of a catalog has its day and week. `verify` checks no more than that, so it doesn't
+compare a day's sketch with those of its hours.
+
+It's assumed that no two sketches share a SHA-256, and that no two tokens share a hash. Among a
+million listeners, the second fails about once in ten million stores.

@@ -14,6 +14,7 @@ pub type Batch {
   pub readonly connections: Int = 0,
   pub readonly added: ProofOnly<List<Listen>> = proof_only([]),
 }
+  // Dropping hashes early and holding others back loses nothing that a direct build would keep.
   claim every listen in @added { @hours.has((listen.show, listen.hour)) }
   claim every key, open in @hours {
     heard = heard_in(@added, key.0, key.1)

@@ -23,6 +23,7 @@ pub fn answer(opened: Store, asked: Query, period: Period, explain: Bool) -> Tex
   report + unicode.format_table(sources, [])
 }
 
+// On a store that's true to its connections, the count is too.
 fn count(opened: Store, asked: Query, period: Period) -> Count {
   claim every facts: Facts {
     if succeeds and store.files_match(facts) and opened.catalog.is_true_to(facts) {
