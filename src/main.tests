@@ -267,6 +267,22 @@ test "two commands at once act as if one ran after the other" with scenarios {
   })
 }
 
+test "an import that's waiting for its log holds up no other command" with scenarios {
+  command = each("count all", "shows", "verify", "import later.csv")
+  with_monday(() => {
+    waiting = scenarios.start_command("import -")
+    waiting.type_text("time,show,token\n")
+    expect waiting.wait_for_exit(1s) is none
+    expect scenarios.start_command(command).wait_for_exit(5s) == 0
+
+    waiting.type_text("2026-10-05T21:45:00Z,jazz,token-eve\n")
+    waiting.close_input()
+    expect waiting.wait_for_exit(5s) == 0
+    listeners = if command == "import later.csv" { 5 } else { 4 }
+    expect output_of("count all") == "{listeners} listeners (exact)\n"
+  })
+}
+
 test "of two commands that create a store at once, one does" with scenarios {
   with_machine(() => check_concurrent("init --hashes 2", "init --hashes 3"))
 }
