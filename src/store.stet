@@ -56,6 +56,9 @@ pub fn with_reader<R: Owned, E>(folder: Path, work: fn(Store) -> R fails E) -> R
 
 // Readers share the lock, and an import has it alone.
 fn with_store<R: Owned, E>(folder: Path, shared: Bool, work: fn(edit Store) -> R fails E) -> R {
+  // Whoever holds the lock never waits for input, whose writer might be waiting for the lock.
+  claim never uses Stdin
+
   _lock = io.lock("{folder}/", shared: shared) catch io.Error { reason: :missing, .. } {
     fail StoreError.no_store
   }
