@@ -32,7 +32,8 @@
 - An audience that a query names twice is read once, and `--explain` lists its sketches once.
 - A query's parentheses nest less than 1,000 deep.
 - The number of hashes is fixed when the store is created.
-- Other commands wait while an import runs, including while it reads its logs.
+- Other commands wait while an import saves, but not while it reads its logs. It's refused if the
+  store is meanwhile replaced by one that keeps a different number of hashes.
 - An import that exits with 1 may have failed after taking effect. Running it again is always safe.
 - A damaged file isn't repaired, and stops the commands that need it until it's restored. A store
   that has sketches but no catalog is damaged, and so is one that has lost its folder of sketches.

@@ -46,9 +46,9 @@ Count is cli.Cli { from as "--from WHEN", through as "--through WHEN" }
 type Failure = bad_log(name: Text, logs.InvalidLog) | bad_period(message: Text)
 
 fn import_logs(folder: Path, files: Logs) -> Text {
-  imported = store.import_batch(folder, incoming => {
-    for file in files { read_log(file, edit incoming) }
-  })
+  var incoming = store.new_batch(folder)
+  for file in files { read_log(file, edit incoming) }
+  imported = store.import_batch(folder, incoming)
 
   connections = imported.connections.with_noun("connection", "connections")
   "read {connections}, which changed {imported.changed_sketches.with_noun("sketch", "sketches")}\n"
@@ -120,6 +120,8 @@ fn main() -> u8 {
       store.StoreError(:no_store) =>
         stop(:failed, "there's no store; run `init`, or name one with --store")
       store.StoreError(:exists) => stop(:failed, "that folder already holds a store")
+      store.StoreError(:replaced) =>
+        stop(:failed, "the store was replaced while the logs were read; nothing was imported")
       store.StoreError(:damaged(files)) =>
         stop(:damaged, "damaged or missing in the store: {files.join(", ")}")
       io.Error(e) => stop(:failed, "{e}")

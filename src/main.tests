@@ -283,6 +283,25 @@ test "an import that's waiting for its log holds up no other command" with scena
   })
 }
 
+test "an import is refused if its store is replaced by one of another size" with scenarios {
+  hashes = each(2, 5000)
+  with_machine(() => {
+    _ = output_of("init")
+    waiting = scenarios.start_command("import -")
+    waiting.type_text(monday_log)
+    expect waiting.wait_for_exit(1s) is none
+    scenarios.remove_file("audience/catalog")
+    _ = output_of("init --hashes {hashes}")
+    before = files_in("audience")
+
+    waiting.close_input()
+    expect waiting.wait_for_exit(5s) == 1
+    expect waiting.stderr()
+      == "listeners: the store was replaced while the logs were read; nothing was imported\n"
+    expect files_in("audience") == before
+  })
+}
+
 test "of two commands that create a store at once, one does" with scenarios {
   with_machine(() => check_concurrent("init --hashes 2", "init --hashes 3"))
 }

@@ -13,7 +13,7 @@ import ./query { Audience }
 import ./sketch { Capacity, Sketch }
 import ./truth { Facts }
 
-pub type StoreError = no_store | exists | damaged(files: List<Text>)
+pub type StoreError = no_store | exists | replaced | damaged(files: List<Text>)
 
 pub type Store { folder: Path, pub readonly catalog: Catalog }
 
@@ -157,31 +157,41 @@ pub fn Store.verify(self) -> Int {
 
 pub data Imported { connections: Int, changed_sketches: Int }
 
-// Imports the connections that `fill` adds to a batch, or none of them if it fails.
-pub fn import_batch<E>(folder: Path, fill: fn(edit Batch) fails E) -> Imported {
+// Returns an empty batch for this store. No lock is held while the caller fills it.
+pub fn new_batch(folder: Path) -> Batch {
+  with_reader(folder, store => Batch.new(store.catalog.capacity))
+}
+
+pub fn import_batch(folder: Path, take incoming: Batch) -> Imported {
   // The catalog is replaced once, and only after all of the new files have been saved.
   claim before Store.commit(_) { Store.save_merged returned _ }
   claim Store.commit.calls.size <= 1
   claim if succeeds { Store.commit returned _ }
 
+  capacity = incoming.capacity
+  connections = incoming.connections
+  added = incoming.added
+  weeks = incoming.seal()
   with_store(folder, shared: false, store => {
-    var incoming = Batch.new(store.catalog.capacity)
-    fill(edit incoming)
-    connections = incoming.connections
-    changed_sketches = store.save_merged(incoming)
+    // The store may have been removed and created again since the batch was begun.
+    if store.catalog.capacity != capacity { fail StoreError.replaced }
+
+    changed_sketches = store.save_merged(weeks, added)
     store.commit()
     Imported { connections, changed_sketches }
   })
 }
 
-// Saves each sketch that the batch changes, and returns how many it did. They're entered in the
+// Saves each sketch that the weeks change, and returns how many they did. They're entered in the
 // catalog, but only in memory.
-fn Store.save_merged(edit self, take incoming: Batch) -> Int {
-  require incoming.capacity == @catalog.capacity
-  claim if succeeds { has_imported(old @catalog, @catalog, old incoming.added) }
+fn Store.save_merged(
+  edit self,
+  weeks: Map<Span, List<SealedHour>>,
+  added: ProofOnly<List<Listen>>,
+) -> Int {
+  proved require batch.is_sealed(weeks, added, @catalog.capacity)
+  claim if succeeds { has_imported(old @catalog, @catalog, added) }
 
-  added = incoming.added
-  weeks = incoming.seal()
   folder = io.Folder.open_to_edit("{@folder}/sketches") catch io.Error { reason: :missing, .. } {
     fail StoreError.damaged(["sketches"])
   }
