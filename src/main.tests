@@ -220,6 +220,20 @@ test "a damaged sketch is reported, and never counted or merged" with scenarios 
   })
 }
 
+test "a file that can't be read hides no other from verify" with scenarios {
+  (unreadable, removed) = each((0, 1), (1, 0))
+  with_monday(() => {
+    names = files_in("audience/sketches").keys().map(name => "sketches/{name}")
+    scenarios.main_host().edit_disk(disk => disk.denied.push("audience/{names[unreadable]}"))
+    denial = "\"audience/{names[unreadable]}\": access is denied"
+    expect run_command("verify") == refusal(1, denial)
+
+    scenarios.remove_file("audience/{names[removed]}")
+    expect run_command("verify")
+      == refusal(3, "{denial}; damaged or missing in the store: {names[removed]}")
+  })
+}
+
 test "a damaged catalog is reported, and never replaced" with scenarios {
   damage = each(Damage.all)
   with_monday(() => {
