@@ -145,6 +145,13 @@ pub fn Store.merged(self, audience: Audience, period: Period) -> Sketch {
 
 // Reads every sketch's file, and returns how many there are. It fails with all that are damaged.
 pub fn Store.verify(self) -> Int {
+  // Whatever goes wrong, every file is tried, and the store only passes if all of them load.
+  claim every slot: Slot {
+    if @catalog.get(slot.0, slot.1) is some(file) { Store.load(digest: file) called }
+  }
+
+  claim succeeds == (Store.load never failed)
+
   digests = @catalog.digests()
   var damaged = List<Text>()
   for digest in digests {
