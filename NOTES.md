@@ -37,3 +37,5 @@
 - An import that exits with 1 may have failed after taking effect. Running it again is always safe.
 - A damaged file isn't repaired, and stops the commands that need it until it's restored. A store
   that has sketches but no catalog is damaged, and so is one that has lost its folder of sketches.
+- `verify` goes on past a sketch that it can't read, and names them all. It exits with 3 if any other
+  is damaged or missing, and otherwise with 1.

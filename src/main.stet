@@ -105,6 +105,14 @@ fn stop(exit: Exit, message: Str) -> u8 {
   io.report(exit.code, "listeners: {system.unquoted_line(message)}")
 }
 
+fn describe_damage(files: [Text]) -> Text { "damaged or missing in the store: {files.join(", ")}" }
+
+fn stop_for_faults(faults: store.Faults) -> u8 {
+  unreadable = faults.unreadable.map(e => "{e}")
+  if faults.damaged.is_empty() { return stop(:failed, unreadable.join("; ")) }
+  stop(:damaged, (unreadable + [describe_damage(faults.damaged)]).join("; "))
+}
+
 fn main() -> u8 {
   options = cli.read<Options>("listeners") catch e { return cli.report(e) }
   folder: Path = options.store?.path() else "audience"
@@ -122,8 +130,8 @@ fn main() -> u8 {
       store.StoreError(:exists) => stop(:failed, "that folder already holds a store")
       store.StoreError(:replaced) =>
         stop(:failed, "the store was replaced while the logs were read; nothing was imported")
-      store.StoreError(:damaged(files)) =>
-        stop(:damaged, "damaged or missing in the store: {files.join(", ")}")
+      store.Damaged(e) => stop(:damaged, describe_damage([e.file]))
+      store.Faults(faults) => stop_for_faults(faults)
       io.Error(e) => stop(:failed, "{e}")
     }
   }

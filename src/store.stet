@@ -13,7 +13,8 @@ import ./query { Audience }
 import ./sketch { Capacity, Sketch }
 import ./truth { Facts }
 
-pub type StoreError = no_store | exists | replaced | damaged(files: List<Text>)
+pub type StoreError = no_store | exists | replaced
+pub data Damaged { file: Text }
 
 pub type Store { folder: Path, pub readonly catalog: Catalog }
 
@@ -64,10 +65,11 @@ fn with_store<R: Owned, E>(folder: Path, shared: Bool, work: fn(edit Store) -> R
   }
 
   contents = io.read("{folder}/catalog") catch io.Error { reason: :missing, .. } {
-    fail if has_sketches(folder) { StoreError.damaged(["catalog"]) } else { StoreError.no_store }
+    if has_sketches(folder) { fail Damaged { file: "catalog" } }
+    fail StoreError.no_store
   }
 
-  saved = Catalog.decode(contents) else fail StoreError.damaged(["catalog"])
+  saved = Catalog.decode(contents) else fail Damaged { file: "catalog" }
   var store = Store { folder, catalog: saved }
   work(edit store)
 }
@@ -81,7 +83,7 @@ fn Store.load(self, digest: Digest) -> Sketch {
   }
 
   name = codec.hex(digest)
-  damaged = StoreError.damaged(["sketches/{name}"])
+  damaged = Damaged { file: "sketches/{name}" }
   contents = io.read("{@folder}/sketches/{name}") catch io.Error { reason: :missing, .. } {
     fail damaged
   }
@@ -143,7 +145,10 @@ pub fn Store.merged(self, audience: Audience, period: Period) -> Sketch {
   merged
 }
 
-// Reads every sketch's file, and returns how many there are. It fails with all that are damaged.
+// A file that can't be read isn't called damaged, since it may only need another user or try.
+pub data Faults { damaged: List<Text>, unreadable: List<io.Error> }
+
+// Reads every sketch's file, and returns how many there are. It fails with all of their faults.
 pub fn Store.verify(self) -> Int {
   // Whatever goes wrong, every file is tried, and the store only passes if all of them load.
   claim every slot: Slot {
@@ -153,12 +158,17 @@ pub fn Store.verify(self) -> Int {
   claim succeeds == (Store.load never failed)
 
   digests = @catalog.digests()
-  var damaged = List<Text>()
+  var damaged = List<Text>(), unreadable = List<io.Error>()
   for digest in digests {
-    _ = @load(digest) catch StoreError(:damaged(files)) { damaged.extend(files) }
+    _ = @load(digest) catch failure {
+      match failure {
+        Damaged(e) => damaged.push(e.file)
+        io.Error(e) => unreadable.push(e)
+      }
+    }
   }
 
-  if not damaged.is_empty() { fail StoreError.damaged(damaged) }
+  if not damaged.is_empty() or not unreadable.is_empty() { fail Faults { damaged, unreadable } }
   digests.size
 }
 
@@ -200,7 +210,7 @@ fn Store.save_merged(
   claim if succeeds { has_imported(old @catalog, @catalog, added) }
 
   folder = io.Folder.open_to_edit("{@folder}/sketches") catch io.Error { reason: :missing, .. } {
-    fail StoreError.damaged(["sketches"])
+    fail Damaged { file: "sketches" }
   }
 
   var new_files = NewFiles { folder }
