@@ -20,6 +20,11 @@ test "columns are found by name, whatever else the log has" {
   expect read_all(log) == [("2026-10-06T00", "Rock, Café", sketch.hash_token("ann"))]
 }
 
+test "a leap second counts in the day that it ends" {
+  expect read_all("time,show,token\n2016-12-31T23:59:60Z,jazz,ann\n")
+    == [("2016-12-31T23", "jazz", sketch.hash_token("ann"))]
+}
+
 test "a log needs its header" {
   expect read_all("2026-10-05T20:15:00Z,jazz,ann\n") fails InvalidLog {
     line: 1,
