@@ -25,6 +25,22 @@ test "a leap second counts in the day that it ends" {
     == [("2016-12-31T23", "jazz", sketch.hash_token("ann"))]
 }
 
+type Year = Int where 1 <= it < 9999
+type OffsetMinutes = Int where -24 * 60 < it < 24 * 60
+
+// These are the two minutes of a year that may have a leap second.
+test "all of a minute counts in its hour, at any offset" (year: Year, offset: OffsetMinutes) {
+  hour = "{year.zero_pad(4)}-{each("06-30", "12-31")}T23"
+  last_minute = time.parse("{hour}:59:00Z") else panic("that's a timestamp")
+  local_minute = time.format(last_minute + 1m * offset).first_bytes(16)
+  sign = if offset < 0 { "-" } else { "+" }
+  zone = "{sign}{(offset.abs() / 60).zero_pad(2)}:{(offset.abs() % 60).zero_pad(2)}"
+  for seconds in ["00", "00.60", "59", "59.9999999999", "60", "60.9999999999"] {
+    expect read_all("time,show,token\n{local_minute}:{seconds}{zone},jazz,ann\n")
+      == [(hour, "jazz", sketch.hash_token("ann"))]
+  }
+}
+
 test "a log needs its header" {
   expect read_all("2026-10-05T20:15:00Z,jazz,ann\n") fails InvalidLog {
     line: 1,
