@@ -55,13 +55,20 @@ fn read_line(edit rows: csv.LineReader, line: [u8], handle: fn(Connection)) {
 }
 
 fn read_row(rows: csv.LineReader) -> Connection {
-  moment = time.parse(cell(rows, "time")) else fail Problem.bad_time
-  hour = calendar.hour_of(moment) else fail Problem.bad_time
+  hour = parse_hour(cell(rows, "time")) else fail Problem.bad_time
   show = cell(rows, "show")
   if show.is_empty() or show.chars.any(char => char.is_unsafe_to_print()) { fail Problem.bad_show }
   token = cell(rows, "token")
   if token.is_empty() { fail Problem.no_token }
   Connection { show, hour, listener: sketch.hash_token(token) }
+}
+
+fn parse_hour(timestamp: [u8]) -> Hour? {
+  moment = try time.parse(timestamp)
+
+  // A leap second, as in 2016-12-31T23:59:60Z, is parsed as the first second of the next hour.
+  is_leap_second = timestamp[17..].starts_with("60")
+  calendar.hour_of(if is_leap_second { moment - 1s } else { moment })
 }
 
 fn cell(rows: csv.LineReader, column: Literal) -> Str {
