@@ -20,6 +20,11 @@ test "columns are found by name, whatever else the log has" {
   expect read_all(log) == [("2026-10-06T00", "Rock, Café", sketch.hash_token("ann"))]
 }
 
+test "other columns may share a name" {
+  expect read_all("time,show,token,note,note\n2026-10-05T20:15:00Z,jazz,ann,a,b\n")
+    == [("2026-10-05T20", "jazz", sketch.hash_token("ann"))]
+}
+
 test "a leap second counts in the day that it ends" {
   expect read_all("time,show,token\n2016-12-31T23:59:60Z,jazz,ann\n")
     == [("2016-12-31T23", "jazz", sketch.hash_token("ann"))]
