@@ -25,6 +25,30 @@ test "other columns may share a name" {
     == [("2026-10-05T20", "jazz", sketch.hash_token("ann"))]
 }
 
+table Column | heading: Str | cell: Str {
+  time       | "time"       | "2026-10-05T20:15:00Z"
+  show       | "show"       | "jazz"
+  token      | "token"      | "ann"
+  note       | "note"       | "late"
+  unnamed    | ""           | "128"
+}
+
+test "a log is read just when it has each of its three columns once" (
+  before: List<Column>,
+  after: List<Column>,
+) {
+  needed: List<Column> = [:time, :show, :token]
+  others = (before + after).filter(column => not needed.has(column))
+  columns = each(before + [:token] + after, others + needed + others)
+  header = columns.map(column => column.heading).join(",")
+  log = "{header}\n{columns.map(column => column.cell).join(",")}\n"
+  if needed.all(column => columns.count(other => other == column) == 1) {
+    expect read_all(log) == [("2026-10-05T20", "jazz", sketch.hash_token("ann"))]
+  } else {
+    expect read_all(log) fails InvalidLog { line: 1, problem: :bad_header }
+  }
+}
+
 test "a leap second counts in the day that it ends" {
   expect read_all("time,show,token\n2016-12-31T23:59:60Z,jazz,ann\n")
     == [("2016-12-31T23", "jazz", sketch.hash_token("ann"))]
