@@ -14,7 +14,7 @@ pub data InvalidLog { line: Int, problem: Problem }
 
 pub table Problem | message: Str {
   not_csv         | "this isn't a UTF-8 CSV row with a cell for each column"
-  bad_header      | "expected a header that names the columns time, show and token"
+  bad_header      | "expected a header that names the columns time, show and token once each"
   bad_time        | "expected a time such as 2026-10-05T20:15:00Z, in the years 1 to 9999"
   bad_show        | "the show's name is empty, or has a control character"
   no_token        | "the token is empty"
@@ -24,8 +24,12 @@ pub table Problem | message: Str {
 // Passes on each connection of a log, whose bytes come from `next_chunk`. It fails at the first
 // line that's in doubt, since a listener can never be taken back out of a sketch.
 pub fn each_connection(next_chunk: fn() -> List<u8>? fails io.Error, handle: fn(Connection)) {
-  var lines = streams.LineReader.new(system.no_limit), rows = csv.named_line_reader(',')
-  rows.max_row_bytes = system.no_limit
+  var lines = streams.LineReader.new(system.no_limit)
+  var rows = csv.named_line_reader_with(csv.Options {
+    header_rules: csv.HeaderRules { duplicate_names: :first },
+    max_row_bytes: system.no_limit,
+  })
+
   loop {
     has_line = lines.next(() => next_chunk()) catch streams.LineTooLong(_) {
       panic("lines have no limit")
@@ -48,7 +52,8 @@ fn read_line(edit rows: csv.LineReader, line: [u8], handle: fn(Connection)) {
     :need_input => {
       // A stray quote mustn't take the following lines into its cell.
       if rows.is_mid_row() { fail Problem.not_csv }
-      has_columns = ["time", "show", "token"].all(column => rows.names.has(column))
+      has_columns =
+        ["time", "show", "token"].all(column => rows.names.count(name => name == column) == 1)
       if not rows.names.is_empty() and not has_columns { fail Problem.bad_header }
     }
   }

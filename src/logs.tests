@@ -77,7 +77,7 @@ test "a log needs its header" {
   }
 
   expect read_all("\ntime,show\n") fails InvalidLog { line: 2, problem: :bad_header }
-  expect read_all("time,show,token,show\n") fails InvalidLog { line: 1, problem: :not_csv }
+  expect read_all("time,show,token,show\n") fails InvalidLog { line: 1, problem: :bad_header }
 }
 
 fn problem_with(row: [u8]) -> Problem? {
