@@ -185,6 +185,23 @@ pub fn import_batch(folder: Path, take incoming: Batch) -> Imported {
   claim Store.commit.calls.size <= 1
   claim if succeeds { Store.commit returned _ }
 
+  // The catalog that's saved is the one that was read, with all of the batch added.
+  claim before Store.commit(store) {
+    any Catalog.decode(_) returned some(opened) {
+      has_imported(opened, store.catalog, incoming.added)
+    }
+  }
+
+  // Until then, it only adds sketches.
+  claim never uses files except [
+    files.read,
+    io.lock,
+    io.Folder.open_to_edit,
+    file_changes.save_many,
+    SaveBatch.stage,
+    Store.commit,
+  ]
+
   capacity = incoming.capacity
   connections = incoming.connections
   added = incoming.added
@@ -335,6 +352,7 @@ type NewFiles { folder: io.Folder, written: Set<Digest> = Set(), changed_sketche
 // Returns the file that holds the sketch. It's only written if it isn't the `current` one.
 fn NewFiles.save(edit self, merged: Sketch, current: Digest?, edit saves: SaveBatch) -> Digest {
   claim if succeeds { result == sha256.sha256(merged.encode()) }
+  claim before SaveBatch.stage(name: name) { name == codec.hex(sha256.sha256(merged.encode())) }
 
   contents = merged.encode()
   digest = sha256.sha256(contents)
@@ -352,6 +370,7 @@ fn NewFiles.save(edit self, merged: Sketch, current: Digest?, edit saves: SaveBa
 // without syncing it, and a power cut would then bring back one that needs the files removed here.
 fn Store.commit(self) {
   claim before io.save(_, contents, _) { contents == @catalog.encode() }
+  claim io.save.calls.size <= 1
   claim if succeeds { io.save returned _ }
 
   // A sketch's file is only removed once a catalog that doesn't need it has been saved.
