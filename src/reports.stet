@@ -27,7 +27,7 @@ pub fn answer(opened: Store, asked: Query, period: Period, explain: Bool) -> Tex
 fn count(opened: Store, asked: Query, period: Period) -> Count {
   claim every facts: Facts {
     if succeeds and store.files_match(facts) and opened.catalog.is_true_to(facts) {
-      is_true_count(result, asked, facts.past, period)
+      is_true_count(result, asked, facts.past, period, opened.catalog.capacity)
         and (result is :exact(_)) == all_fit(asked, facts.past, period, opened.catalog.capacity)
     }
   }
@@ -73,13 +73,38 @@ fn count(opened: Store, asked: Query, period: Period) -> Count {
 }
 
 // An exact count is the number of different listeners that the query asks for. An estimate rests on
-// all of those who are below some cutoff, and on nobody else.
-spec fn is_true_count(counted: Count, asked: Query, past: [Listen], period: Period) -> Bool {
-  any sample: Sketch {
-    asked.is_sampled_by(sample, past, period) and match counted {
-      :exact(total) => sample.is_exact() and total == sample.hashes.size
-      :estimated(guess) => guess.hashes == sample.hashes.size and guess.hashes >= 100
-      :unreliable(guess) => guess.hashes == sample.hashes.size and guess.hashes < 100
+// all of those who are below the cutoff of an audience that it names, and on nobody else.
+spec fn is_true_count(
+  counted: Count,
+  asked: Query,
+  past: [Listen],
+  period: Period,
+  capacity: Int,
+) -> Bool {
+  any estimate.count(sample) returned scaled {
+    counted == scaled
+      and asked.is_sampled_by(sample, past, period)
+      and has_cutoff(asked, sample.cutoff, past, period, capacity)
+      and match counted {
+        :exact(total) => sample.is_exact() and total == sample.hashes.size
+        :estimated(guess) => guess.hashes == sample.hashes.size and guess.hashes >= 100
+        :unreliable(guess) => guess.hashes == sample.hashes.size and guess.hashes < 100
+      }
+  }
+}
+
+// Whether the query names an audience whose sketch, if it's built directly, has this cutoff.
+spec fn has_cutoff(
+  asked: Query,
+  cutoff: Int,
+  past: [Listen],
+  period: Period,
+  capacity: Int,
+) -> Bool {
+  any audience: Audience {
+    asked.names(audience) and any direct: Sketch {
+      direct.is_sketch_of(history.listeners(past, audience, period), capacity)
+        and direct.cutoff == cutoff
     }
   }
 }
