@@ -7,6 +7,17 @@
   hour or arrive late. A sketch's file never changes, but a merged one can take its place.
 - **Whose days and weeks?** They're in UTC, and weeks start on Monday.
 - **How few hashes are too few?** Fewer than 100, where the uncertainty passes about 20%.
+- **May an overlap be estimated above the size of one of its shows?** Here it may: jazz can be exactly
+  4,000 and `jazz and music` about 4,311. Capping it would look saner, but bias overlaps low.
+- **Are tokens hard to guess?** They're taken to be, so the hash has no secret. Six-digit tokens can
+  be found from a store in seconds. A secret key would stop that, but only for new stores, and an
+  import would need it.
+- **Should a token have a fixed form?** Any text is taken, so a token that was garbled in its log,
+  even with zero bytes, is one more listener. With a known form, such a row could be refused.
+- **Should `verify` rebuild each day and week from its hours?** It doesn't, so it passes a catalog
+  that was edited and given a new checksum. An import can't make such a catalog.
+- **Should the store keep a second copy of its catalog?** It has one, and the sketches mean nothing
+  without it. So the station is taken to back up the folder.
 
 ## Rules that must always hold
 1. A merged sketch is identical to one built directly from the same connections. So importing a log
@@ -14,7 +25,8 @@
 2. A count is called exact only if no hash behind it was discarded, and then it's the true count.
    Any other is called an estimate, and comes with its uncertainty.
 3. An overlap that's estimated from too few hashes is flagged as unreliable.
-4. A query counts every recorded hour of its period and no other, from the fewest files.
+4. A query counts every recorded hour of its period and no other, from the fewest hours, days and
+   weeks. Those that happen to share a file still count separately.
 5. An import happens completely or not at all, whatever fails and whoever else is running.
 6. A damaged file is reported, and never counted.
 7. No connection token is ever written to the store.
@@ -23,9 +35,14 @@
 
 ## Other rules
 - A log whose last line has no line ending is refused, since half a token would be a new listener.
+- An empty log has no connections, and needs no header.
+- All of a log has to be valid UTF-8 and CSV, even the columns that are ignored. Those may share a
+  name, but `time`, `show` and `token` can't be repeated.
+- A leap second counts in the hour that it ends.
 - One invalid row refuses the whole import, since nothing can be taken back out of a sketch.
-- Shows and tokens are compared byte for byte, once the spaces around them are trimmed.
-- A show's name can't be empty or have control characters, and no cell can span lines.
+- Shows and tokens are compared byte for byte, once the ASCII spaces around them are trimmed.
+- A show's name can't be empty or have control characters or direction marks, and no cell can span
+  lines.
 - A query that names a show which no log has is refused. A known show that was off the air in the
   period has 0 listeners.
 - A show that's called `all`, `and`, `or` or `except` is named in quotes. A quote in a name is doubled.
@@ -35,6 +52,8 @@
 - Other commands wait while an import saves, but not while it reads its logs. It's refused if the
   store is meanwhile replaced by one that keeps a different number of hashes.
 - An import that exits with 1 may have failed after taking effect. Running it again is always safe.
+- An import that fails may leave unused files, until the next one that succeeds removes them.
+- A large import has about 200 files open at once, and fails if the system allows fewer.
 - A damaged file isn't repaired, and stops the commands that need it until it's restored. A store
   that has sketches but no catalog is damaged, and so is one that has lost its folder of sketches.
 - `verify` goes on past a sketch that it can't read, and names them all. It exits with 3 if any other

@@ -57,6 +57,7 @@ Once an audience outgrows its sketch, counts look like these:
 `sketches/` has a file for each different sketch, named by its SHA-256 and never changed. `catalog`
 says which of them holds each hour, day and week, for each show and for the station. An import
 writes new files, replaces the catalog in one step, and then removes the files that aren't needed.
+So back up and restore the whole folder, while no import is running.
 
 A token's hash is the first 62 bits of its SHA-256, with no secret. Anyone with the store can test a
 token that they've guessed, so tokens should be random, and not addresses or student numbers.
@@ -72,17 +73,20 @@ src/history.stet and src/truth.stet define their terms.
   were split, ordered or repeated.
 - **Counts.** On a true store, for any period and a query of any depth, a count is exact just when
   every audience that it names fits in a sketch. It's then the number of different listeners that
-  the query asks for. Any other rests on just those of them whose hashes are below a cutoff, and is
-  unreliable just when they're fewer than 100.
+  the query asks for. Any other rests on just those of them whose hashes are below the first that
+  one of its audiences discarded, and is unreliable just when they're fewer than 100.
 - **Covers.** Each hour in a catalog has its day and week. The spans that are chosen for a period
   hold all of its recorded hours and no others, no fewer would do, and only their files are merged.
 - **Files.** A sketch or a catalog reads back from its bytes, and is only used if it matches its
-  checksum. Working out a count writes nothing. An import replaces the catalog once, after its new
-  sketches are saved, and then removes no sketch whose name is in that catalog.
+  checksum. Working out a count writes nothing. An import only saves sketches, each under the name
+  of its checksum, until it replaces the catalog. It does that once, and then removes no sketch whose
+  name is in that catalog. It never reads standard input while it holds the store's lock.
+- **Verifying.** `verify` tries every sketch that the catalog names, whatever is wrong with the
+  others, and passes only if all of them are read and match their checksums.
 
 These proofs start from connections whose times have been read and tokens hashed, and from a parsed
 query and period. They end at the catalog that an import hands over to be saved, and at the count
-before it's printed. They say nothing of a command that fails, or that any command succeeds.
+before it's printed. They don't say that any command succeeds, or what one prints if it fails.
 
 ## What's only tested
 
@@ -93,6 +97,7 @@ before it's printed. They say nothing of a command that fails, or that any comma
 - The size of an estimate: that it's unbiased, and that about 95% of ranges hold the true count.
 - That an import is all or nothing under kills, power cuts, disk faults and other runs, and that
   damaged or missing files are reported.
+- That an import that's waiting for its log holds up no other command.
 - That no token is stored, or printed when a log is refused.
 - That a store from the first release, which is kept in test/first_store, gives the same counts and
   takes new logs.
