@@ -78,9 +78,9 @@ src/history.stet and src/truth.stet define their terms.
 - **Covers.** Each hour in a catalog has its day and week. The spans that are chosen for a period
   hold all of its recorded hours and no others, no fewer would do, and only their files are merged.
 - **Files.** A sketch or a catalog reads back from its bytes, and is only used if it matches its
-  checksum. Working out a count writes nothing. An import only saves sketches, each under the name
-  of its checksum, until it replaces the catalog. It does that once, and then removes no sketch whose
-  name is in that catalog. It never reads standard input while it holds the store's lock.
+  checksum. Working out a count writes nothing. An import replaces the catalog once, after its new
+  sketches are saved. It removes no sketch before that, and then none whose name is in that catalog.
+  It never reads standard input while it holds the store's lock.
 - **Verifying.** `verify` tries every sketch that the catalog names, whatever is wrong with the
   others, and passes only if all of them are read and match their checksums.
 

@@ -145,7 +145,7 @@ pub fn Store.merged(self, audience: Audience, period: Period) -> Sketch {
   merged
 }
 
-// A file that can't be read isn't called damaged, since it may only need another user or try.
+// A file that can't be read isn't called damaged, since its bytes may be intact.
 pub data Faults { damaged: List<Text>, unreadable: List<io.Error> }
 
 // Reads every sketch's file, and returns how many there are. It fails with all of their faults.
@@ -198,7 +198,7 @@ pub fn import_batch(folder: Path, take incoming: Batch) -> Imported {
     io.lock,
     io.Folder.open_to_edit,
     file_changes.save_many,
-    SaveBatch.stage,
+    NewFiles.save,
     Store.commit,
   ]
 
@@ -353,6 +353,7 @@ type NewFiles { folder: io.Folder, written: Set<Digest> = Set(), changed_sketche
 fn NewFiles.save(edit self, merged: Sketch, current: Digest?, edit saves: SaveBatch) -> Digest {
   claim if succeeds { result == sha256.sha256(merged.encode()) }
   claim before SaveBatch.stage(name: name) { name == codec.hex(sha256.sha256(merged.encode())) }
+  claim never uses files except [SaveBatch.stage]
 
   contents = merged.encode()
   digest = sha256.sha256(contents)
