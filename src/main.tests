@@ -176,6 +176,55 @@ test "a count is an estimate once hashes are discarded" with scenarios {
   })
 }
 
+// Each has a show, and the numbers of its first and last listeners, who all connect in one hour.
+fn hour_log(prefix: Str, audiences: [(Str, Int, Int)]) -> Text {
+  var log = "time,show,token\n"
+  for (show, first, last) in audiences {
+    for number in first..=last { log.add("2026-10-05T20:00:00Z,{show},{prefix}{number}\n") }
+  }
+
+  log
+}
+
+const too_few = "unreliable: this rests on fewer than 100 hashes\n"
+
+test "an overlap with a large show is no larger than the small one" with scenarios {
+  log = hour_log("u", [("music", 1, 60_000), ("jazz", 1, 4000), ("poetry", 1, 3)])
+  with_machine(() => {
+    _ = output_of("init")
+    _ = output_of("import -", log)
+    expect output_of("count jazz") == "4,000 listeners (exact)\n"
+    expect output_of("count poetry") == "3 listeners (exact)\n"
+    expect output_of("count jazz and music")
+      == "about 4,000 listeners (estimate from 297 hashes, 95% range 3,966 to 4,000)\n"
+    expect output_of("count poetry and music")
+      == "about 3 listeners (estimate from 1 hash, 95% range 1 to 3)\n{too_few}"
+    expect output_of("count poetry and all")
+      == "about 3 listeners (estimate from 1 hash, 95% range 3 to 3)\n{too_few}"
+    expect output_of("count jazz except all")
+      == "about 0 listeners (estimate from 0 hashes, 95% range 0 to 0)\n{too_few}"
+  })
+}
+
+test "an estimate is kept between its floor and its ceiling" with scenarios {
+  (asked, expected) = each(
+    ("jazz and music", "about 4 listeners (estimate from 2 hashes, 95% range 2 to 4)"),
+    ("poetry except music", "about 3 listeners (estimate from 2 hashes, 95% range 2 to 3)"),
+    (
+      "jazz or poetry or (music and news)",
+      "about 16 listeners (estimate from 4 hashes, 95% range 7 to 39)",
+    ),
+    ("poetry and all", "about 3 listeners (estimate from 1 hash, 95% range 3 to 3)"),
+    ("music except jazz", "about 8 listeners (estimate from 2 hashes, 95% range 2 to 28)"),
+  )
+  log = hour_log("j", [("music", 1, 16), ("jazz", 1, 4), ("poetry", 16, 18), ("news", 14, 21)])
+  with_machine(() => {
+    expect output_of("init --hashes 4") == "created a store whose sketches keep 4 hashes\n"
+    expect output_of("import -", log) == "read 31 connections, which changed 15 sketches\n"
+    expect output_of("count '{asked}'") == "{expected}\n{too_few}"
+  })
+}
+
 test "shows are listed by the names that queries use" with scenarios {
   with_monday(() => {
     _ = output_of("import -", "time,show,token\n2026-10-06T09:00:00Z,all,token-eve\n")
@@ -387,6 +436,13 @@ test "a store from the first release gives the same counts" with scenarios {
       all  2027-W01       9a2171935f55
 
       """
+  })
+}
+
+test "a store from the first release has floors and ceilings too" with scenarios {
+  with_first_store(() => {
+    expect output_of("count news and all")
+      == "about 110 listeners (estimate from 56 hashes, 95% range 110 to 110)\n{too_few}"
   })
 }
 
