@@ -2,6 +2,7 @@
 import server/scenarios {
   CommandResult, check_all_or_nothing, check_concurrent, run_command, write_file,
 }
+import ./estimate
 
 const monday_log = """
   time,show,token
@@ -470,7 +471,7 @@ test "a store from the first release takes new logs as a new store would" with s
 }
 
 // Generated logs have few shows, times and tokens, so that listeners return and sketches overflow.
-type Show = jazz | news
+type Show = jazz | news | poetry
 type Token = Int where 0 <= it < 8
 type SmallCapacity = Int where 1 <= it <= 6
 data Row { show: Show, airtime: Airtime, token: Token }
@@ -521,14 +522,14 @@ test "counts match a model that keeps every token" (
   heard = rows.filter(row => from <= row.airtime.hour <= through)
   jazz = Set.of(heard.filter(row => row.show is :jazz).map(row => row.token))
   news = Set.of(heard.filter(row => row.show is :news).map(row => row.token))
-  everyone = jazz.union(news).size
+  everyone = Set.of(heard.map(row => row.token)).size
   larger = max(jazz.size, news.size)
 
   // Each has a query, its true count, and the size of the largest audience that it names.
   cases: List<(Text, Int, Int)> = [
     ("jazz", jazz.size, jazz.size),
     ("all", everyone, everyone),
-    ("jazz or news", everyone, larger),
+    ("jazz or news", jazz.union(news).size, larger),
     ("jazz and news", jazz.intersection(news).size, larger),
     ("jazz except news", jazz.difference(news).size, larger),
   ]
@@ -598,17 +599,89 @@ fn Question.truth(self, rows: [Row], capacity: Int) -> Truth {
   }
 }
 
-fn expect_count(output: Str, truth: Truth) {
+// The rows of each audience that the question names.
+fn Question.audiences(self, rows: [Row]) -> List<List<Row>> {
+  match self {
+    :everyone => [copy rows]
+    :show(show) => [rows.filter(row => row.show == show)]
+    :chain(_, first, second, more) => first.audiences(rows)
+      + second.audiences(rows)
+      + (more.map(third => third.audiences(rows)) else [])
+  }
+}
+
+fn Truth.kept(self) -> List<Int> { @listeners.keys().filter(hash => hash < @first_discarded) }
+
+type Answer = yes | no | unknown
+
+table Joiner.answer(self, left: Answer, right: Answer) -> Answer {
+  :either     | :yes | _    => :yes
+  :either     | _    | :yes => :yes
+  :either     | :no  | :no  => :no
+  :both       | :no  | _    => :no
+  :both       | _    | :no  => :no
+  :both       | :yes | :yes => :yes
+  :only_first | :no  | _    => :no
+  :only_first | _    | :yes => :no
+  :only_first | :yes | :no  => :yes
+  _           | _    | _    => :unknown
+}
+
+// What the sketches say of a hash, or of a stranger if it's none.
+fn Question.answer(self, hash: Int?, rows: [Row], capacity: Int) -> Answer {
+  match self {
+    :everyone => :yes
+    :show(_) => {
+      show = @truth(rows, capacity)
+      if hash is some(known) and show.kept().has(known) { return :yes }
+      if show.first_discarded == nothing_discarded { return :no }
+      if hash is some(known) and known < show.first_discarded { :no } else { :unknown }
+    }
+    :chain(joiner, first, second, more) => {
+      two = joiner.answer(first.answer(hash, rows, capacity), second.answer(hash, rows, capacity))
+      if more is some(third) { joiner.answer(two, third.answer(hash, rows, capacity)) } else { two }
+    }
+  }
+}
+
+fn Question.floor_and_ceiling(self, rows: [Row], capacity: Int) -> (Int, Int?) {
+  held = Set.of(@audiences(rows).flat_map(audience => Truth.of(audience, capacity).kept()))
+  answers = held.keys().map(hash => @answer(hash, rows, capacity))
+  floor = answers.count(answer => answer is :yes)
+  if @answer(none, rows, capacity) is not :no { return (floor, none) }
+  (floor, floor + answers.count(answer => answer is :unknown))
+}
+
+// The range that the kept hashes give by themselves. Its formula has tests of its own.
+fn Truth.plain_range(self) -> (Int, Int) {
+  tokens = List.filled_by(8, token => sketch.hash_token("{token}"))
+  sample = sketch.combine(
+    :intersection,
+    sketch.Sketch.of(tokens, tokens.count(hash => hash < @first_discarded)),
+    sketch.Sketch.of(tokens.filter(hash => @listeners.has(hash)), tokens.size),
+  )
+  :unreliable(plain) = estimate.count(sample) else panic("a few hashes were discarded")
+  (plain.low, plain.high)
+}
+
+fn expect_count(output: Str, question: Question, rows: [Row], capacity: Int) {
+  truth = question.truth(rows, capacity)
   if truth.first_discarded == nothing_discarded {
     expect output == "{truth.listeners.size.with_noun("listener", "listeners")} (exact)\n"
     return
   }
 
-  kept = truth.listeners.count(hash => hash < truth.first_discarded)
+  (floor, ceiling) = question.floor_and_ceiling(rows, capacity)
+  expect floor <= truth.listeners.size <= (ceiling else truth.listeners.size)
+
+  kept = truth.kept().size
   scaled = kept.mul_div(nothing_discarded, truth.first_discarded, :half_even) else panic("it fits")
-  listeners = scaled.with_noun("listener", "listeners")
-  expect output.starts_with("about {listeners} (estimate from {kept.with_noun("hash", "hashes")}, ")
-  expect output.ends_with(")\nunreliable: this rests on fewer than 100 hashes\n")
+  (low, high) = truth.plain_range()
+  shown = [scaled, low, high].map(number => min(max(number, floor), ceiling else Int.max_value()))
+  listeners = shown[0].with_noun("listener", "listeners")
+  range = "95% range {shown[1].with_commas()} to {shown[2].with_commas()}"
+  expect output
+    == "about {listeners} (estimate from {kept.with_noun("hash", "hashes")}, {range})\n{too_few}"
 }
 
 test "nested queries match the model, whether or not hashes were discarded" (
@@ -628,7 +701,38 @@ test "nested queries match the model, whether or not hashes were discarded" (
     for joiner in Joiner.all {
       question = Question.chain(joiner, operands.0, operands.1, none)
       output = output_of("count '{question.text()}' --from {hours[0]} --through {hours[1]}")
-      expect_count(output, question.truth(heard, capacity))
+      expect_count(output, question, heard, capacity)
+    }
+  })
+}
+
+// The numbers of listeners in a count: an exact one, or an estimate and the ends of its range.
+fn numbers_in(output: Str) -> List<Int> {
+  numbers =
+    output.lines()[0].replace(",", "").replace(")", "").words().filter_map(word => word.to_int())
+  if output.contains("(exact)") { numbers } else { [numbers[0], numbers[2], numbers[3]] }
+}
+
+test "no count contradicts an exact count of its first operand" (
+  drawn: List<Row>,
+  first: Question,
+  second: Question,
+) with scenarios {
+  rows = drawn + Show.all.map(show => Row { show, airtime: :friday_noon, token: 0 })
+
+  // The first operand only just fits, so that any larger audience overflows.
+  capacity = first.audiences(rows).map(heard => Set.of(heard.map(row => row.token)).size).max()
+  with_machine(() => {
+    _ = output_of("init --hashes {capacity else panic("a question names an audience")}")
+    _ = output_of("import -", log_of(rows))
+    alone = output_of("count '{first.text()}'")
+    expect alone.ends_with(" (exact)\n")
+    exact = numbers_in(alone)[0]
+    for joiner in Joiner.all {
+      output = output_of("count '{first.text()} {joiner.word} {second.text()}'")
+      for number in numbers_in(output) {
+        expect if joiner is :either { number >= exact } else { number <= exact }
+      }
     }
   })
 }
