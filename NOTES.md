@@ -7,8 +7,6 @@
   hour or arrive late. A sketch's file never changes, but a merged one can take its place.
 - **Whose days and weeks?** They're in UTC, and weeks start on Monday.
 - **How few hashes are too few?** Fewer than 100, where the uncertainty passes about 20%.
-- **May an overlap be estimated above the size of one of its shows?** Here it may: jazz can be exactly
-  4,000 and `jazz and music` about 4,311. Capping it would look saner, but bias overlaps low.
 - **Are tokens hard to guess?** They're taken to be, so the hash has no secret. Six-digit tokens can
   be found from a store in seconds. A secret key would stop that, but only for new stores, and an
   import would need it.
@@ -32,8 +30,22 @@
 7. No connection token is ever written to the store.
 8. A store from any earlier release can still be counted and imported into, since its logs are gone.
    So the hash, the calendar and the files in test/first_store never change.
+9. The true count is never below an estimate's floor or above its ceiling, and neither is the
+   estimate or an end of its range. About 95% of ranges, or more, hold the true count.
+10. `a and b` and `a except b` never print more than an exact count of `a`, and `a or b` never prints
+    less, whatever queries `a` and `b` are.
 
 ## Other rules
+- A floor and a ceiling come from judging each hash that's held by the sketch, for the period, of an
+  audience that the query names.
+  - A show says *yes* if its sketch holds the hash. Otherwise it says *no* if it discarded nothing, or
+    only larger hashes, and else *unknown*. `all` always says yes.
+  - `or` is yes if any operand is, and no if all are. `and` is no if any operand is, and yes if all
+    are. `a except b` is a and not b. The rest is unknown.
+  - The floor is the number of hashes for which the query says yes.
+  - A stranger, whom no sketch holds, is no for a show that discarded nothing, unknown for any other,
+    and yes for `all`. If the query says no of a stranger, the ceiling is the number of hashes for
+    which it says yes or unknown. Otherwise there's no ceiling.
 - A log whose last line has no line ending is refused, since half a token would be a new listener.
 - An empty log has no connections, and needs no header.
 - All of a log has to be valid UTF-8 and CSV, even the columns that are ignored. Those may share a

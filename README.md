@@ -35,6 +35,12 @@ Once an audience outgrows its sketch, counts look like these:
     about 43 listeners (estimate from 9 hashes, 95% range 22 to 79)
     unreliable: this rests on fewer than 100 hashes
 
+An estimate and its range are kept within what the sketches make certain. They're never below a
+*floor*, the listeners who are known to match the query, or above a *ceiling*, if only so many could.
+So if jazz has exactly 4,000 listeners, `jazz and music` is at most 4,000, and `jazz or music` at
+least that. This biases an estimate that's near a limit: low at a ceiling, and high at a floor. It's
+still called an estimate when the two meet. NOTES.md says how they're worked out.
+
 | Command | What it does |
 |-|-|
 | `init [--hashes N]` | Creates a store. 4,096 hashes give about ±3%, and four times as many halve that. |
@@ -94,13 +100,15 @@ before it's printed. They don't say that any command succeeds, or what one print
 - That new sketches reach their files, and that the next command opens the catalog that the last
   import made. Whole stores are compared byte for byte, and the counts of nested queries with models
   that keep every token, on up to a million connections.
-- The size of an estimate: that it's unbiased, and that about 95% of ranges hold the true count.
+- The size of an estimate: that it's unbiased before its floor and ceiling are applied, and that about
+  95% of ranges hold the true count.
+- An estimate's floor and ceiling.
 - That an import is all or nothing under kills, power cuts, disk faults and other runs, and that
   damaged or missing files are reported.
 - That an import that's waiting for its log holds up no other command.
 - That no token is stored, or printed when a log is refused.
-- That a store from the first release, which is kept in test/first_store, gives the same counts and
-  takes new logs.
+- That a store from the first release, which is kept in test/first_store, can still be counted
+  and takes new logs.
 
 ## What's checked at run time, or assumed
 

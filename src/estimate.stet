@@ -1,4 +1,5 @@
 // Turns a sketch into a number of listeners, and says how far that number can be trusted.
+import ./limits { Limits }
 import ./sketch { Sketch, hash_space }
 
 // With fewer hashes than this, an estimate can be off by more than a fifth.
@@ -51,6 +52,24 @@ fn interval_end(seen: F64, rate: F64, score: F64) -> F64 {
 // Each hash that was kept is a listener, and no set has more hashes than exist.
 fn nearest_possible(listeners: F64, hashes: Size) -> Int {
   listeners.round().to_int_clamped(hashes, hash_space)
+}
+
+// An estimate is still called one when its floor and ceiling meet.
+pub fn Count.within(self, certain: Limits) -> Count {
+  match self {
+    :exact(_) => self
+    :estimated(estimate) => :estimated(estimate.within(certain))
+    :unreliable(estimate) => :unreliable(estimate.within(certain))
+  }
+}
+
+fn Estimate.within(self, certain: Limits) -> Estimate {
+  Estimate {
+    listeners: certain.nearest(@listeners),
+    low: certain.nearest(@low),
+    high: certain.nearest(@high),
+    hashes: @hashes,
+  }
 }
 
 pub fn Count.report(self) -> Text {

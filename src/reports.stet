@@ -5,6 +5,7 @@ import ./calendar { Period, Span }
 import ./catalog { Catalog }
 import ./estimate { Count }
 import ./history { Listen }
+import ./limits { Limits }
 import ./query { Audience, Query }
 import ./sketch { Sketch }
 import ./store { Store }
@@ -69,7 +70,8 @@ fn count(opened: Store, asked: Query, period: Period) -> Count {
     }
   }
 
-  estimate.count(listeners)
+  counted = estimate.count(listeners)
+  if counted is :exact(_) { counted } else { counted.within(Limits.of(asked, sketches)) }
 }
 
 // An exact count is the number of different listeners that the query asks for. An estimate rests on

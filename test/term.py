@@ -2,6 +2,7 @@
 """Imports a busy term, deletes its logs, and compares the counts with sets that keep everyone."""
 import datetime
 import hashlib
+import math
 import os
 import pathlib
 import random
@@ -10,6 +11,8 @@ import subprocess
 
 CAPACITY = 4096
 HASH_SPACE = 2**62
+NO, UNKNOWN, YES = range(3)
+STRANGER = None
 START = datetime.datetime(2026, 9, 7)
 TERM_HOURS = 15 * 168
 ROWS_PER_HOUR = 400
@@ -48,19 +51,56 @@ def hash_of(token):
     return int.from_bytes(hashlib.sha256(str(token).encode()).digest()[:8], "big") >> 2
 
 
-def cutoff_of(tokens):
-    return sorted(map(hash_of, tokens))[CAPACITY] if len(tokens) > CAPACITY else HASH_SPACE
+class Query:
+    """A query's true hashes, the sketches that it names, and what those say of a hash."""
+
+    def __init__(self, truth, sketches, says):
+        self.truth, self.sketches, self.says = truth, sketches, says
+
+    def joined(self, other, truth, verdict):
+        return Query(truth, self.sketches + other.sketches, lambda h: verdict(self.says(h), other.says(h)))
+
+    def __or__(self, other):
+        return self.joined(other, self.truth | other.truth, max)
+
+    def __and__(self, other):
+        return self.joined(other, self.truth & other.truth, min)
+
+    def __sub__(self, other):
+        return self.joined(other, self.truth - other.truth, lambda a, b: min(a, YES - b))
+
+    def floor_and_ceiling(self):
+        verdicts = [self.says(h) for h in set().union(*(kept for kept, _ in self.sketches))]
+        ceiling = len(verdicts) - verdicts.count(NO) if self.says(STRANGER) == NO else math.inf
+        return verdicts.count(YES), ceiling
 
 
-def check_count(output, truth, operands):
-    cutoff = min(map(cutoff_of, operands))
+def audience(tokens, is_station=False):
+    hashes = sorted(map(hash_of, tokens))
+    kept = set(hashes[:CAPACITY])
+    cutoff = hashes[CAPACITY] if len(hashes) > CAPACITY else HASH_SPACE
+
+    def says(h):
+        if is_station or h in kept:
+            return YES
+        return NO if cutoff == HASH_SPACE or (h is not STRANGER and h < cutoff) else UNKNOWN
+
+    return Query(set(hashes), [(kept, cutoff)], says)
+
+
+def check_count(output, query):
+    truth = query.truth
+    cutoff = min(cutoff for _, cutoff in query.sketches)
     if cutoff == HASH_SPACE:
         assert output == f"{len(truth):,} listeners (exact)\n", output
         return
     found = re.match(r"about (\S+) \w+ \(estimate from (\S+) \w+, 95% range (\S+) to (\S+)\)", output)
     listeners, hashes, low, high = (int(number.replace(",", "")) for number in found.groups())
-    assert hashes == sum(hash_of(token) < cutoff for token in truth), output
-    assert listeners == round(hashes * HASH_SPACE / cutoff), output
+    floor, ceiling = query.floor_and_ceiling()
+    assert hashes == sum(h < cutoff for h in truth), output
+    assert listeners == min(max(round(hashes * HASH_SPACE / cutoff), floor), ceiling), output
+    assert floor <= low <= listeners <= high <= ceiling, (output, floor, ceiling)
+    assert floor <= len(truth) <= ceiling, (len(truth), floor, ceiling)
     assert ("unreliable" in output) == (hashes < 100), output
     # One range in twenty misses the truth, but none should miss it by its whole width.
     assert abs(listeners - len(truth)) <= high - low, (output, len(truth))
@@ -70,21 +110,23 @@ def check_period(term, first, last):
     heard = {show: set() for show in AUDIENCES}
     for _, show, tokens in term[first : last + 1]:
         heard[show].update(tokens)
-    jazz, news, polka = heard["jazz"], heard["news"], heard["polka"]
-    everyone = set().union(*heard.values())
-    for query, truth, operands in [
-        ("all", everyone, [everyone]),
-        ("polka", polka, [polka]),
-        ("jazz or news", jazz | news, [jazz, news]),
-        ("jazz and news", jazz & news, [jazz, news]),
-        ("jazz and polka", jazz & polka, [jazz, polka]),
-        ("all except (jazz or news)", everyone - jazz - news, [everyone, jazz, news]),
-        ("(jazz or polka) and (all except news)", (jazz | polka) - news, [everyone, jazz, news, polka]),
-        ("news except (jazz except polka)", news - (jazz - polka), [jazz, news, polka]),
+    jazz, news, polka = (audience(heard[show]) for show in ["jazz", "news", "polka"])
+    everyone = audience(set().union(*heard.values()), is_station=True)
+    for text, query in [
+        ("all", everyone),
+        ("polka", polka),
+        ("jazz or news", jazz | news),
+        ("jazz and news", jazz & news),
+        ("jazz and polka", jazz & polka),
+        ("polka and all", polka & everyone),
+        ("polka except jazz", polka - jazz),
+        ("all except (jazz or news)", everyone - (jazz | news)),
+        ("(jazz or polka) and (all except news)", (jazz | polka) & (everyone - news)),
+        ("news except (jazz except polka)", news - (jazz - polka)),
     ]:
-        output = run("merged", "count", query, "--from", hour_name(first), "--through", hour_name(last))
-        print(f"{query}, truly {len(truth):,}: {output}", end="")
-        check_count(output, truth, operands)
+        output = run("merged", "count", text, "--from", hour_name(first), "--through", hour_name(last))
+        print(f"{text}, truly {len(query.truth):,}: {output}", end="")
+        check_count(output, query)
 
 
 def main():
