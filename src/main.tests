@@ -166,6 +166,13 @@ test "a mistaken query is refused, and not answered with zero" with scenarios {
   })
 }
 
+test "a lone bound outside the calendar isn't blamed on the other" with scenarios {
+  bound = each("--through 0001-01-01T00+05:00", "--from 9999-12-31T23-05:00")
+  with_monday(() => {
+    expect output_of("count all {bound}") == "0 listeners (exact)\n"
+  })
+}
+
 test "a count is an estimate once hashes are discarded" with scenarios {
   with_machine(() => {
     _ = output_of("init --hashes 2")
