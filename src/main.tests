@@ -743,3 +743,46 @@ test "no count contradicts an exact count of its first operand" (
     }
   })
 }
+
+// An offset can carry a bound partly or wholly past either end of the calendar.
+const bounds: List<Text?> = [
+  none,
+  "0001-01-01T00+05:00",
+  "0001-01-01T00+01:00",
+  "0001-W01+23:00",
+  "2026-10-05",
+  "2026-10-05T20",
+  "9999-12-31-23:00",
+  "9999-12-31T23-01:00",
+  "9999-12-31T23-05:00",
+]
+
+fn hours_in(text: Str) -> Period { Period.parse(text) else panic("that's a time") }
+
+test "a period has just the bounds that are given, and is refused if two cross" with scenarios {
+  (from, through) = (each(bounds), each(bounds))
+  recorded = ["0001-01-01T00", "2026-10-05T20", "9999-12-31T23"]
+  var command = "count all", hours = recorded.map(name => hours_in(name).start)
+  if from is some(first) {
+    command.add(" --from {first}")
+    hours.retain(hour => hour >= hours_in(first).start)
+  }
+
+  if through is some(last) {
+    command.add(" --through {last}")
+    hours.retain(hour => hour < hours_in(last).end)
+  }
+
+  log = "time,show,token\n" + recorded.map(name => "{name}:30:00Z,jazz,{name}\n").join("")
+  with_machine(() => {
+    _ = output_of("init")
+    _ = output_of("import -", log)
+    if from is some(first)
+        and through is some(last)
+        and hours_in(first).start >= hours_in(last).end {
+      expect run_command(command) == refusal(2, "--from is after --through")
+    } else {
+      expect output_of(command) == "{hours.size.with_noun("listener", "listeners")} (exact)\n"
+    }
+  })
+}
