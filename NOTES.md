@@ -57,6 +57,8 @@
   lines.
 - A query that names a show which no log has is refused. A known show that was off the air in the
   period has 0 listeners.
+- Only a command that gives both bounds is refused with "--from is after --through". A lone bound
+  that leaves no hour of the calendar counts 0 listeners.
 - A show that's called `all`, `and`, `or` or `except` is named in quotes. A quote in a name is doubled.
 - An audience that a query names twice is read once, and `--explain` lists its sketches once.
 - A query's parentheses nest less than 1,000 deep.
