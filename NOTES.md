@@ -1,21 +1,7 @@
 # Notes
 
 ## Open questions about the spec
-- **What does a connection log look like?** The spec doesn't say. It's taken to be CSV with a time,
-  a show and a token. A row has no duration, so it counts only in the hour of its time.
-- **Can a sealed hour gain listeners?** Here it can, since a log may be rotated in the middle of an
-  hour or arrive late. A sketch's file never changes, but a merged one can take its place.
-- **Whose days and weeks?** They're in UTC, and weeks start on Monday.
-- **How few hashes are too few?** Fewer than 100, where the uncertainty passes about 20%.
-- **Are tokens hard to guess?** They're taken to be, so the hash has no secret. Six-digit tokens can
-  be found from a store in seconds. A secret key would stop that, but only for new stores, and an
-  import would need it.
-- **Should a token have a fixed form?** Any text is taken, so a token that was garbled in its log,
-  even with zero bytes, is one more listener. With a known form, such a row could be refused.
-- **Should `verify` rebuild each day and week from its hours?** It doesn't, so it passes a catalog
-  that was edited and given a new checksum. An import can't make such a catalog.
-- **Should the store keep a second copy of its catalog?** It has one, and the sketches mean nothing
-  without it. So the station is taken to back up the folder.
+None.
 
 ## Rules that must always hold
 1. A merged sketch is identical to one built directly from the same connections. So importing a log
@@ -46,6 +32,17 @@
   - A stranger, whom no sketch holds, is no for a show that discarded nothing, unknown for any other,
     and yes for `all`. If the query says no of a stranger, the ceiling is the number of hashes for
     which it says yes or unknown. Otherwise there's no ceiling.
+- A log is CSV with a time, a show and a token. A row has no duration, so it counts only in the hour
+  of its time.
+- A late row merges into its sealed hour. A sketch's file never changes, but a merged one can take
+  its place.
+- Stored days and weeks are in UTC, and weeks start on Monday.
+- Too few hashes means under 100.
+- A token is any text, so one that was garbled in its log is one more listener. Tokens are taken to
+  be random, so the hash has no secret.
+- `verify` doesn't rebuild days or weeks from their hours. So it passes a catalog that was edited and
+  given a new checksum.
+- There's one catalog, and the station backs up the whole folder.
 - A log whose last line has no line ending is refused, since half a token would be a new listener.
 - An empty log has no connections, and needs no header.
 - All of a log has to be valid UTF-8 and CSV, even the columns that are ignored. Those may share a
