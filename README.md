@@ -81,6 +81,10 @@ src/history.stet and src/truth.stet define their terms.
   every audience that it names fits in a sketch. It's then the number of different listeners that
   the query asks for. Any other rests on just those of them whose hashes are below the first that
   one of its audiences discarded, and is unreliable just when they're fewer than 100.
+- **Floors and ceilings.** On a true store, an estimate's floor and ceiling are those that NOTES.md
+  describes. The true count lies between them, and so do the estimate and both ends of its range. Any
+  of those three that was outside is moved to the nearer limit, and no further, so a range that held
+  the true count still does.
 - **Covers.** Each hour in a catalog has its day and week. The spans that are chosen for a period
   hold all of its recorded hours and no others, no fewer would do, and only their files are merged.
 - **Files.** A sketch or a catalog reads back from its bytes, and is only used if it matches its
@@ -102,7 +106,6 @@ before it's printed. They don't say that any command succeeds, or what one print
   that keep every token, on up to a million connections.
 - The size of an estimate: that it's unbiased before its floor and ceiling are applied, and that about
   95% of ranges hold the true count.
-- An estimate's floor and ceiling.
 - That an import is all or nothing under kills, power cuts, disk faults and other runs, and that
   damaged or missing files are reported.
 - That an import that's waiting for its log holds up no other command.

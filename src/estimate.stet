@@ -54,8 +54,18 @@ fn nearest_possible(listeners: F64, hashes: Size) -> Int {
   listeners.round().to_int_clamped(hashes, hash_space)
 }
 
+// The numbers of listeners that a count reports.
+pub spec fn Count.numbers(self) -> [Int] {
+  match self {
+    :exact(listeners) => [listeners]
+    :estimated(guess) | :unreliable(guess) => [guess.listeners, guess.low, guess.high]
+  }
+}
+
 // An estimate is still called one when its floor and ceiling meet.
 pub fn Count.within(self, certain: Limits) -> Count {
+  claim self is :exact(_) or result.numbers() == @numbers().map(number => certain.nearest(number))
+
   match self {
     :exact(_) => self
     :estimated(estimate) => :estimated(estimate.within(certain))
@@ -64,6 +74,11 @@ pub fn Count.within(self, certain: Limits) -> Count {
 }
 
 fn Estimate.within(self, certain: Limits) -> Estimate {
+  // A range that held the true count still does.
+  claim every truth: Int {
+    if certain.allows(truth) and @low <= truth <= @high { result.low <= truth <= result.high }
+  }
+
   Estimate {
     listeners: certain.nearest(@listeners),
     low: certain.nearest(@low),

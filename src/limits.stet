@@ -1,10 +1,16 @@
 // What the sketches make certain about a count. A sample stops at the lowest of their cutoffs, but
 // the hashes that any of them holds above it are listeners too.
+part proofs/limits
+
+import ./calendar { Period }
+import ./history { Listen }
 import ./query { Audience, Query }
-import ./sketch { Operation, Sketch, hash_space }
+import ./sketch { Hash, Operation, Sketch, hash_space }
+import ./truth { Facts }
 
 // The fewest listeners that a query can have, and the most, if the sketches set any limit to that.
-pub data Limits { floor: Int, ceiling: Int? }
+pub type Limits { pub readonly floor: Int, pub readonly ceiling: Int? }
+  claim if @ceiling is some(most) { @floor <= most }
 
 // Whether a query asks for a listener, as far as the sketches can tell.
 type Verdict = no | unknown | yes
@@ -14,6 +20,18 @@ const stranger = hash_space
 
 // `sketches` has each audience that the query names, and no other.
 pub fn Limits.of(asked: Query, sketches: Map<Audience, Sketch>) -> Limits {
+  proved require has_operands(sketches, asked)
+  claim result.come_from(asked, sketches)
+  claim every facts: Facts {
+    every period: Period {
+      if query.are_samples(sketches, facts.past, period) {
+        result.are_true(asked, facts.past, period)
+      }
+    }
+  } by {
+    the_limits_are_true(result, asked, sketches, facts, period)
+  }
+
   var verdicts = judge(asked, held_hashes(sketches) + [stranger], sketches)
   on_stranger = verdicts.pop()
   Limits {
@@ -22,12 +40,32 @@ pub fn Limits.of(asked: Query, sketches: Map<Audience, Sketch>) -> Limits {
   }
 }
 
+pub spec fn Limits.allows(self, listeners: Int) -> Bool {
+  @floor <= listeners and if @ceiling is some(most) { listeners <= most }
+}
+
+// Whether the true count is neither below the floor nor above the ceiling.
+pub spec fn Limits.are_true(self, asked: Query, past: [Listen], period: Period) -> Bool {
+  opaque
+
+  every people: List<Hash> {
+    if asked.is_answered_by(people, past, period) { @allows(people.size) }
+  }
+}
+
 pub fn Limits.nearest(self, listeners: Int) -> Int {
+  claim @allows(result)
+  claim if @allows(listeners) { result == listeners }
+  claim if listeners < @floor { result == @floor }
+  claim if @ceiling is some(most) and listeners > most { result == most }
+
   raised = max(listeners, @floor)
   if @ceiling is some(most) { min(raised, most) } else { raised }
 }
 
 fn held_hashes(sketches: Map<Audience, Sketch>) -> List<Int> {
+  claim lists_held(result, sketches)
+
   var held = List<Int>()
   for _, sample in sketches { held.extend(sample.hashes) }
   held.sort()
@@ -37,14 +75,32 @@ fn held_hashes(sketches: Map<Audience, Sketch>) -> List<Int> {
 
 // All the hashes are judged together, so that each operand takes one pass and no searches.
 fn judge(asked: Query, hashes: [Int], sketches: Map<Audience, Sketch>) -> List<Verdict> {
+  proved require has_operands(sketches, asked), is_increasing(hashes)
+  proved require every _, sample in sketches {
+    every hash in sample.hashes { hashes.has(hash) }
+  }
+
+  claim result.size == hashes.size
+  claim every at, hash in hashes { result[at] == verdict_on(asked, hash, sketches) }
+
   match asked {
     :audience(:station) => List.filled(hashes.size, Verdict.yes)
     :audience(show) => judge_show(sketches[show], hashes)
     :combined(operation, first, rest) => {
       var verdicts = judge(first, hashes, sketches)
-      for operand in rest {
-        others = judge(operand, hashes, sketches)
-        for at, other in others { verdicts[at] = joined(operation, verdicts[at], other) }
+      for done, operand in rest {
+        invariant verdicts.size == hashes.size
+        invariant every at, hash in hashes {
+          verdicts[at] == chain_verdict(
+            operation,
+            verdict_on(first, hash, sketches),
+            rest[..done].count(other => verdict_on(other, hash, sketches) is :yes),
+            rest[..done].count(other => verdict_on(other, hash, sketches) is :no),
+            done,
+          )
+        }
+
+        verdicts = join_all(operation, verdicts, judge(operand, hashes, sketches))
       }
 
       verdicts
@@ -53,8 +109,16 @@ fn judge(asked: Query, hashes: [Int], sketches: Map<Audience, Sketch>) -> List<V
 }
 
 fn judge_show(show: Sketch, hashes: [Int]) -> List<Verdict> {
+  proved require is_increasing(hashes), every hash in show.hashes { hashes.has(hash) }
+  claim result.size == hashes.size
+  claim every at, hash in hashes { result[at] == shows_verdict(show, hash) }
+
   var verdicts = List<Verdict>(), next = 0
-  for hash in hashes {
+  for at, hash in hashes {
+    invariant verdicts.size == at and 0 <= next <= show.hashes.size
+    invariant every i in 0..at { verdicts[i] == shows_verdict(show, hashes[i]) }
+    invariant every i, held in show.hashes { (i < next) == (at > 0 and held <= hashes[at - 1]) }
+
     if show.hashes.get(next) == hash {
       verdicts.push(:yes)
       next += 1
@@ -64,6 +128,15 @@ fn judge_show(show: Sketch, hashes: [Int]) -> List<Verdict> {
   }
 
   verdicts
+}
+
+fn join_all(operation: Operation, take left: List<Verdict>, right: [Verdict]) -> List<Verdict> {
+  proved require left.size == right.size
+  claim result.size == right.size
+  claim every at, other in right { result[at] == joined(operation, (old left)[at], other) }
+
+  for at, other in right { left[at] = joined(operation, left[at], other) }
+  left
 }
 
 table joined(operation: Operation, left: Verdict, right: Verdict) -> Verdict {
@@ -77,4 +150,85 @@ table joined(operation: Operation, left: Verdict, right: Verdict) -> Verdict {
   :difference   | _    | :yes => :no
   :difference   | :yes | :no  => :yes
   _             | _    | _    => :unknown
+}
+
+// Whether these are the floor and the ceiling that the sketches give the query.
+pub spec fn Limits.come_from(self, asked: Query, sketches: Map<Audience, Sketch>) -> Bool {
+  opaque
+
+  any held: List<Int> {
+    lists_held(held, sketches) and @are_counted_from(held, asked, sketches)
+  }
+}
+
+spec fn Limits.are_counted_from(
+  self,
+  held: [Int],
+  asked: Query,
+  sketches: Map<Audience, Sketch>,
+) -> Bool {
+  @floor == held.count(hash => verdict_on(asked, hash, sketches) is :yes)
+    and (@ceiling is none) == (verdict_on(asked, stranger, sketches) is not :no)
+    and if @ceiling is some(most) {
+      most == held.count(hash => verdict_on(asked, hash, sketches) is not :no)
+    }
+}
+
+// What the sketches say of one hash.
+spec fn verdict_on(asked: Query, hash: Int, sketches: Map<Audience, Sketch>) -> Verdict {
+  match asked {
+    :audience(:station) => :yes
+    :audience(show) => shows_verdict(sketches.get(show) else Sketch.empty(), hash)
+    :combined(operation, first, rest) => chain_verdict(
+      operation,
+      verdict_on(first, hash, sketches),
+      rest.count(operand => verdict_on(operand, hash, sketches) is :yes),
+      rest.count(operand => verdict_on(operand, hash, sketches) is :no),
+      rest.size,
+    )
+  }
+}
+
+spec fn shows_verdict(show: Sketch, hash: Int) -> Verdict {
+  if any held in show.hashes { held == hash } { return :yes }
+  if show.cutoff == hash_space or hash < show.cutoff { :no } else { :unknown }
+}
+
+// Of the `others`, which are the operands after the first, `ayes` say yes and `noes` say no.
+spec fn chain_verdict(
+  operation: Operation,
+  first: Verdict,
+  ayes: Int,
+  noes: Int,
+  others: Int,
+) -> Verdict {
+  (is_yes, is_no) = match operation {
+    :union => (first is :yes or ayes > 0, first is :no and noes == others)
+    :intersection => (first is :yes and ayes == others, first is :no or noes > 0)
+    :difference => (first is :yes and noes == others, first is :no or ayes > 0)
+  }
+
+  if is_yes { :yes } else if is_no { :no } else { :unknown }
+}
+
+pub spec fn has_operands(sketches: Map<Audience, Sketch>, asked: Query) -> Bool {
+  every audience: Audience {
+    if asked.names(audience) { sketches.has(audience) }
+  }
+}
+
+spec fn is_held(hash: Int, sketches: Map<Audience, Sketch>) -> Bool {
+  any _, sample in sketches {
+    any held in sample.hashes { held == hash }
+  }
+}
+
+spec fn is_increasing(hashes: [Int]) -> Bool {
+  every j in 0..hashes.size {
+    every i in 0..j { hashes[i] < hashes[j] }
+  }
+}
+
+spec fn lists_held(held: [Int], sketches: Map<Audience, Sketch>) -> Bool {
+  is_increasing(held) and every hash: Int { held.has(hash) == is_held(hash, sketches) }
 }

@@ -42,6 +42,12 @@ spec fn chain_selects(operation: Operation, in_first: Bool, matching: Int, other
   }
 }
 
+// Whether this lists everyone whom the query asks for, once each. Its size is then the true count.
+pub spec fn Query.is_answered_by(self, people: [Hash], past: [Listen], period: Period) -> Bool {
+  people.all_distinct(hash => hash)
+    and every hash: Hash { people.has(hash) == @selects(hash, past, period) }
+}
+
 pub spec fn Query.names(self, audience: Audience) -> Bool {
   match self {
     :audience(named) => named == audience

@@ -33,6 +33,13 @@ fn count(opened: Store, asked: Query, period: Period) -> Count {
     }
   }
 
+  claim every facts: Facts {
+    if succeeds and store.files_match(facts) and opened.catalog.is_true_to(facts) {
+      result is :exact(_)
+        or is_within_limits(result, asked, facts.past, period, opened.catalog.capacity)
+    }
+  }
+
   capacity = opened.catalog.capacity
   audiences = asked.audiences()
   var sketches = Map<Audience, Sketch>()
@@ -54,7 +61,8 @@ fn count(opened: Store, asked: Query, period: Period) -> Count {
   listeners = asked.evaluate(sketches)
   prove every facts: Facts {
     if are_sketches(sketches, facts.past, period, capacity) {
-      asked.is_sampled_by(listeners, facts.past, period)
+      query.are_samples(sketches, facts.past, period)
+        and asked.is_sampled_by(listeners, facts.past, period)
         and listeners.is_exact() == all_fit(asked, facts.past, period, capacity)
     }
   } by {
@@ -71,11 +79,17 @@ fn count(opened: Store, asked: Query, period: Period) -> Count {
   }
 
   counted = estimate.count(listeners)
-  if counted is :exact(_) { counted } else { counted.within(Limits.of(asked, sketches)) }
+  if counted is :exact(_) { return counted }
+
+  certain = Limits.of(asked, sketches)
+  prove every audience: Audience { sketches.has(audience) == asked.names(audience) }
+  prove every number in counted.within(certain).numbers() { certain.allows(number) }
+  counted.within(certain)
 }
 
 // An exact count is the number of different listeners that the query asks for. An estimate rests on
-// all of those who are below the cutoff of an audience that it names, and on nobody else.
+// all of those who are below the cutoff of an audience that it names, and on nobody else. It's
+// scaled up from them, and then kept within its limits.
 spec fn is_true_count(
   counted: Count,
   asked: Query,
@@ -84,7 +98,11 @@ spec fn is_true_count(
   capacity: Int,
 ) -> Bool {
   any estimate.count(sample) returned scaled {
-    counted == scaled
+    (if scaled is :exact(_) {
+      counted == scaled
+    } else {
+      any Limits.of(_, _) returned certain { counted == scaled.within(certain) }
+    })
       and asked.is_sampled_by(sample, past, period)
       and has_cutoff(asked, sample.cutoff, past, period, capacity)
       and match counted {
@@ -93,6 +111,25 @@ spec fn is_true_count(
         :unreliable(guess) => guess.hashes == sample.hashes.size and guess.hashes < 100
       }
   }
+}
+
+// The floor and the ceiling come from the direct sketches of just the audiences that the query
+// names. The true count lies between them, and so do the estimate and both ends of its range.
+spec fn is_within_limits(
+  counted: Count,
+  asked: Query,
+  past: [Listen],
+  period: Period,
+  capacity: Int,
+) -> Bool {
+  Limits.of.calls.size == 1
+    and any Limits.of(_, sketches) returned certain {
+      are_sketches(sketches, past, period, capacity)
+        and (every audience: Audience { sketches.has(audience) == asked.names(audience) })
+        and certain.come_from(asked, sketches)
+        and (every number in counted.numbers() { certain.allows(number) })
+        and certain.are_true(asked, past, period)
+    }
 }
 
 // Whether the query names an audience whose sketch, if it's built directly, has this cutoff.
