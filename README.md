@@ -84,7 +84,8 @@ src/history.stet and src/truth.stet define their terms.
 - **Floors and ceilings.** On a true store, an estimate's floor and ceiling are those that NOTES.md
   describes. The true count lies between them, and so do the estimate and both ends of its range. Any
   of those three that was outside is moved to the nearer limit, and no further, so a range that held
-  the true count still does.
+  the true count still does. If a query `a` has an exact count, no count or range of `(a) and b` or
+  `(a) except b` is above it, and none of `(a) or b` is below it.
 - **Covers.** Each hour in a catalog has its day and week. The spans that are chosen for a period
   hold all of its recorded hours and no others, no fewer would do, and only their files are merged.
 - **Files.** A sketch or a catalog reads back from its bytes, and is only used if it matches its

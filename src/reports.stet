@@ -1,4 +1,6 @@
 // What the commands that only read a store print.
+part proofs/reports
+
 import codec
 import unicode
 import ./calendar { Period, Span }
@@ -7,7 +9,7 @@ import ./estimate { Count }
 import ./history { Listen }
 import ./limits { Limits }
 import ./query { Audience, Query }
-import ./sketch { Sketch }
+import ./sketch { Hash, Sketch }
 import ./store { Store }
 import ./truth { Facts }
 
@@ -37,6 +39,12 @@ fn count(opened: Store, asked: Query, period: Period) -> Count {
     if succeeds and store.files_match(facts) and opened.catalog.is_true_to(facts) {
       result is :exact(_)
         or is_within_limits(result, asked, facts.past, period, opened.catalog.capacity)
+    }
+  }
+
+  claim every facts: Facts {
+    if succeeds and store.files_match(facts) and opened.catalog.is_true_to(facts) {
+      agrees_with_first(result, asked, facts.past, period, opened.catalog.capacity)
     }
   }
 
@@ -79,11 +87,29 @@ fn count(opened: Store, asked: Query, period: Period) -> Count {
   }
 
   counted = estimate.count(listeners)
-  if counted is :exact(_) { return counted }
+  if counted is :exact(_) {
+    prove every facts: Facts {
+      if are_sketches(sketches, facts.past, period, capacity) {
+        agrees_with_first(counted, asked, facts.past, period, capacity)
+      }
+    } by {
+      an_exact_count_agrees(counted, asked, listeners, facts, period, capacity)
+    }
+
+    return counted
+  }
 
   certain = Limits.of(asked, sketches)
   prove every audience: Audience { sketches.has(audience) == asked.names(audience) }
   prove every number in counted.within(certain).numbers() { certain.allows(number) }
+  prove every facts: Facts {
+    if are_sketches(sketches, facts.past, period, capacity) {
+      agrees_with_first(counted.within(certain), asked, facts.past, period, capacity)
+    }
+  } by {
+    an_estimate_agrees(counted.within(certain), certain, asked, sketches, facts, period, capacity)
+  }
+
   counted.within(certain)
 }
 
@@ -130,6 +156,26 @@ spec fn is_within_limits(
         and (every number in counted.numbers() { certain.allows(number) })
         and certain.are_true(asked, past, period)
     }
+}
+
+// If `a` has an exact count, `a or b` reports no less, and `a and b` and `a except b` no more.
+spec fn agrees_with_first(
+  counted: Count,
+  asked: Query,
+  past: [Listen],
+  period: Period,
+  capacity: Int,
+) -> Bool {
+  opaque
+
+  :combined(operation, first, _) = asked else return true
+  every people: List<Hash> {
+    if all_fit(first, past, period, capacity) and first.is_answered_by(people, past, period) {
+      every number in counted.numbers() {
+        if operation is :union { number >= people.size } else { number <= people.size }
+      }
+    }
+  }
 }
 
 // Whether the query names an audience whose sketch, if it's built directly, has this cutoff.

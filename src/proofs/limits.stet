@@ -1,4 +1,5 @@
-// Why the true count is never below a floor or above a ceiling.
+// Why the true count is never below a floor or above a ceiling, and how an exact count of a first
+// operand bounds them.
 part of limits
 
 // No verdict is ever wrong about someone who heard the station.
@@ -133,4 +134,84 @@ proof fn the_ceiling_is_true(
   }
 
   pigeonhole(people, hash => Int(hash), possible)
+}
+
+// Whether the query names only shows, and their sketches discarded nothing.
+pub spec fn is_complete(asked: Query, sketches: Map<Audience, Sketch>) -> Bool {
+  every audience: Audience {
+    if asked.names(audience) {
+      audience is :show(_)
+        and sketches.get(audience) is some(sample)
+        and sample.cutoff == hash_space
+    }
+  }
+}
+
+proof fn complete_sketches_are_certain(asked: Query, hash: Int, sketches: Map<Audience, Sketch>) {
+  require is_complete(asked, sketches)
+  claim verdict_on(asked, hash, sketches) is not :unknown
+  claim is_held(hash, sketches) or verdict_on(asked, hash, sketches) is :no
+
+  if asked is :combined(_, first, rest) {
+    complete_sketches_are_certain(first, hash, sketches)
+    prove every operand in rest {
+      verdict_on(operand, hash, sketches) is not :unknown
+        and (is_held(hash, sketches) or verdict_on(operand, hash, sketches) is :no)
+    } by {
+      complete_sketches_are_certain(operand, hash, sketches)
+    }
+  }
+}
+
+// A first operand's exact count is a floor for `or`, and a ceiling for `and` and `except`.
+pub proof fn an_exact_operand_sets_a_limit(
+  certain: Limits,
+  asked: Query,
+  people: [Hash],
+  sketches: Map<Audience, Sketch>,
+  facts: Facts,
+  period: Period,
+) {
+  require has_operands(sketches, asked), query.are_samples(sketches, facts.past, period)
+  require certain.come_from(asked, sketches)
+  require asked is :combined(_, first, _)
+    and is_complete(first, sketches)
+    and first.is_answered_by(people, facts.past, period)
+  claim if asked is :combined(:union, _, _) {
+    people.size <= certain.floor
+  } else {
+    certain.ceiling is some(most) and most <= people.size
+  }
+
+  :combined(operation, first, _) = asked else return
+  complete_sketches_are_certain(first, stranger, sketches)
+  prove every held: List<Int> {
+    if lists_held(held, sketches) and certain.are_counted_from(held, asked, sketches) {
+      if operation is :union {
+        people.size <= certain.floor
+      } else {
+        certain.ceiling is some(most) and most <= people.size
+      }
+    }
+  } by {
+    if operation is :union {
+      sure = held.filter(hash => verdict_on(asked, hash, sketches) is :yes)
+      prove every hash in people { sure.has(hash) } by {
+        only_listeners_are_selected(first, hash, facts, period)
+        verdicts_are_right(first, hash, sketches, facts, period)
+        complete_sketches_are_certain(first, hash, sketches)
+        prove held.has(hash) and verdict_on(asked, hash, sketches) is :yes
+      }
+
+      pigeonhole(people, hash => Int(hash), sure)
+    } else {
+      possible = held.filter(hash => verdict_on(asked, hash, sketches) is not :no)
+      prove every hash in possible { 0 <= hash < hash_space and people.has(hash) } by {
+        complete_sketches_are_certain(first, hash, sketches)
+        verdicts_are_right(first, hash, sketches, facts, period)
+      }
+
+      pigeonhole(possible, hash => Hash(hash), people)
+    }
+  }
 }

@@ -1,0 +1,85 @@
+// Why no count contradicts an exact count of its first operand.
+part of reports
+
+proof fn an_exact_count_agrees(
+  counted: Count,
+  asked: Query,
+  sample: Sketch,
+  facts: Facts,
+  period: Period,
+  capacity: Int,
+) {
+  require asked.is_sampled_by(sample, facts.past, period), sample.is_exact()
+  require counted is :exact(total) and total == sample.hashes.size
+  claim agrees_with_first(counted, asked, facts.past, period, capacity)
+
+  :combined(operation, first, _) = asked else return
+  prove every people: List<Hash> {
+    if first.is_answered_by(people, facts.past, period) {
+      if operation is :union {
+        sample.hashes.size >= people.size
+      } else {
+        sample.hashes.size <= people.size
+      }
+    }
+  } by {
+    if operation is :union {
+      pigeonhole(people, hash => hash, sample.hashes)
+    } else {
+      pigeonhole(sample.hashes, hash => hash, people)
+    }
+  }
+}
+
+proof fn an_estimate_agrees(
+  counted: Count,
+  certain: Limits,
+  asked: Query,
+  sketches: Map<Audience, Sketch>,
+  facts: Facts,
+  period: Period,
+  capacity: sketch.Capacity,
+) {
+  require limits.has_operands(sketches, asked), are_sketches(sketches, facts.past, period, capacity)
+  require not all_fit(asked, facts.past, period, capacity), certain.come_from(asked, sketches)
+  require every number in counted.numbers() { certain.allows(number) }
+  claim agrees_with_first(counted, asked, facts.past, period, capacity)
+
+  :combined(operation, first, _) = asked else return
+  if not all_fit(first, facts.past, period, capacity) { return }
+
+  // If the station fitted in a sketch, every show would, and the count would be exact.
+  everyone = history.listeners(facts.past, :station, period)
+  prove every audience: Audience {
+    if sketch.fits(everyone, capacity) {
+      sketch.fits(history.listeners(facts.past, audience, period), capacity)
+    }
+  } by {
+    prove every hash in history.listeners(facts.past, audience, period) { everyone.has(hash) }
+  }
+
+  prove not first.names(:station)
+  prove every audience, sample in sketches {
+    if first.names(audience) { sample.is_exact() }
+  } by {
+    sketch.exact_just_when_all_fit(
+      sample,
+      history.listeners(facts.past, audience, period),
+      capacity,
+    )
+  }
+
+  prove limits.is_complete(first, sketches)
+  prove query.are_samples(sketches, facts.past, period)
+  prove every people: List<Hash> {
+    if first.is_answered_by(people, facts.past, period) {
+      if operation is :union {
+        people.size <= certain.floor
+      } else {
+        certain.ceiling is some(most) and most <= people.size
+      }
+    }
+  } by {
+    limits.an_exact_operand_sets_a_limit(certain, asked, people, sketches, facts, period)
+  }
+}
