@@ -89,7 +89,6 @@ fn judge(asked: Query, hashes: [Int], sketches: Map<Audience, Sketch>) -> List<V
     :combined(operation, first, rest) => {
       var verdicts = judge(first, hashes, sketches)
       for done, operand in rest {
-        invariant verdicts.size == hashes.size
         invariant every at, hash in hashes {
           verdicts[at] == chain_verdict(
             operation,
@@ -115,8 +114,6 @@ fn judge_show(show: Sketch, hashes: [Int]) -> List<Verdict> {
 
   var verdicts = List<Verdict>(), next = 0
   for at, hash in hashes {
-    invariant verdicts.size == at and 0 <= next <= show.hashes.size
-    invariant every i in 0..at { verdicts[i] == shows_verdict(show, hashes[i]) }
     invariant every i, held in show.hashes { (i < next) == (at > 0 and held <= hashes[at - 1]) }
 
     if show.hashes.get(next) == hash {

@@ -128,9 +128,7 @@ proof fn the_ceiling_is_true(
   prove every hash in people { possible.has(hash) } by {
     only_listeners_are_selected(asked, hash, facts, period)
     verdicts_are_right(asked, hash, sketches, facts, period)
-    prove verdict_on(asked, hash, sketches) is not :no
     if not is_held(hash, sketches) { a_stranger_stands_for_the_rest(asked, hash, sketches) }
-    prove held.has(hash)
   }
 
   pigeonhole(people, hash => Int(hash), possible)

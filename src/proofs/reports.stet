@@ -49,16 +49,8 @@ proof fn an_estimate_agrees(
   if not all_fit(first, facts.past, period, capacity) { return }
 
   // If the station fitted in a sketch, every show would, and the count would be exact.
-  everyone = history.listeners(facts.past, :station, period)
-  prove every audience: Audience {
-    if sketch.fits(everyone, capacity) {
-      sketch.fits(history.listeners(facts.past, audience, period), capacity)
-    }
-  } by {
-    prove every hash in history.listeners(facts.past, audience, period) { everyone.has(hash) }
-  }
-
   prove not first.names(:station)
+
   prove every audience, sample in sketches {
     if first.names(audience) { sample.is_exact() }
   } by {
@@ -69,8 +61,6 @@ proof fn an_estimate_agrees(
     )
   }
 
-  prove limits.is_complete(first, sketches)
-  prove query.are_samples(sketches, facts.past, period)
   prove every people: List<Hash> {
     if first.is_answered_by(people, facts.past, period) {
       if operation is :union {
