@@ -18,6 +18,10 @@ type Verdict = no | unknown | yes
 // Stands for anyone whom no sketch holds. It's above every hash, so any cutoff may have hidden it.
 const stranger = hash_space
 
+// Each level of a query holds a verdict for every hash that's being judged. So only this many are
+// judged at a time, or a deep query of many shows would take gigabytes.
+const block_size = 4096
+
 // `sketches` has each audience that the query names, and no other.
 pub fn Limits.of(asked: Query, sketches: Map<Audience, Sketch>) -> Limits {
   proved require has_operands(sketches, asked)
@@ -32,12 +36,22 @@ pub fn Limits.of(asked: Query, sketches: Map<Audience, Sketch>) -> Limits {
     the_limits_are_true(result, asked, sketches, facts, period)
   }
 
-  var verdicts = judge(asked, held_hashes(sketches) + [stranger], sketches)
-  on_stranger = verdicts.pop()
-  Limits {
-    floor: verdicts.count(verdict => verdict is :yes),
-    ceiling: if on_stranger == :no { verdicts.count(verdict => verdict is not :no) } else { none },
+  held = held_hashes(sketches)
+  var floor = 0, possible = 0, start = 0
+  while start < held.size {
+    invariant 0 <= start <= held.size and floor <= possible
+    invariant floor == held[..start].count(hash => verdict_on(asked, hash, sketches) is :yes)
+    invariant possible == held[..start].count(hash => verdict_on(asked, hash, sketches) is not :no)
+
+    end = min(start + block_size, held.size)
+    verdicts = judge(asked, held[start..end], sketches)
+    floor += verdicts.count(verdict => verdict is :yes)
+    possible += verdicts.count(verdict => verdict is not :no)
+    start = end
   }
+
+  has_ceiling = judge(asked, [stranger], sketches)[0] is :no
+  Limits { floor, ceiling: if has_ceiling { possible } else { none } }
 }
 
 pub spec fn Limits.allows(self, listeners: Int) -> Bool {
@@ -73,13 +87,9 @@ fn held_hashes(sketches: Map<Audience, Sketch>) -> List<Int> {
   held
 }
 
-// All the hashes are judged together, so that each operand takes one pass and no searches.
+// The hashes are judged together, since each show is likely to hold only a few of them.
 fn judge(asked: Query, hashes: [Int], sketches: Map<Audience, Sketch>) -> List<Verdict> {
   proved require has_operands(sketches, asked), is_increasing(hashes)
-  proved require every _, sample in sketches {
-    every hash in sample.hashes { hashes.has(hash) }
-  }
-
   claim result.size == hashes.size
   claim every at, hash in hashes { result[at] == verdict_on(asked, hash, sketches) }
 
@@ -108,20 +118,33 @@ fn judge(asked: Query, hashes: [Int], sketches: Map<Audience, Sketch>) -> List<V
 }
 
 fn judge_show(show: Sketch, hashes: [Int]) -> List<Verdict> {
-  proved require is_increasing(hashes), every hash in show.hashes { hashes.has(hash) }
+  proved require is_increasing(hashes)
   claim result.size == hashes.size
   claim every at, hash in hashes { result[at] == shows_verdict(show, hash) }
 
-  var verdicts = List<Verdict>(), next = 0
-  for at, hash in hashes {
-    invariant every i, held in show.hashes { (i < next) == (at > 0 and held <= hashes[at - 1]) }
+  (some(first), some(last)) = (hashes.first(), hashes.last()) else return []
+  decided = hashes.partition_point(hash => show.is_exact() or hash < show.cutoff)
+  var verdicts = List.filled(decided, Verdict.no)
+  verdicts.grow_to(hashes.size, :unknown)
 
-    if show.hashes.get(next) == hash {
-      verdicts.push(:yes)
-      next += 1
-    } else {
-      verdicts.push(if show.is_exact() or hash < show.cutoff { :no } else { :unknown })
+  start = show.hashes.partition_point(held => held < first)
+  end = show.hashes.partition_point(held => held <= last)
+  for next in start..end {
+    invariant verdicts.size == hashes.size
+    invariant every at, hash in hashes {
+      verdicts[at]
+        == if any i in start..next { show.hashes[i] == hash } {
+          :yes
+        } else if at < decided {
+          :no
+        } else {
+          :unknown
+        }
     }
+
+    held = show.hashes[next]
+    at = hashes.partition_point(hash => hash < held)
+    if hashes[at] == held { verdicts[at] = :yes }
   }
 
   verdicts
