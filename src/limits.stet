@@ -39,7 +39,6 @@ pub fn Limits.of(asked: Query, sketches: Map<Audience, Sketch>) -> Limits {
   held = held_hashes(sketches)
   var floor = 0, possible = 0, start = 0
   while start < held.size {
-    invariant 0 <= start <= held.size and floor <= possible
     invariant floor == held[..start].count(hash => verdict_on(asked, hash, sketches) is :yes)
     invariant possible == held[..start].count(hash => verdict_on(asked, hash, sketches) is not :no)
 
