@@ -6,32 +6,42 @@ None.
 ## Rules that must always hold
 1. A merged sketch is identical to one built directly from the same connections. So importing a log
    twice changes nothing, and neither does the order of the logs or how they were split.
-2. A count is called exact only if no hash behind it was discarded, and then it's the true count.
-   Any other is called an estimate, and comes with its uncertainty.
+2. A count is called exact only if no hash behind it was discarded, and then it's the true count,
+   whatever periods it mixes. Any other is called an estimate, and comes with its uncertainty.
 3. An overlap that's estimated from too few hashes is flagged as unreliable.
-4. A query counts every recorded hour of its period and no other, from the fewest hours, days and
-   weeks. Those that happen to share a file still count separately.
+4. An *audience* is a show, or `all`, with its own hours: those inside every `during` around it, and
+   inside `count`'s bounds. It counts each of those that was recorded and no other, from the fewest
+   hours, days and weeks. Those that happen to share a file still count separately.
 5. An import happens completely or not at all, whatever fails and whoever else is running.
 6. A damaged file is reported, and never counted.
 7. No connection token is ever written to the store.
 8. A store from any earlier release can still be counted and imported into, since its logs are gone.
    So the hash, the calendar and the files in test/first_store never change.
 9. The true count is never below an estimate's floor or above its ceiling, and neither is the
-   estimate or an end of its range. About 95% of ranges, or more, hold the true count.
+   estimate or an end of its range, whatever periods it mixes. About 95% of ranges, or more, hold
+   the true count.
 10. `a and b` and `a except b` never print more than an exact count of `a`, and `a or b` never prints
     less, whatever queries `a` and `b` are.
+11. No period of a report shows more new or more returning listeners than listeners. When all three
+    are exact, new plus returning is listeners.
+12. A report comes from one state of the store, and is printed whole or not at all.
 
 ## Other rules
-- A floor and a ceiling come from judging each hash that's held by the sketch, for the period, of an
-  audience that the query names.
+- A floor and a ceiling come from judging each hash that's held by the sketch of an audience that the
+  query names.
   - A show says *yes* if its sketch holds the hash. Otherwise it says *no* if it discarded nothing, or
-    only larger hashes, and else *unknown*. `all` always says yes.
+    only larger hashes, and else *unknown*.
+  - `all` says yes if the hash is held by any named audience whose hours all lie within its own.
+    Otherwise it's judged as a show is.
   - `or` is yes if any operand is, and no if all are. `and` is no if any operand is, and yes if all
     are. `a except b` is a and not b. The rest is unknown.
   - The floor is the number of hashes for which the query says yes.
-  - A stranger, whom no sketch holds, is no for a show that discarded nothing, unknown for any other,
-    and yes for `all`. If the query says no of a stranger, the ceiling is the number of hashes for
-    which it says yes or unknown. Otherwise there's no ceiling.
+  - A stranger, whom no sketch holds, is no for a show that discarded nothing, and unknown for any
+    other. It's yes for `all` if every named audience's hours lie within its own, and otherwise as
+    for a show. If the query says no of a stranger, the ceiling is the number of hashes for which it
+    says yes or unknown. Otherwise there's no ceiling.
+- An audience's hours are hours of the calendar, recorded or not, however they were written. One
+  that has none left lies within every other.
 - A log is CSV with a time, a show and a token. A row has no duration, so it counts only in the hour
   of its time.
 - A late row merges into its sealed hour. A sketch's file never changes, but a merged one can take
@@ -53,9 +63,15 @@ None.
 - A show's name can't be empty or have control characters or direction marks, and no cell can span
   lines.
 - A query that names a show which no log has is refused. A known show that was off the air in the
-  period has 0 listeners.
+  period has 0 listeners, and so has one with no hours left.
 - Only a command that gives both bounds is refused with "--from is after --through". A lone bound
-  that leaves no hour of the calendar counts 0 listeners.
+  that leaves no hour of the calendar counts 0 listeners. The ends of a `during` work the same way.
+- A report's offsets are compared by value, so `+00:00`, `-00:00` and none are the same.
+- The calendar starts at 0001-01-01T00 in UTC. West of UTC, a few of its hours come before the first
+  period that can be named, and a report counts them as the period before that one.
+- A report reads the fewest sketches for each of its periods, for the one before the first, and for
+  all the time before the first. It merges the rest from those, so it may not meet a damaged file
+  that `count` would, such as a week's in a report by days.
 - A show that's called `all`, `and`, `or` or `except` is named in quotes. A quote in a name is doubled.
 - An audience that a query names twice is read once, and `--explain` lists its sketches once.
 - A query's parentheses nest less than 1,000 deep.
