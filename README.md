@@ -53,8 +53,9 @@ still called an estimate when the two meet. NOTES.md says how they're worked out
 - A query joins shows with `or` (heard either), `and` (heard both) or `except`, and `all` is the
   whole station. Mixing them takes parentheses, and a name with spaces takes double quotes, as in
   `'(jazz or "Blues Hour") except news'`.
-- `WHEN` is an ISO week (`2026-W41`), a day (`2026-10-05`) or an hour (`2026-10-05T20`), and both
-  ends are included. It's in UTC unless an offset of whole hours follows (`2026-10-05-04:00`).
+- `WHEN` is a month (`2026-10`), an ISO week (`2026-W41`), a day (`2026-10-05`) or an hour
+  (`2026-10-05T20`), and both ends are included. It's in UTC unless an offset of whole hours follows
+  (`2026-10-05-04:00`, or for a month `2026-10-04:00`).
 - It exits with 2 for a mistake in the command or a log, 3 for a damaged store, and 1 for any other
   failure.
 

@@ -22,6 +22,13 @@ pub data Period { start: Int, end: Int }
 
 pub const all_time = Period { start: 0, end: end_of_time }
 
+// A month can be asked about, but isn't a level, since it has no sketch of its own.
+pub type Unit = span(Level) | month
+
+// An hour, day, week or month as a user names it, on a clock that's `offset` hours ahead of UTC.
+// Those of each unit are numbered from the start of the calendar.
+pub type When { pub readonly unit: Unit, pub readonly number: Size, pub readonly offset: Int }
+
 pub fn hour_of(moment: Moment) -> Hour? {
   Hour.of(moment.micros().floor_div(3_600_000_000) + days_before_1970 * 24)
 }
@@ -40,7 +47,7 @@ pub fn Span.contains(self, hour: Hour) -> Bool { @start <= hour < @end() }
 
 pub fn Period.contains(self, hour: Hour) -> Bool { @start <= hour < @end }
 
-// Returns the span's name, in a form that `Period.parse` reads.
+// Returns the span's name, in a form that `When.parse` reads.
 pub fn Span.label(self) -> Text {
   date = time.Date.from_day_number(@start / 24 - days_before_1970)
   match @level {
@@ -53,14 +60,32 @@ pub fn Span.label(self) -> Text {
   }
 }
 
-// Reads a week (2026-W41), a day (2026-10-05) or an hour (2026-10-05T20). It's in UTC unless an
-// offset of whole hours follows, as in 2026-10-05-04:00.
-pub fn Period.parse(text: [u8]) -> Period? {
+// Reads a month (2026-10), a week (2026-W41), a day (2026-10-05) or an hour (2026-10-05T20). It's
+// in UTC unless an offset of whole hours follows, as in 2026-10-05-04:00.
+pub fn When.parse(text: [u8]) -> When? {
   has_offset = text.size > 6 and text.ends_with(":00")
   name_size = if has_offset { text.size - 6 } else { text.size }
-  span = try parse_span(text[..name_size])
   offset = if has_offset { try parse_offset(text[name_size..name_size + 3]) } else { 0 }
-  Period { start: span.start - offset, end: span.end() - offset }
+  if parse_month(text[..name_size]) is some(number) { return When { unit: :month, number, offset } }
+  span = try parse_span(text[..name_size])
+  When { unit: :span(span.level), number: span.start / span.level.hours, offset }
+}
+
+pub fn When.period(self) -> Period {
+  Period { start: @unit.start_of(@number) - @offset, end: @unit.start_of(@number + 1) - @offset }
+}
+
+fn Unit.start_of(self, number: Int) -> Int {
+  if self is :span(level) { return number * level.hours }
+
+  // The month after the calendar's last has no date.
+  first_day = time.Date.of(number / 12 + 1, number % 12 + 1, 1) else return end_of_time
+  (first_day.day_number() + days_before_1970) * 24
+}
+
+fn parse_month(text: [u8]) -> Size? {
+  named = try time.YearMonth.parse(text)
+  Size.of((named.year - 1) * 12 + named.month - 1)
 }
 
 fn parse_span(text: [u8]) -> Span? {

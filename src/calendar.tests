@@ -6,6 +6,8 @@ fn hours_from(timestamp: Str, hours: Int) -> Period {
   Period { start: hour_at(timestamp), end: hour_at(timestamp) + hours }
 }
 
+fn hours_in(text: Str) -> Period? { When.parse(text)?.period() }
+
 test "a moment belongs to its UTC hour, day and ISO week" {
   hour = hour_at("2026-12-31T21:59:59-05:00")
   expect Span.around(hour, :hour).label() == "2027-01-01T02"
@@ -17,14 +19,24 @@ test "a moment belongs to its UTC hour, day and ISO week" {
 }
 
 test "periods are read in UTC or at an offset" {
-  expect Period.parse("2026-W41") == hours_from("2026-10-05T00:00:00Z", 168)
-  expect Period.parse("2026-10-05") == hours_from("2026-10-05T00:00:00Z", 24)
-  expect Period.parse("2026-10-05T20") == hours_from("2026-10-05T20:00:00Z", 1)
-  expect Period.parse("2026-10-05-04:00") == hours_from("2026-10-05T00:00:00-04:00", 24)
-  expect Period.parse("2026-10-05T00+02:00") == hours_from("2026-10-04T22:00:00Z", 1)
+  expect hours_in("2026-W41") == hours_from("2026-10-05T00:00:00Z", 168)
+  expect hours_in("2026-10-05") == hours_from("2026-10-05T00:00:00Z", 24)
+  expect hours_in("2026-10-05T20") == hours_from("2026-10-05T20:00:00Z", 1)
+  expect hours_in("2026-10-05-04:00") == hours_from("2026-10-05T00:00:00-04:00", 24)
+  expect hours_in("2026-10-05T00+02:00") == hours_from("2026-10-04T22:00:00Z", 1)
 }
 
-test "anything but a whole hour, day or week is refused" {
+test "a month has all of its days, in UTC or at an offset" {
+  expect hours_in("2026-10") == hours_from("2026-10-01T00:00:00Z", 31 * 24)
+  expect hours_in("2026-10-04:00") == hours_from("2026-10-01T00:00:00-04:00", 31 * 24)
+  expect hours_in("2026-11+13:00") == hours_from("2026-11-01T00:00:00+13:00", 30 * 24)
+  expect hours_in("2028-02") == hours_from("2028-02-01T00:00:00Z", 29 * 24)
+  expect hours_in("2100-02") == hours_from("2100-02-01T00:00:00Z", 28 * 24)
+  expect hours_in("0001-01") == hours_from("0001-01-01T00:00:00Z", 31 * 24)
+  expect hours_in("9999-12") == hours_from("9999-12-01T00:00:00Z", 31 * 24)
+}
+
+test "anything but a whole hour, day, week or month is refused" {
   text = each(
     "",
     "2026",
@@ -38,11 +50,19 @@ test "anything but a whole hour, day or week is refused" {
     "2026-10-05T20:15:00",
     "2026-10-05+05:30",
     "0000-12-31",
+    "0000-12",
+    "2026-00",
+    "2026-13",
+    "2026-1",
+    "2026-10-",
+    "2026-10:00",
+    "2026-10T20",
+    "2026-10-24:00",
   )
-  expect Period.parse(text) is none
+  expect hours_in(text) is none
 }
 
 test "a span's label reads back as its hours" (hour: Hour, level: Level) {
   span = Span.around(hour, level)
-  expect Period.parse(span.label()) == Period { start: span.start, end: span.end() }
+  expect hours_in(span.label()) == Period { start: span.start, end: span.end() }
 }

@@ -1,4 +1,6 @@
-fn named(name: Str) -> Period { Period.parse(name) else panic("that's a period") }
+fn named(name: Str) -> Period {
+  calendar.When.parse(name)?.period() else panic("that's a period")
+}
 
 fn labels(recorded: [Hour], from: Str, through: Str) -> Text {
   period = Period { start: named(from).start, end: named(through).end }

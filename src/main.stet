@@ -4,7 +4,7 @@ import io
 import scan
 import system
 import ./batch { Batch }
-import ./calendar { Period }
+import ./calendar { Period, When }
 import ./logs
 import ./query
 import ./reports
@@ -36,7 +36,7 @@ data Init {
 }
 
 data Count {
-  from: Text?,     // the first week, day or hour: 2026-W41, 2026-10-05 or 2026-10-05T20
+  from: Text?,     // the first month, week, day or hour, as in 2026-10, 2026-W41 or 2026-10-05T20
   through: Text?,  // the last one; both are in UTC, unless an offset such as -04:00 follows
   explain: Bool,   // list the sketches that were read
 }
@@ -79,8 +79,12 @@ fn count_listeners(folder: Path, words: Words, options: Count) -> Text {
 
 fn parse_bound(bound: Text?) -> Period {
   text = bound else return calendar.all_time
-  Period.parse(text) else fail Failure.bad_period(
-    "expected a time like 2026-W41, 2026-10-05 or 2026-10-05T20, not {text}"
+  parse_when(text).period()
+}
+
+fn parse_when(text: Str) -> When {
+  When.parse(text) else fail Failure.bad_period(
+    "expected a time like 2026-10, 2026-W41, 2026-10-05 or 2026-10-05T20, not {text}"
   )
 }
 

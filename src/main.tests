@@ -127,6 +127,8 @@ test "listeners are counted once, in the period asked for" with scenarios {
       == "2 listeners (exact)\n"
     expect output_of("count jazz --through 2026-10-05+03:00") == "1 listener (exact)\n"
     expect output_of("count news --from 2026-10-06") == "0 listeners (exact)\n"
+    expect output_of("count all --from 2026-10 --through 2026-10-04:00") == "4 listeners (exact)\n"
+    expect output_of("count all --through 2026-09") == "0 listeners (exact)\n"
   })
 }
 
@@ -162,7 +164,7 @@ test "a mistaken query is refused, and not answered with zero" with scenarios {
     expect run_command("count all --from 2026-10-06 --through 2026-10-05")
       == refusal(2, "--from is after --through")
     expect run_command("count all --from May")
-      == refusal(2, "expected a time like 2026-W41, 2026-10-05 or 2026-10-05T20, not May")
+      == refusal(2, "expected a time like 2026-10, 2026-W41, 2026-10-05 or 2026-10-05T20, not May")
   })
 }
 
@@ -757,7 +759,7 @@ const bounds: List<Text?> = [
   "9999-12-31T23-05:00",
 ]
 
-fn hours_in(text: Str) -> Period { Period.parse(text) else panic("that's a time") }
+fn hours_in(text: Str) -> Period { When.parse(text)?.period() else panic("that's a time") }
 
 test "a period has just the bounds that are given, and is refused if two cross" with scenarios {
   (from, through) = (each(bounds), each(bounds))
