@@ -21,6 +21,7 @@ pub data Span { level: Level, start: Hour } where start % level.hours == 0
 pub data Period { start: Int, end: Int }
 
 pub const all_time = Period { start: 0, end: end_of_time }
+const no_time = Period { start: 0, end: 0 }
 
 // A month can be asked about, but isn't a level, since it has no sketch of its own.
 pub type Unit = span(Level) | month
@@ -46,6 +47,16 @@ pub fn Span.period(self) -> Period { Period { start: @start, end: @end() } }
 pub fn Span.contains(self, hour: Hour) -> Bool { @start <= hour < @end() }
 
 pub fn Period.contains(self, hour: Hour) -> Bool { @start <= hour < @end }
+
+// Returns the hours that are in both. Results with the same hours are equal, even empty ones.
+pub fn Period.overlap(self, other: Period) -> Period {
+  claim every hour: Hour {
+    result.contains(hour) == (@contains(hour) and other.contains(hour))
+  }
+
+  shared = Period { start: max(@start, other.start), end: min(@end, other.end) }
+  if shared.start < shared.end { shared } else { no_time }
+}
 
 // Returns the span's name, in a form that `When.parse` reads.
 pub fn Span.label(self) -> Text {

@@ -39,6 +39,11 @@ pub spec fn listeners(past: [Listen], audience: Audience, period: Period) -> [Ha
     .map(listen => listen.listener)
 }
 
+// The connections that were made in a period.
+pub spec fn during(past: [Listen], period: Period) -> [Listen] {
+  past.filter(listen => period.contains(listen.hour))
+}
+
 // What one sketch counts.
 pub type Slot = (Audience, Span)
 

@@ -2,9 +2,8 @@
 // the hashes that any of them holds above it are listeners too.
 part proofs/limits
 
-import ./calendar { Period }
 import ./history { Listen }
-import ./query { Audience, Query }
+import ./query { Query, Segment }
 import ./sketch { Hash, Operation, Sketch, hash_space }
 import ./truth { Facts }
 
@@ -22,18 +21,14 @@ const stranger = hash_space
 // judged at a time, or a deep query of many shows would take gigabytes.
 const block_size = 4096
 
-// `sketches` has each audience that the query names, and no other.
-pub fn Limits.of(asked: Query, sketches: Map<Audience, Sketch>) -> Limits {
+// `sketches` has each segment that the query names, and no other.
+pub fn Limits.of(asked: Query, sketches: Map<Segment, Sketch>) -> Limits {
   proved require has_operands(sketches, asked)
   claim result.come_from(asked, sketches)
   claim every facts: Facts {
-    every period: Period {
-      if query.are_samples(sketches, facts.past, period) {
-        result.are_true(asked, facts.past, period)
-      }
-    }
+    if query.are_samples(sketches, facts.past) { result.are_true(asked, facts.past) }
   } by {
-    the_limits_are_true(result, asked, sketches, facts, period)
+    the_limits_are_true(result, asked, sketches, facts)
   }
 
   held = held_hashes(sketches)
@@ -58,11 +53,11 @@ pub spec fn Limits.allows(self, listeners: Int) -> Bool {
 }
 
 // Whether the true count is neither below the floor nor above the ceiling.
-pub spec fn Limits.are_true(self, asked: Query, past: [Listen], period: Period) -> Bool {
+pub spec fn Limits.are_true(self, asked: Query, past: [Listen]) -> Bool {
   opaque
 
   every people: List<Hash> {
-    if asked.is_answered_by(people, past, period) { @allows(people.size) }
+    if asked.is_answered_by(people, past) { @allows(people.size) }
   }
 }
 
@@ -76,7 +71,7 @@ pub fn Limits.nearest(self, listeners: Int) -> Int {
   if @ceiling is some(most) { min(raised, most) } else { raised }
 }
 
-fn held_hashes(sketches: Map<Audience, Sketch>) -> List<Int> {
+fn held_hashes(sketches: Map<Segment, Sketch>) -> List<Int> {
   claim lists_held(result, sketches)
 
   var held = List<Int>()
@@ -87,14 +82,14 @@ fn held_hashes(sketches: Map<Audience, Sketch>) -> List<Int> {
 }
 
 // The hashes are judged together, since each show is likely to hold only a few of them.
-fn judge(asked: Query, hashes: [Int], sketches: Map<Audience, Sketch>) -> List<Verdict> {
+fn judge(asked: Query, hashes: [Int], sketches: Map<Segment, Sketch>) -> List<Verdict> {
   proved require has_operands(sketches, asked), is_increasing(hashes)
   claim result.size == hashes.size
   claim every at, hash in hashes { result[at] == verdict_on(asked, hash, sketches) }
 
   match asked {
-    :audience(:station) => List.filled(hashes.size, Verdict.yes)
-    :audience(show) => judge_show(sketches[show], hashes)
+    :segment(Segment { audience: :station, .. }) => List.filled(hashes.size, Verdict.yes)
+    :segment(show) => judge_show(sketches[show], hashes)
     :combined(operation, first, rest) => {
       var verdicts = judge(first, hashes, sketches)
       for done, operand in rest {
@@ -172,7 +167,7 @@ table joined(operation: Operation, left: Verdict, right: Verdict) -> Verdict {
 }
 
 // Whether these are the floor and the ceiling that the sketches give the query.
-pub spec fn Limits.come_from(self, asked: Query, sketches: Map<Audience, Sketch>) -> Bool {
+pub spec fn Limits.come_from(self, asked: Query, sketches: Map<Segment, Sketch>) -> Bool {
   opaque
 
   any held: List<Int> {
@@ -184,7 +179,7 @@ spec fn Limits.are_counted_from(
   self,
   held: [Int],
   asked: Query,
-  sketches: Map<Audience, Sketch>,
+  sketches: Map<Segment, Sketch>,
 ) -> Bool {
   @floor == held.count(hash => verdict_on(asked, hash, sketches) is :yes)
     and (@ceiling is none) == (verdict_on(asked, stranger, sketches) is not :no)
@@ -194,10 +189,10 @@ spec fn Limits.are_counted_from(
 }
 
 // What the sketches say of one hash.
-spec fn verdict_on(asked: Query, hash: Int, sketches: Map<Audience, Sketch>) -> Verdict {
+spec fn verdict_on(asked: Query, hash: Int, sketches: Map<Segment, Sketch>) -> Verdict {
   match asked {
-    :audience(:station) => :yes
-    :audience(show) => shows_verdict(sketches.get(show) else Sketch.empty(), hash)
+    :segment(Segment { audience: :station, .. }) => :yes
+    :segment(show) => shows_verdict(sketches.get(show) else Sketch.empty(), hash)
     :combined(operation, first, rest) => chain_verdict(
       operation,
       verdict_on(first, hash, sketches),
@@ -230,13 +225,13 @@ spec fn chain_verdict(
   if is_yes { :yes } else if is_no { :no } else { :unknown }
 }
 
-pub spec fn has_operands(sketches: Map<Audience, Sketch>, asked: Query) -> Bool {
-  every audience: Audience {
-    if asked.names(audience) { sketches.has(audience) }
+pub spec fn has_operands(sketches: Map<Segment, Sketch>, asked: Query) -> Bool {
+  every segment: Segment {
+    if asked.names(segment) { sketches.has(segment) }
   }
 }
 
-spec fn is_held(hash: Int, sketches: Map<Audience, Sketch>) -> Bool {
+spec fn is_held(hash: Int, sketches: Map<Segment, Sketch>) -> Bool {
   any _, sample in sketches {
     any held in sample.hashes { held == hash }
   }
@@ -248,6 +243,6 @@ spec fn is_increasing(hashes: [Int]) -> Bool {
   }
 }
 
-spec fn lists_held(held: [Int], sketches: Map<Audience, Sketch>) -> Bool {
+spec fn lists_held(held: [Int], sketches: Map<Segment, Sketch>) -> Bool {
   is_increasing(held) and every hash: Int { held.has(hash) == is_held(hash, sketches) }
 }

@@ -74,7 +74,7 @@ fn count_listeners(folder: Path, words: Words, options: Count) -> Text {
     fail Failure.bad_period("--from is after --through")
   }
 
-  store.with_reader(folder, opened => reports.answer(opened, asked, period, options.explain))
+  store.with_reader(folder, opened => reports.answer(opened, asked.during(period), options.explain))
 }
 
 fn parse_bound(bound: Text?) -> Period {

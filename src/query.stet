@@ -9,9 +9,10 @@ import ./truth { Facts }
 // everyone takes no more files than counting one show.
 pub type Audience = station | show(Text)
 
-pub type Query =
-  | audience(Audience)
-  | combined(operation: Operation, first: Query, rest: List<Query>)
+// An audience during just some hours. A query can name several segments of one show.
+pub data Segment { audience: Audience, hours: Period = calendar.all_time }
+
+pub type Query = segment(Segment) | combined(operation: Operation, first: Query, rest: List<Query>)
 
 const station_word = "all"
 
@@ -22,13 +23,21 @@ table operation_named(word: Str) -> Operation? {
   else     => none
 }
 
+pub spec fn Segment.listeners(self, past: [Listen]) -> [Hash] {
+  history.listeners(past, @audience, @hours)
+}
+
+pub fn Segment.during(self, period: Period) -> Segment {
+  Segment { audience: @audience, hours: @hours.overlap(period) }
+}
+
 // What a query means: whether it asks for this listener, given all the connections.
-pub spec fn Query.selects(self, listener: Hash, past: [Listen], period: Period) -> Bool {
+pub spec fn Query.selects(self, listener: Hash, past: [Listen]) -> Bool {
   match self {
-    :audience(audience) => history.listeners(past, audience, period).has(listener)
+    :segment(segment) => segment.listeners(past).has(listener)
     :combined(operation, first, rest) => {
-      matching = rest.count(operand => operand.selects(listener, past, period))
-      chain_selects(operation, first.selects(listener, past, period), matching, rest.size)
+      matching = rest.count(operand => operand.selects(listener, past))
+      chain_selects(operation, first.selects(listener, past), matching, rest.size)
     }
   }
 }
@@ -43,34 +52,34 @@ spec fn chain_selects(operation: Operation, in_first: Bool, matching: Int, other
 }
 
 // Whether this lists everyone whom the query asks for, once each. Its size is then the true count.
-pub spec fn Query.is_answered_by(self, people: [Hash], past: [Listen], period: Period) -> Bool {
+pub spec fn Query.is_answered_by(self, people: [Hash], past: [Listen]) -> Bool {
   people.all_distinct(hash => hash)
-    and every hash: Hash { people.has(hash) == @selects(hash, past, period) }
+    and every hash: Hash { people.has(hash) == @selects(hash, past) }
 }
 
-pub spec fn Query.names(self, audience: Audience) -> Bool {
+pub spec fn Query.names(self, segment: Segment) -> Bool {
   match self {
-    :audience(named) => named == audience
-    :combined(_, first, rest) => first.names(audience)
-      or any operand in rest { operand.names(audience) }
+    :segment(named) => named == segment
+    :combined(_, first, rest) => first.names(segment)
+      or any operand in rest { operand.names(segment) }
   }
 }
 
-// Returns the audiences in the order that they're first named.
-pub fn Query.audiences(self) -> Set<Audience> {
-  claim every audience: Audience { result.has(audience) == @names(audience) }
+// Returns the segments in the order that they're first named.
+pub fn Query.segments(self) -> Set<Segment> {
+  claim every segment: Segment { result.has(segment) == @names(segment) }
 
   match self {
-    :audience(audience) => Set.of([audience])
+    :segment(segment) => Set.of([segment])
     :combined(_, first, rest) => {
-      var named = first.audiences()
+      var named = first.segments()
       for at, operand in rest {
-        invariant every audience: Audience {
-          named.has(audience)
-            == (first.names(audience) or any done in rest[..at] { done.names(audience) })
+        invariant every segment: Segment {
+          named.has(segment)
+            == (first.names(segment) or any done in rest[..at] { done.names(segment) })
         }
 
-        named.add_all(operand.audiences())
+        named.add_all(operand.segments())
       }
 
       named
@@ -78,59 +87,74 @@ pub fn Query.audiences(self) -> Set<Audience> {
   }
 }
 
-// Whether each sketch holds just its audience's listeners, up to its cutoff.
-pub spec fn are_samples(sketches: Map<Audience, Sketch>, past: [Listen], period: Period) -> Bool {
-  every audience, sample in sketches {
+pub fn Query.during(self, period: Period) -> Query {
+  // It asks the same question of just the connections that were made in the period.
+  claim every facts: Facts {
     every hash: Hash {
-      sample.hashes.has(hash)
-        == (hash < sample.cutoff and history.listeners(past, audience, period).has(hash))
+      result.selects(hash, facts.past) == @selects(hash, history.during(facts.past, period))
+    }
+  }
+
+  claim every segment: Segment {
+    result.names(segment)
+      == any named: Segment { @names(named) and segment == named.during(period) }
+  }
+
+  match self {
+    :segment(segment) => :segment(segment.during(period))
+    :combined(operation, first, rest) =>
+      :combined(operation, first.during(period), rest.map(operand => operand.during(period)))
+  }
+}
+
+// Whether each sketch holds just its segment's listeners, up to its cutoff.
+pub spec fn are_samples(sketches: Map<Segment, Sketch>, past: [Listen]) -> Bool {
+  every segment, sample in sketches {
+    every hash: Hash {
+      sample.hashes.has(hash) == (hash < sample.cutoff and segment.listeners(past).has(hash))
     }
   }
 }
 
 // Whether the sketch holds just the listeners that the query asks for, up to its cutoff.
-pub spec fn Query.is_sampled_by(self, sample: Sketch, past: [Listen], period: Period) -> Bool {
+pub spec fn Query.is_sampled_by(self, sample: Sketch, past: [Listen]) -> Bool {
   every hash: Hash {
-    sample.hashes.has(hash) == (hash < sample.cutoff and @selects(hash, past, period))
+    sample.hashes.has(hash) == (hash < sample.cutoff and @selects(hash, past))
   }
 }
 
-pub fn Query.evaluate(self, sketches: Map<Audience, Sketch>) -> Sketch {
-  proved require every audience: Audience {
-    if @names(audience) { sketches.has(audience) }
+pub fn Query.evaluate(self, sketches: Map<Segment, Sketch>) -> Sketch {
+  proved require every segment: Segment {
+    if @names(segment) { sketches.has(segment) }
   }
 
   claim every facts: Facts {
-    every period: Period {
-      if are_samples(sketches, facts.past, period) { @is_sampled_by(result, facts.past, period) }
-    }
+    if are_samples(sketches, facts.past) { @is_sampled_by(result, facts.past) }
   }
 
-  // It's cut off at the first hash that any of its audiences discarded.
-  claim every audience, sample in sketches {
-    if @names(audience) { result.cutoff <= sample.cutoff }
+  // It's cut off at the first hash that any of its segments discarded.
+  claim every segment, sample in sketches {
+    if @names(segment) { result.cutoff <= sample.cutoff }
   }
 
-  claim any audience, sample in sketches { @names(audience) and result.cutoff == sample.cutoff }
+  claim any segment, sample in sketches { @names(segment) and result.cutoff == sample.cutoff }
 
   match self {
-    :audience(audience) => sketches[audience]
+    :segment(segment) => sketches[segment]
     :combined(operation, first, rest) => {
       var combined = first.evaluate(sketches)
       for at, operand in rest {
         invariant every facts: Facts {
-          every period: Period {
-            if are_samples(sketches, facts.past, period) {
-              every hash: Hash {
-                combined.hashes.has(hash)
-                  == (hash < combined.cutoff
-                    and chain_selects(
-                      operation,
-                      first.selects(hash, facts.past, period),
-                      rest[..at].count(done => done.selects(hash, facts.past, period)),
-                      at,
-                    ))
-              }
+          if are_samples(sketches, facts.past) {
+            every hash: Hash {
+              combined.hashes.has(hash)
+                == (hash < combined.cutoff
+                  and chain_selects(
+                    operation,
+                    first.selects(hash, facts.past),
+                    rest[..at].count(done => done.selects(hash, facts.past)),
+                    at,
+                  ))
             }
           }
         }
@@ -188,15 +212,18 @@ fn parse_operand(edit input: scan.Scanner) -> Query {
     return inner
   }
 
-  if input.eat_token(`"`) { return :audience(:show(parse_quoted(edit input))) }
+  if input.eat_token(`"`) {
+    return :segment(Segment { audience: :show(parse_quoted(edit input)) })
+  }
+
   start = input.offset()
   word = input.eat_chars_while(is_word_char)
-  if word == station_word { return :audience(:station) }
+  if word == station_word { return :segment(Segment { audience: :station }) }
   if needs_quotes(word) {
     fail input.error_at(start, "expected a show's name or `all`")
   }
 
-  :audience(:show(word))
+  :segment(Segment { audience: :show(word) })
 }
 
 // As in CSV, a quote inside quotes is written twice.

@@ -1,9 +1,9 @@
 fn answer(text: Str) -> List<sketch.Hash> {
-  sketches = Map<Audience, Sketch>.of_pairs([
-    (:station, Sketch.of([1, 2, 3, 4, 5], 9)),
-    (:show("jazz"), Sketch.of([1, 2, 3], 9)),
-    (:show("news"), Sketch.of([2, 3, 4], 9)),
-    (:show("Blues Hour"), Sketch.of([3, 5], 9)),
+  sketches = Map<Segment, Sketch>.of_pairs([
+    (Segment { audience: :station }, Sketch.of([1, 2, 3, 4, 5], 9)),
+    (Segment { audience: :show("jazz") }, Sketch.of([1, 2, 3], 9)),
+    (Segment { audience: :show("news") }, Sketch.of([2, 3, 4], 9)),
+    (Segment { audience: :show("Blues Hour") }, Sketch.of([3, 5], 9)),
   ])
   parse(text).evaluate(sketches).hashes
 }
@@ -27,7 +27,7 @@ test "no query overflows the stack" {
 }
 
 test "any show can be named" (name: Text) {
-  expect parse(Audience.show(name).label()) == :audience(:show(name))
+  expect parse(Audience.show(name).label()) == :segment(Segment { audience: :show(name) })
 }
 
 expect Audience.show("all").label() == `"all"`

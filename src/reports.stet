@@ -3,12 +3,12 @@ part proofs/reports
 
 import codec
 import unicode
-import ./calendar { Period, Span }
+import ./calendar { Span }
 import ./catalog { Catalog }
 import ./estimate { Count }
 import ./history { Listen }
 import ./limits { Limits }
-import ./query { Audience, Query }
+import ./query { Query, Segment }
 import ./sketch { Hash, Sketch }
 import ./store { Store }
 import ./truth { Facts }
@@ -16,121 +16,109 @@ import ./truth { Facts }
 pub data UnknownShow { label: Text }
 
 // With `explain`, the count is followed by a line for each sketch behind it.
-pub fn answer(opened: Store, asked: Query, period: Period, explain: Bool) -> Text {
+pub fn answer(opened: Store, asked: Query, explain: Bool) -> Text {
   claim never uses files except [files.read]
 
-  report = count(opened, asked, period).report()
+  report = count(opened, asked).report()
   if not explain { return report }
-  sources =
-    asked.audiences().keys().flat_map(audience => list_sources(opened.catalog, audience, period))
+  sources = asked.segments().keys().flat_map(segment => list_sources(opened.catalog, segment))
   report + unicode.format_table(sources, [])
 }
 
 // On a store that's true to its connections, the count is too.
-fn count(opened: Store, asked: Query, period: Period) -> Count {
+fn count(opened: Store, asked: Query) -> Count {
   claim every facts: Facts {
     if succeeds and store.files_match(facts) and opened.catalog.is_true_to(facts) {
-      is_true_count(result, asked, facts.past, period, opened.catalog.capacity)
-        and (result is :exact(_)) == all_fit(asked, facts.past, period, opened.catalog.capacity)
+      is_true_count(result, asked, facts.past, opened.catalog.capacity)
+        and (result is :exact(_)) == all_fit(asked, facts.past, opened.catalog.capacity)
     }
   }
 
   claim every facts: Facts {
     if succeeds and store.files_match(facts) and opened.catalog.is_true_to(facts) {
-      result is :exact(_)
-        or is_within_limits(result, asked, facts.past, period, opened.catalog.capacity)
+      result is :exact(_) or is_within_limits(result, asked, facts.past, opened.catalog.capacity)
     }
   }
 
   claim every facts: Facts {
     if succeeds and store.files_match(facts) and opened.catalog.is_true_to(facts) {
-      agrees_with_first(result, asked, facts.past, period, opened.catalog.capacity)
+      agrees_with_first(result, asked, facts.past, opened.catalog.capacity)
     }
   }
 
   capacity = opened.catalog.capacity
-  audiences = asked.audiences()
-  var sketches = Map<Audience, Sketch>()
-  for audience in audiences {
+  segments = asked.segments()
+  var sketches = Map<Segment, Sketch>()
+  for segment in segments {
     invariant every facts: Facts {
       if store.files_match(facts) and opened.catalog.is_true_to(facts) {
-        are_sketches(sketches, facts.past, period, capacity)
+        are_sketches(sketches, facts.past, capacity)
       }
     }
 
     // A misspelled name mustn't pass for a show that nobody heard.
-    if audience is :show(_) and not opened.catalog.files.has(audience) {
-      fail UnknownShow { label: audience.label() }
+    if segment.audience is :show(_) and not opened.catalog.files.has(segment.audience) {
+      fail UnknownShow { label: segment.audience.label() }
     }
 
-    sketches[audience] = opened.merged(audience, period)
+    sketches[segment] = opened.merged(segment.audience, segment.hours)
   }
 
   listeners = asked.evaluate(sketches)
   prove every facts: Facts {
-    if are_sketches(sketches, facts.past, period, capacity) {
-      query.are_samples(sketches, facts.past, period)
-        and asked.is_sampled_by(listeners, facts.past, period)
-        and listeners.is_exact() == all_fit(asked, facts.past, period, capacity)
+    if are_sketches(sketches, facts.past, capacity) {
+      query.are_samples(sketches, facts.past)
+        and asked.is_sampled_by(listeners, facts.past)
+        and listeners.is_exact() == all_fit(asked, facts.past, capacity)
     }
   } by {
-    prove query.are_samples(sketches, facts.past, period)
-    prove every audience, sample in sketches {
-      sample.is_exact() == sketch.fits(history.listeners(facts.past, audience, period), capacity)
+    prove query.are_samples(sketches, facts.past)
+    prove every segment, sample in sketches {
+      sample.is_exact() == sketch.fits(segment.listeners(facts.past), capacity)
     } by {
-      sketch.exact_just_when_all_fit(
-        sample,
-        history.listeners(facts.past, audience, period),
-        capacity,
-      )
+      sketch.exact_just_when_all_fit(sample, segment.listeners(facts.past), capacity)
     }
   }
 
   counted = estimate.count(listeners)
   if counted is :exact(_) {
     prove every facts: Facts {
-      if are_sketches(sketches, facts.past, period, capacity) {
-        agrees_with_first(counted, asked, facts.past, period, capacity)
+      if are_sketches(sketches, facts.past, capacity) {
+        agrees_with_first(counted, asked, facts.past, capacity)
       }
     } by {
-      an_exact_count_agrees(counted, asked, listeners, facts, period, capacity)
+      an_exact_count_agrees(counted, asked, listeners, facts, capacity)
     }
 
     return counted
   }
 
   certain = Limits.of(asked, sketches)
-  prove every audience: Audience { sketches.has(audience) == asked.names(audience) }
+  prove every segment: Segment { sketches.has(segment) == asked.names(segment) }
   prove every number in counted.within(certain).numbers() { certain.allows(number) }
   prove every facts: Facts {
-    if are_sketches(sketches, facts.past, period, capacity) {
-      agrees_with_first(counted.within(certain), asked, facts.past, period, capacity)
+    if are_sketches(sketches, facts.past, capacity) {
+      agrees_with_first(counted.within(certain), asked, facts.past, capacity)
     }
   } by {
-    an_estimate_agrees(counted.within(certain), certain, asked, sketches, facts, period, capacity)
+    an_estimate_agrees(counted.within(certain), certain, asked, sketches, facts, capacity)
   }
 
   counted.within(certain)
 }
 
 // An exact count is the number of different listeners that the query asks for. An estimate rests on
-// all of those who are below the cutoff of an audience that it names, and on nobody else. It's
+// all of those who are below the cutoff of a segment that it names, and on nobody else. It's
 // scaled up from them, and then kept within its limits.
-spec fn is_true_count(
-  counted: Count,
-  asked: Query,
-  past: [Listen],
-  period: Period,
-  capacity: Int,
-) -> Bool {
+spec fn is_true_count(counted: Count, asked: Query, past: [Listen], capacity: Int) -> Bool {
   any estimate.count(sample) returned scaled {
     (if scaled is :exact(_) {
       counted == scaled
     } else {
       any Limits.of(_, _) returned certain { counted == scaled.within(certain) }
     })
-      and asked.is_sampled_by(sample, past, period)
-      and has_cutoff(asked, sample.cutoff, past, period, capacity)
+      and asked.is_sampled_by(sample, past)
+      and has_cutoff(asked, sample.cutoff, past, capacity)
       and match counted {
         :exact(total) => sample.is_exact() and total == sample.hashes.size
         :estimated(guess) => guess.hashes == sample.hashes.size and guess.hashes >= 100
@@ -139,38 +127,26 @@ spec fn is_true_count(
   }
 }
 
-// The floor and the ceiling come from the direct sketches of just the audiences that the query
+// The floor and the ceiling come from the direct sketches of just the segments that the query
 // names. The true count lies between them, and so do the estimate and both ends of its range.
-spec fn is_within_limits(
-  counted: Count,
-  asked: Query,
-  past: [Listen],
-  period: Period,
-  capacity: Int,
-) -> Bool {
+spec fn is_within_limits(counted: Count, asked: Query, past: [Listen], capacity: Int) -> Bool {
   Limits.of.calls.size == 1
     and any Limits.of(_, sketches) returned certain {
-      are_sketches(sketches, past, period, capacity)
-        and (every audience: Audience { sketches.has(audience) == asked.names(audience) })
+      are_sketches(sketches, past, capacity)
+        and (every segment: Segment { sketches.has(segment) == asked.names(segment) })
         and certain.come_from(asked, sketches)
         and (every number in counted.numbers() { certain.allows(number) })
-        and certain.are_true(asked, past, period)
+        and certain.are_true(asked, past)
     }
 }
 
 // If `a` has an exact count, `a or b` reports no less, and `a and b` and `a except b` no more.
-spec fn agrees_with_first(
-  counted: Count,
-  asked: Query,
-  past: [Listen],
-  period: Period,
-  capacity: Int,
-) -> Bool {
+spec fn agrees_with_first(counted: Count, asked: Query, past: [Listen], capacity: Int) -> Bool {
   opaque
 
   :combined(operation, first, _) = asked else return true
   every people: List<Hash> {
-    if all_fit(first, past, period, capacity) and first.is_answered_by(people, past, period) {
+    if all_fit(first, past, capacity) and first.is_answered_by(people, past) {
       every number in counted.numbers() {
         if operation is :union { number >= people.size } else { number <= people.size }
       }
@@ -178,45 +154,29 @@ spec fn agrees_with_first(
   }
 }
 
-// Whether the query names an audience whose sketch, if it's built directly, has this cutoff.
-spec fn has_cutoff(
-  asked: Query,
-  cutoff: Int,
-  past: [Listen],
-  period: Period,
-  capacity: Int,
-) -> Bool {
-  any audience: Audience {
-    asked.names(audience) and any direct: Sketch {
-      direct.is_sketch_of(history.listeners(past, audience, period), capacity)
-        and direct.cutoff == cutoff
+// Whether the query names a segment whose sketch, if it's built directly, has this cutoff.
+spec fn has_cutoff(asked: Query, cutoff: Int, past: [Listen], capacity: Int) -> Bool {
+  any segment: Segment {
+    asked.names(segment) and any direct: Sketch {
+      direct.is_sketch_of(segment.listeners(past), capacity) and direct.cutoff == cutoff
     }
   }
 }
 
-// Whether no audience that the query names had more different listeners than a sketch keeps.
-spec fn all_fit(asked: Query, past: [Listen], period: Period, capacity: Int) -> Bool {
-  every audience: Audience {
-    if asked.names(audience) {
-      sketch.fits(history.listeners(past, audience, period), capacity)
-    }
+// Whether no segment that the query names had more different listeners than a sketch keeps.
+spec fn all_fit(asked: Query, past: [Listen], capacity: Int) -> Bool {
+  every segment: Segment {
+    if asked.names(segment) { sketch.fits(segment.listeners(past), capacity) }
   }
 }
 
-spec fn are_sketches(
-  sketches: Map<Audience, Sketch>,
-  past: [Listen],
-  period: Period,
-  capacity: Int,
-) -> Bool {
-  every audience, sample in sketches {
-    sample.is_sketch_of(history.listeners(past, audience, period), capacity)
-  }
+spec fn are_sketches(sketches: Map<Segment, Sketch>, past: [Listen], capacity: Int) -> Bool {
+  every segment, sample in sketches { sample.is_sketch_of(segment.listeners(past), capacity) }
 }
 
-fn list_sources(saved: Catalog, audience: Audience, period: Period) -> List<List<Text>> {
-  saved.cover(audience, period)
-    .map(((span, digest)) => [audience.label(), span.label(), codec.hex(digest[..6])])
+fn list_sources(saved: Catalog, segment: Segment) -> List<List<Text>> {
+  saved.cover(segment.audience, segment.hours)
+    .map(((span, digest)) => [segment.audience.label(), span.label(), codec.hex(digest[..6])])
 }
 
 pub fn list_shows(saved: Catalog) -> Text {

@@ -2,34 +2,37 @@
 // operand bounds them.
 part of limits
 
-// No verdict is ever wrong about someone who heard the station.
+spec fn is_listener(hash: Hash, sketches: Map<Segment, Sketch>, past: [Listen]) -> Bool {
+  any segment, _ in sketches { segment.listeners(past).has(hash) }
+}
+
+// No verdict is ever wrong about someone who's in one of the segments.
 proof fn verdicts_are_right(
   asked: Query,
   hash: Hash,
-  sketches: Map<Audience, Sketch>,
+  sketches: Map<Segment, Sketch>,
   facts: Facts,
-  period: Period,
 ) {
-  require has_operands(sketches, asked), query.are_samples(sketches, facts.past, period)
-  require history.listeners(facts.past, :station, period).has(hash)
-  claim if verdict_on(asked, hash, sketches) is :yes { asked.selects(hash, facts.past, period) }
-  claim if verdict_on(asked, hash, sketches) is :no { not asked.selects(hash, facts.past, period) }
+  require has_operands(sketches, asked), query.are_samples(sketches, facts.past)
+  require is_listener(hash, sketches, facts.past)
+  claim if verdict_on(asked, hash, sketches) is :yes { asked.selects(hash, facts.past) }
+  claim if verdict_on(asked, hash, sketches) is :no { not asked.selects(hash, facts.past) }
 
   if asked is :combined(_, first, rest) {
-    verdicts_are_right(first, hash, sketches, facts, period)
+    verdicts_are_right(first, hash, sketches, facts)
     prove every operand in rest {
-      (if verdict_on(operand, hash, sketches) is :yes { operand.selects(hash, facts.past, period) })
+      (if verdict_on(operand, hash, sketches) is :yes { operand.selects(hash, facts.past) })
         and (if verdict_on(operand, hash, sketches) is :no {
-          not operand.selects(hash, facts.past, period)
+          not operand.selects(hash, facts.past)
         })
     } by {
-      verdicts_are_right(operand, hash, sketches, facts, period)
+      verdicts_are_right(operand, hash, sketches, facts)
     }
   }
 }
 
 // What's certain of a stranger is certain of every hash that no sketch holds.
-proof fn a_stranger_stands_for_the_rest(asked: Query, hash: Hash, sketches: Map<Audience, Sketch>) {
+proof fn a_stranger_stands_for_the_rest(asked: Query, hash: Hash, sketches: Map<Segment, Sketch>) {
   require not is_held(hash, sketches)
   claim verdict_on(asked, stranger, sketches) is :unknown
     or verdict_on(asked, stranger, sketches) == verdict_on(asked, hash, sketches)
@@ -45,19 +48,21 @@ proof fn a_stranger_stands_for_the_rest(asked: Query, hash: Hash, sketches: Map<
   }
 }
 
-proof fn only_listeners_are_selected(asked: Query, hash: Hash, facts: Facts, period: Period) {
-  claim if asked.selects(hash, facts.past, period) {
-    history.listeners(facts.past, :station, period).has(hash)
-  }
+proof fn only_listeners_are_selected(
+  asked: Query,
+  hash: Hash,
+  sketches: Map<Segment, Sketch>,
+  facts: Facts,
+) {
+  require has_operands(sketches, asked)
+  claim if asked.selects(hash, facts.past) { is_listener(hash, sketches, facts.past) }
 
   if asked is :combined(_, first, rest) {
-    only_listeners_are_selected(first, hash, facts, period)
+    only_listeners_are_selected(first, hash, sketches, facts)
     prove every operand in rest {
-      if operand.selects(hash, facts.past, period) {
-        history.listeners(facts.past, :station, period).has(hash)
-      }
+      if operand.selects(hash, facts.past) { is_listener(hash, sketches, facts.past) }
     } by {
-      only_listeners_are_selected(operand, hash, facts, period)
+      only_listeners_are_selected(operand, hash, sketches, facts)
     }
   }
 }
@@ -65,25 +70,24 @@ proof fn only_listeners_are_selected(asked: Query, hash: Hash, facts: Facts, per
 proof fn the_limits_are_true(
   certain: Limits,
   asked: Query,
-  sketches: Map<Audience, Sketch>,
+  sketches: Map<Segment, Sketch>,
   facts: Facts,
-  period: Period,
 ) {
-  require has_operands(sketches, asked), query.are_samples(sketches, facts.past, period)
+  require has_operands(sketches, asked), query.are_samples(sketches, facts.past)
   require certain.come_from(asked, sketches)
-  claim certain.are_true(asked, facts.past, period)
+  claim certain.are_true(asked, facts.past)
 
   prove every people: List<Hash> {
-    if asked.is_answered_by(people, facts.past, period) { certain.allows(people.size) }
+    if asked.is_answered_by(people, facts.past) { certain.allows(people.size) }
   } by {
     prove every held: List<Int> {
       if lists_held(held, sketches) and certain.are_counted_from(held, asked, sketches) {
         certain.allows(people.size)
       }
     } by {
-      the_floor_is_true(asked, people, held, sketches, facts, period)
+      the_floor_is_true(asked, people, held, sketches, facts)
       if verdict_on(asked, stranger, sketches) is :no {
-        the_ceiling_is_true(asked, people, held, sketches, facts, period)
+        the_ceiling_is_true(asked, people, held, sketches, facts)
       }
     }
   }
@@ -93,18 +97,17 @@ proof fn the_floor_is_true(
   asked: Query,
   people: [Hash],
   held: [Int],
-  sketches: Map<Audience, Sketch>,
+  sketches: Map<Segment, Sketch>,
   facts: Facts,
-  period: Period,
 ) {
-  require has_operands(sketches, asked), query.are_samples(sketches, facts.past, period)
-  require asked.is_answered_by(people, facts.past, period)
+  require has_operands(sketches, asked), query.are_samples(sketches, facts.past)
+  require asked.is_answered_by(people, facts.past)
   require lists_held(held, sketches)
   claim held.count(hash => verdict_on(asked, hash, sketches) is :yes) <= people.size
 
   certain = held.filter(hash => verdict_on(asked, hash, sketches) is :yes)
   prove every hash in certain { 0 <= hash < hash_space and people.has(hash) } by {
-    verdicts_are_right(asked, hash, sketches, facts, period)
+    verdicts_are_right(asked, hash, sketches, facts)
   }
 
   pigeonhole(certain, hash => Hash(hash), people)
@@ -114,20 +117,19 @@ proof fn the_ceiling_is_true(
   asked: Query,
   people: [Hash],
   held: [Int],
-  sketches: Map<Audience, Sketch>,
+  sketches: Map<Segment, Sketch>,
   facts: Facts,
-  period: Period,
 ) {
-  require has_operands(sketches, asked), query.are_samples(sketches, facts.past, period)
-  require asked.is_answered_by(people, facts.past, period)
+  require has_operands(sketches, asked), query.are_samples(sketches, facts.past)
+  require asked.is_answered_by(people, facts.past)
   require verdict_on(asked, stranger, sketches) is :no
   require lists_held(held, sketches)
   claim people.size <= held.count(hash => verdict_on(asked, hash, sketches) is not :no)
 
   possible = held.filter(hash => verdict_on(asked, hash, sketches) is not :no)
   prove every hash in people { possible.has(hash) } by {
-    only_listeners_are_selected(asked, hash, facts, period)
-    verdicts_are_right(asked, hash, sketches, facts, period)
+    only_listeners_are_selected(asked, hash, sketches, facts)
+    verdicts_are_right(asked, hash, sketches, facts)
     if not is_held(hash, sketches) { a_stranger_stands_for_the_rest(asked, hash, sketches) }
   }
 
@@ -135,17 +137,17 @@ proof fn the_ceiling_is_true(
 }
 
 // Whether the query names only shows, and their sketches discarded nothing.
-pub spec fn is_complete(asked: Query, sketches: Map<Audience, Sketch>) -> Bool {
-  every audience: Audience {
-    if asked.names(audience) {
-      audience is :show(_)
-        and sketches.get(audience) is some(sample)
+pub spec fn is_complete(asked: Query, sketches: Map<Segment, Sketch>) -> Bool {
+  every segment: Segment {
+    if asked.names(segment) {
+      segment.audience is :show(_)
+        and sketches.get(segment) is some(sample)
         and sample.cutoff == hash_space
     }
   }
 }
 
-proof fn complete_sketches_are_certain(asked: Query, hash: Int, sketches: Map<Audience, Sketch>) {
+proof fn complete_sketches_are_certain(asked: Query, hash: Int, sketches: Map<Segment, Sketch>) {
   require is_complete(asked, sketches)
   claim verdict_on(asked, hash, sketches) is not :unknown
   claim is_held(hash, sketches) or verdict_on(asked, hash, sketches) is :no
@@ -166,15 +168,14 @@ pub proof fn an_exact_operand_sets_a_limit(
   certain: Limits,
   asked: Query,
   people: [Hash],
-  sketches: Map<Audience, Sketch>,
+  sketches: Map<Segment, Sketch>,
   facts: Facts,
-  period: Period,
 ) {
-  require has_operands(sketches, asked), query.are_samples(sketches, facts.past, period)
+  require has_operands(sketches, asked), query.are_samples(sketches, facts.past)
   require certain.come_from(asked, sketches)
   require asked is :combined(_, first, _)
     and is_complete(first, sketches)
-    and first.is_answered_by(people, facts.past, period)
+    and first.is_answered_by(people, facts.past)
   claim if asked is :combined(:union, _, _) {
     people.size <= certain.floor
   } else {
@@ -195,8 +196,8 @@ pub proof fn an_exact_operand_sets_a_limit(
     if operation is :union {
       sure = held.filter(hash => verdict_on(asked, hash, sketches) is :yes)
       prove every hash in people { sure.has(hash) } by {
-        only_listeners_are_selected(first, hash, facts, period)
-        verdicts_are_right(first, hash, sketches, facts, period)
+        only_listeners_are_selected(first, hash, sketches, facts)
+        verdicts_are_right(first, hash, sketches, facts)
         complete_sketches_are_certain(first, hash, sketches)
         prove held.has(hash) and verdict_on(asked, hash, sketches) is :yes
       }
@@ -206,7 +207,7 @@ pub proof fn an_exact_operand_sets_a_limit(
       possible = held.filter(hash => verdict_on(asked, hash, sketches) is not :no)
       prove every hash in possible { 0 <= hash < hash_space and people.has(hash) } by {
         complete_sketches_are_certain(first, hash, sketches)
-        verdicts_are_right(first, hash, sketches, facts, period)
+        verdicts_are_right(first, hash, sketches, facts)
       }
 
       pigeonhole(possible, hash => Hash(hash), people)

@@ -6,16 +6,15 @@ proof fn an_exact_count_agrees(
   asked: Query,
   sample: Sketch,
   facts: Facts,
-  period: Period,
   capacity: Int,
 ) {
-  require asked.is_sampled_by(sample, facts.past, period), sample.is_exact()
+  require asked.is_sampled_by(sample, facts.past), sample.is_exact()
   require counted is :exact(total) and total == sample.hashes.size
-  claim agrees_with_first(counted, asked, facts.past, period, capacity)
+  claim agrees_with_first(counted, asked, facts.past, capacity)
 
   :combined(operation, first, _) = asked else return
   prove every people: List<Hash> {
-    if first.is_answered_by(people, facts.past, period) {
+    if first.is_answered_by(people, facts.past) {
       if operation is :union {
         sample.hashes.size >= people.size
       } else {
@@ -35,34 +34,31 @@ proof fn an_estimate_agrees(
   counted: Count,
   certain: Limits,
   asked: Query,
-  sketches: Map<Audience, Sketch>,
+  sketches: Map<Segment, Sketch>,
   facts: Facts,
-  period: Period,
   capacity: sketch.Capacity,
 ) {
-  require limits.has_operands(sketches, asked), are_sketches(sketches, facts.past, period, capacity)
-  require not all_fit(asked, facts.past, period, capacity), certain.come_from(asked, sketches)
+  require limits.has_operands(sketches, asked), are_sketches(sketches, facts.past, capacity)
+  require not all_fit(asked, facts.past, capacity), certain.come_from(asked, sketches)
   require every number in counted.numbers() { certain.allows(number) }
-  claim agrees_with_first(counted, asked, facts.past, period, capacity)
+  claim agrees_with_first(counted, asked, facts.past, capacity)
 
   :combined(operation, first, _) = asked else return
-  if not all_fit(first, facts.past, period, capacity) { return }
+  if not all_fit(first, facts.past, capacity) { return }
 
   // If the station fitted in a sketch, every show would, and the count would be exact.
-  prove not first.names(:station)
+  prove every segment: Segment {
+    if first.names(segment) { segment.audience is :show(_) }
+  }
 
-  prove every audience, sample in sketches {
-    if first.names(audience) { sample.is_exact() }
+  prove every segment, sample in sketches {
+    if first.names(segment) { sample.is_exact() }
   } by {
-    sketch.exact_just_when_all_fit(
-      sample,
-      history.listeners(facts.past, audience, period),
-      capacity,
-    )
+    sketch.exact_just_when_all_fit(sample, segment.listeners(facts.past), capacity)
   }
 
   prove every people: List<Hash> {
-    if first.is_answered_by(people, facts.past, period) {
+    if first.is_answered_by(people, facts.past) {
       if operation is :union {
         people.size <= certain.floor
       } else {
@@ -70,6 +66,6 @@ proof fn an_estimate_agrees(
       }
     }
   } by {
-    limits.an_exact_operand_sets_a_limit(certain, asked, people, sketches, facts, period)
+    limits.an_exact_operand_sets_a_limit(certain, asked, people, sketches, facts)
   }
 }
