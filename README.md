@@ -56,6 +56,10 @@ still called an estimate when the two meet. NOTES.md says how they're worked out
 - `WHEN` is a month (`2026-10`), an ISO week (`2026-W41`), a day (`2026-10-05`) or an hour
   (`2026-10-05T20`), and both ends are included. It's in UTC unless an offset of whole hours follows
   (`2026-10-05-04:00`, or for a month `2026-10-04:00`).
+- A show, `all` or a query in parentheses may be followed by one `during PERIOD`, which binds tighter
+  than the other words: `jazz during 2026-10 and jazz during 2026-11`. `PERIOD` is `WHEN`,
+  `WHEN..WHEN`, `WHEN..` or `..WHEN`, without spaces. Each show is counted in the hours that are
+  inside every `during` around it, and inside `count`'s bounds.
 - It exits with 2 for a mistake in the command or a log, 3 for a damaged store, and 1 for any other
   failure.
 

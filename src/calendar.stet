@@ -58,6 +58,19 @@ pub fn Period.overlap(self, other: Period) -> Period {
   if shared.start < shared.end { shared } else { no_time }
 }
 
+pub fn Period.lies_within(self, other: Period) -> Bool {
+  @start >= @end or (other.start <= @start and @end <= other.end)
+}
+
+// Returns none if the bounds cross. A lone bound can lie outside the calendar, and then the period
+// is just empty.
+pub fn Period.between(from: When?, through: When?) -> Period? {
+  start = (from?.period() else all_time).start
+  end = (through?.period() else all_time).end
+  if from is not none and through is not none and start >= end { return none }
+  Period { start, end }
+}
+
 // Returns the span's name, in a form that `When.parse` reads.
 pub fn Span.label(self) -> Text {
   date = time.Date.from_day_number(@start / 24 - days_before_1970)

@@ -2,6 +2,7 @@
 // the hashes that any of them holds above it are listeners too.
 part proofs/limits
 
+import ./calendar { Period }
 import ./history { Listen }
 import ./query { Query, Segment }
 import ./sketch { Hash, Operation, Sketch, hash_space }
@@ -88,7 +89,7 @@ fn judge(asked: Query, hashes: [Int], sketches: Map<Segment, Sketch>) -> List<Ve
   claim every at, hash in hashes { result[at] == verdict_on(asked, hash, sketches) }
 
   match asked {
-    :segment(Segment { audience: :station, .. }) => List.filled(hashes.size, Verdict.yes)
+    :segment(station) if station.audience is :station => judge_station(station, hashes, sketches)
     :segment(show) => judge_show(sketches[show], hashes)
     :combined(operation, first, rest) => {
       var verdicts = judge(first, hashes, sketches)
@@ -111,37 +112,68 @@ fn judge(asked: Query, hashes: [Int], sketches: Map<Segment, Sketch>) -> List<Ve
   }
 }
 
+// Whoever heard a show also heard the station, but only in the same hours.
+fn judge_station(station: Segment, hashes: [Int], sketches: Map<Segment, Sketch>) -> List<Verdict> {
+  proved require sketches.has(station), is_increasing(hashes)
+  claim result.size == hashes.size
+  claim every at, hash in hashes {
+    result[at]
+      == if has_heard(hash, station.hours, sketches) {
+        :yes
+      } else {
+        shows_verdict(sketches[station], hash)
+      }
+  }
+
+  if sketches.all((segment, _) => segment.hours.lies_within(station.hours)) {
+    return List.filled(hashes.size, Verdict.yes)
+  }
+
+  var verdicts = judge_show(sketches[station], hashes)
+  for segment, sample in sketches {
+    if segment != station and segment.hours.lies_within(station.hours) {
+      confirm_held(edit verdicts, sample, hashes)
+    }
+  }
+
+  verdicts
+}
+
 fn judge_show(show: Sketch, hashes: [Int]) -> List<Verdict> {
   proved require is_increasing(hashes)
   claim result.size == hashes.size
   claim every at, hash in hashes { result[at] == shows_verdict(show, hash) }
 
-  (some(first), some(last)) = (hashes.first(), hashes.last()) else return []
   decided = hashes.partition_point(hash => show.is_exact() or hash < show.cutoff)
   var verdicts = List.filled(decided, Verdict.no)
   verdicts.grow_to(hashes.size, :unknown)
+  confirm_held(edit verdicts, show, hashes)
+  verdicts
+}
 
-  start = show.hashes.partition_point(held => held < first)
-  end = show.hashes.partition_point(held => held <= last)
+// Says yes of each hash that the sketch holds.
+fn confirm_held(edit verdicts: List<Verdict>, sample: Sketch, hashes: [Int]) {
+  proved require is_increasing(hashes), verdicts.size == hashes.size
+  claim verdicts.size == hashes.size
+  claim every at, hash in hashes {
+    verdicts[at]
+      == if any held in sample.hashes { held == hash } { :yes } else { (old verdicts)[at] }
+  }
+
+  (some(first), some(last)) = (hashes.first(), hashes.last()) else return
+  start = sample.hashes.partition_point(held => held < first)
+  end = sample.hashes.partition_point(held => held <= last)
   for next in start..end {
     invariant verdicts.size == hashes.size
     invariant every at, hash in hashes {
       verdicts[at]
-        == if any i in start..next { show.hashes[i] == hash } {
-          :yes
-        } else if at < decided {
-          :no
-        } else {
-          :unknown
-        }
+        == if any i in start..next { sample.hashes[i] == hash } { :yes } else { (old verdicts)[at] }
     }
 
-    held = show.hashes[next]
+    held = sample.hashes[next]
     at = hashes.partition_point(hash => hash < held)
     if hashes[at] == held { verdicts[at] = :yes }
   }
-
-  verdicts
 }
 
 fn join_all(operation: Operation, take left: List<Verdict>, right: [Verdict]) -> List<Verdict> {
@@ -191,7 +223,7 @@ spec fn Limits.are_counted_from(
 // What the sketches say of one hash.
 spec fn verdict_on(asked: Query, hash: Int, sketches: Map<Segment, Sketch>) -> Verdict {
   match asked {
-    :segment(Segment { audience: :station, .. }) => :yes
+    :segment(Segment { audience: :station, hours }) if has_heard(hash, hours, sketches) => :yes
     :segment(show) => shows_verdict(sketches.get(show) else Sketch.empty(), hash)
     :combined(operation, first, rest) => chain_verdict(
       operation,
@@ -201,6 +233,14 @@ spec fn verdict_on(asked: Query, hash: Int, sketches: Map<Segment, Sketch>) -> V
       rest.size,
     )
   }
+}
+
+// Whether someone who's in one of the segments has certainly heard the station in these hours.
+spec fn has_heard(hash: Int, hours: Period, sketches: Map<Segment, Sketch>) -> Bool {
+  (every segment, _ in sketches { segment.hours.lies_within(hours) })
+    or any segment, sample in sketches {
+      segment.hours.lies_within(hours) and any held in sample.hashes { held == hash }
+    }
 }
 
 spec fn shows_verdict(show: Sketch, hash: Int) -> Verdict {

@@ -66,20 +66,10 @@ fn read_log(file: cli.FileOrDash, edit incoming: Batch) {
 
 fn count_listeners(folder: Path, words: Words, options: Count) -> Text {
   asked = query.parse(words.join(" "))
-  period = Period { start: parse_bound(options.from).start, end: parse_bound(options.through).end }
-
-  // A lone bound can lie outside the calendar, and then the period is just empty.
-  has_both = options.from is not none and options.through is not none
-  if has_both and period.start >= period.end {
-    fail Failure.bad_period("--from is after --through")
-  }
-
+  from = options.from.map(text => parse_when(text))
+  through = options.through.map(text => parse_when(text))
+  period = Period.between(from, through) else fail Failure.bad_period("--from is after --through")
   store.with_reader(folder, opened => reports.answer(opened, asked.during(period), options.explain))
-}
-
-fn parse_bound(bound: Text?) -> Period {
-  text = bound else return calendar.all_time
-  parse_when(text).period()
 }
 
 fn parse_when(text: Str) -> When {

@@ -235,6 +235,73 @@ test "an estimate is kept between its floor and its ceiling" with scenarios {
   })
 }
 
+const autumn_log = """
+  time,show,token
+  2026-09-29T20:00:00Z,jazz,e1
+  2026-09-29T20:00:00Z,jazz,e2
+  2026-09-29T20:00:00Z,jazz,e3
+  2026-10-01T02:00:00Z,jazz,e4
+  2026-10-01T18:00:00Z,news,e3
+  2026-10-01T18:00:00Z,news,e4
+  2026-10-01T18:00:00Z,news,e5
+  2026-10-01T18:00:00Z,news,e6
+  2026-10-01T18:00:00Z,news,e7
+  2026-10-01T18:00:00Z,news,e8
+  2026-10-06T20:00:00Z,jazz,e2
+  2026-10-06T20:00:00Z,jazz,e3
+  2026-10-06T20:00:00Z,jazz,e9
+  2026-10-08T18:00:00Z,news,e5
+  2026-10-08T18:00:00Z,news,e9
+  2026-10-08T18:00:00Z,news,e10
+  2026-10-08T18:00:00Z,news,e11
+  2026-10-08T18:00:00Z,news,e12
+  2026-10-20T20:00:00Z,jazz,e1
+  2026-10-20T20:00:00Z,jazz,e9
+  2026-10-22T18:00:00Z,news,e2
+  2026-10-22T18:00:00Z,news,e5
+  2026-10-22T18:00:00Z,news,e6
+  2026-10-22T18:00:00Z,news,e10
+
+  """
+
+fn with_autumn(scene: fn()) {
+  with_machine(() => {
+    _ = output_of("init --hashes 4")
+    expect output_of("import -", autumn_log) == "read 24 connections, which changed 36 sketches\n"
+    scene()
+  })
+}
+
+test "a query can mix periods" with scenarios {
+  mixed = "jazz during 2026-09-04:00 except (jazz or news during 2026-W43) during 2026-W41.."
+  with_autumn(() => {
+    expect output_of("count '{mixed}' --through 2026-10-20") == "1 listener (exact)\n"
+    expect output_of("count jazz during 2026-W41 except all during ..2026-W40")
+      == "about 1 listener (estimate from 1 hash, 95% range 1 to 2)\n{too_few}"
+    expect output_of("count all during 2026-09 --from 2026-10") == "0 listeners (exact)\n"
+    expect output_of("count all during 9999-12-31T23-05:00..") == "0 listeners (exact)\n"
+  })
+}
+
+test "a show's sketches are listed once for each different set of hours" with scenarios {
+  asked =
+    "jazz during 2026-W43 or news during 2026-W41 or jazz or jazz during 2026-10-19..2026-10-25"
+  with_autumn(() => {
+    output = output_of("count {asked} or jazz during 2026-09.. --from 2026-W41 --explain")
+    expect output.lines()[2..].map(line => line.words().list()[..2].join(" "))
+      == ["jazz 2026-W43", "news 2026-W41", "jazz 2026-W41", "jazz 2026-W43"]
+  })
+}
+
+test "a mistaken period is refused, and so is an unknown show with no hours" with scenarios {
+  with_autumn(() => {
+    expect run_command("count jazz during 2026-11..2026-10")
+      == refusal(2, "query, column 13: the period starts after it ends")
+    expect run_command("count nwes during 2026-09 --from 2026-10")
+      == refusal(2, "no log has named the show nwes")
+  })
+}
+
 test "shows are listed by the names that queries use" with scenarios {
   with_monday(() => {
     _ = output_of("import -", "time,show,token\n2026-10-06T09:00:00Z,all,token-eve\n")
@@ -562,12 +629,56 @@ table Joiner | word: Str {
   only_first | "except"
 }
 
-type Question = everyone | show(Show) | chain(Joiner, Question, Question, more: Question?)
+type Stretch = just(Airtime) | since(Airtime) | until(Airtime) | between(Airtime, Airtime)
+
+const first_hour = "0001-01-01T00"
+const last_hour = "9999-12-31T23"
+
+fn Stretch.ends(self) -> List<Text> {
+  match self {
+    :just(only) => [only.hour, only.hour]
+    :since(first) => [first.hour, last_hour]
+    :until(last) => [first_hour, last.hour]
+    :between(one, other) => ["{one.hour}", "{other.hour}"].sorted()
+  }
+}
+
+fn Stretch.text(self) -> Text {
+  match self {
+    :just(only) => only.hour
+    :since(first) => "{first.hour}.."
+    :until(last) => "..{last.hour}"
+    :between(_, _) => @ends().join("..")
+  }
+}
+
+// Some hours, and the rows that count in them. It only lists hours at which a stretch can end.
+data Heard { rows: List<Row>, hours: List<Text> }
+
+fn Heard.ever(rows: [Row]) -> Heard {
+  airtimes = Airtime.all.map(airtime => "{airtime.hour}")
+  Heard { rows, hours: airtimes + [first_hour, last_hour] }
+}
+
+fn Heard.during(self, stretch: Stretch) -> Heard {
+  ends = stretch.ends()
+  hours = @hours.filter(hour => ends[0] <= hour <= ends[1])
+  Heard { rows: @rows.filter(row => hours.has(row.airtime.hour)), hours }
+}
+
+fn Heard.lies_within(self, other: Heard) -> Bool { @hours.all(hour => other.hours.has(hour)) }
+
+type Question =
+  | everyone
+  | show(Show)
+  | during(Question, Stretch)
+  | chain(Joiner, Question, Question, more: Question?)
 
 fn Question.text(self) -> Text {
   match self {
     :everyone => "all"
     :show(show) => show.name
+    :during(inner, stretch) => "({inner.text()} during {stretch.text()})"
     :chain(joiner, first, second, more) => {
       third = if more is some(operand) { " {joiner.word} {operand.text()}" } else { "" }
       "({first.text()} {joiner.word} {second.text()}{third})"
@@ -597,25 +708,27 @@ fn Truth.joined(self, joiner: Joiner, other: Truth) -> Truth {
   }
 }
 
-fn Question.truth(self, rows: [Row], capacity: Int) -> Truth {
+fn Question.truth(self, heard: Heard, capacity: Int) -> Truth {
   match self {
-    :everyone => Truth.of(rows, capacity)
-    :show(show) => Truth.of(rows.filter(row => row.show == show), capacity)
+    :everyone => Truth.of(heard.rows, capacity)
+    :show(show) => Truth.of(heard.rows.filter(row => row.show == show), capacity)
+    :during(inner, stretch) => inner.truth(heard.during(stretch), capacity)
     :chain(joiner, first, second, more) => {
-      two = first.truth(rows, capacity).joined(joiner, second.truth(rows, capacity))
-      if more is some(third) { two.joined(joiner, third.truth(rows, capacity)) } else { two }
+      two = first.truth(heard, capacity).joined(joiner, second.truth(heard, capacity))
+      if more is some(third) { two.joined(joiner, third.truth(heard, capacity)) } else { two }
     }
   }
 }
 
-// The rows of each audience that the question names.
-fn Question.audiences(self, rows: [Row]) -> List<List<Row>> {
+// The hours and rows of each audience that the question names.
+fn Question.audiences(self, heard: Heard) -> List<Heard> {
   match self {
-    :everyone => [copy rows]
-    :show(show) => [rows.filter(row => row.show == show)]
-    :chain(_, first, second, more) => first.audiences(rows)
-      + second.audiences(rows)
-      + (more.map(third => third.audiences(rows)) else [])
+    :everyone => [heard]
+    :show(show) => [Heard { ..heard, rows: heard.rows.filter(row => row.show == show) }]
+    :during(inner, stretch) => inner.audiences(heard.during(stretch))
+    :chain(_, first, second, more) => first.audiences(heard)
+      + second.audiences(heard)
+      + (more.map(third => third.audiences(heard)) else [])
   }
 }
 
@@ -637,27 +750,42 @@ table Joiner.answer(self, left: Answer, right: Answer) -> Answer {
 }
 
 // What the sketches say of a hash, or of a stranger if it's none.
-fn Question.answer(self, hash: Int?, rows: [Row], capacity: Int) -> Answer {
+fn Question.answer(self, hash: Int?, heard: Heard, named: [Heard], capacity: Int) -> Answer {
   match self {
-    :everyone => :yes
-    :show(_) => {
-      show = @truth(rows, capacity)
-      if hash is some(known) and show.kept().has(known) { return :yes }
-      if show.first_discarded == nothing_discarded { return :no }
-      if hash is some(known) and known < show.first_discarded { :no } else { :unknown }
+    :everyone => {
+      inside = named.filter(audience => audience.lies_within(heard))
+      is_certain = match hash {
+        some(known) => inside.any(audience => Truth.of(audience.rows, capacity).kept().has(known))
+        none => inside.size == named.size
+      }
+
+      if is_certain { :yes } else { @truth(heard, capacity).answer(hash) }
     }
+    :show(_) => @truth(heard, capacity).answer(hash)
+    :during(inner, stretch) => inner.answer(hash, heard.during(stretch), named, capacity)
     :chain(joiner, first, second, more) => {
-      two = joiner.answer(first.answer(hash, rows, capacity), second.answer(hash, rows, capacity))
-      if more is some(third) { joiner.answer(two, third.answer(hash, rows, capacity)) } else { two }
+      two = joiner.answer(
+        first.answer(hash, heard, named, capacity),
+        second.answer(hash, heard, named, capacity),
+      )
+      third = more else return two
+      joiner.answer(two, third.answer(hash, heard, named, capacity))
     }
   }
 }
 
-fn Question.floor_and_ceiling(self, rows: [Row], capacity: Int) -> (Int, Int?) {
-  held = Set.of(@audiences(rows).flat_map(audience => Truth.of(audience, capacity).kept()))
-  answers = held.keys().map(hash => @answer(hash, rows, capacity))
+fn Truth.answer(self, hash: Int?) -> Answer {
+  if hash is some(known) and @kept().has(known) { return :yes }
+  if @first_discarded == nothing_discarded { return :no }
+  if hash is some(known) and known < @first_discarded { :no } else { :unknown }
+}
+
+fn Question.floor_and_ceiling(self, heard: Heard, capacity: Int) -> (Int, Int?) {
+  named = @audiences(heard)
+  held = Set.of(named.flat_map(audience => Truth.of(audience.rows, capacity).kept()))
+  answers = held.keys().map(hash => @answer(hash, heard, named, capacity))
   floor = answers.count(answer => answer is :yes)
-  if @answer(none, rows, capacity) is not :no { return (floor, none) }
+  if @answer(none, heard, named, capacity) is not :no { return (floor, none) }
   (floor, floor + answers.count(answer => answer is :unknown))
 }
 
@@ -673,14 +801,14 @@ fn Truth.plain_range(self) -> (Int, Int) {
   (plain.low, plain.high)
 }
 
-fn expect_count(output: Str, question: Question, rows: [Row], capacity: Int) {
-  truth = question.truth(rows, capacity)
+fn expect_count(output: Str, question: Question, heard: Heard, capacity: Int) {
+  truth = question.truth(heard, capacity)
   if truth.first_discarded == nothing_discarded {
     expect output == "{truth.listeners.size.with_noun("listener", "listeners")} (exact)\n"
     return
   }
 
-  (floor, ceiling) = question.floor_and_ceiling(rows, capacity)
+  (floor, ceiling) = question.floor_and_ceiling(heard, capacity)
   expect floor <= truth.listeners.size <= (ceiling else truth.listeners.size)
 
   kept = truth.kept().size
@@ -702,7 +830,7 @@ test "nested queries match the model, whether or not hashes were discarded" (
 ) with scenarios {
   rows = drawn + Show.all.map(show => Row { show, airtime: :friday_noon, token: 0 })
   hours = [ends.0.hour, ends.1.hour].sorted()
-  heard = (rows + late).filter(row => hours[0] <= row.airtime.hour <= hours[1])
+  heard = Heard.ever(rows + late).during(:between(ends.0, ends.1))
   with_machine(() => {
     _ = output_of("init --hashes {capacity}")
     _ = output_of("import -", log_of(rows))
@@ -711,6 +839,26 @@ test "nested queries match the model, whether or not hashes were discarded" (
       question = Question.chain(joiner, operands.0, operands.1, none)
       output = output_of("count '{question.text()}' --from {hours[0]} --through {hours[1]}")
       expect_count(output, question, heard, capacity)
+    }
+  })
+}
+
+test "`all` in one period and a query in another match the model" (
+  drawn: [Row; 24],
+  other: Question,
+  stretches: (Stretch, Stretch),
+  capacity: SmallCapacity,
+) with scenarios {
+  rows = Show.all.map(show => Row { show, airtime: :friday_noon, token: 0 }) + drawn
+  operands = [Question.during(:everyone, stretches.0), Question.during(other, stretches.1)]
+  with_machine(() => {
+    _ = output_of("init --hashes {capacity}")
+    _ = output_of("import -", log_of(rows))
+    for joiner in Joiner.all {
+      for first in 0..2 {
+        question = Question.chain(joiner, operands[first], operands[1 - first], none)
+        expect_count(output_of("count '{question.text()}'"), question, Heard.ever(rows), capacity)
+      }
     }
   })
 }
@@ -730,9 +878,11 @@ test "no count contradicts an exact count of its first operand" (
   rows = drawn + Show.all.map(show => Row { show, airtime: :friday_noon, token: 0 })
 
   // The first operand only just fits, so that any larger audience overflows.
-  capacity = first.audiences(rows).map(heard => Set.of(heard.map(row => row.token)).size).max()
+  capacity = first.audiences(Heard.ever(rows))
+    .map(heard => Set.of(heard.rows.map(row => row.token)).size)
+    .max()
   with_machine(() => {
-    _ = output_of("init --hashes {capacity else panic("a question names an audience")}")
+    _ = output_of("init --hashes {max(capacity else panic("a question names an audience"), 1)}")
     _ = output_of("import -", log_of(rows))
     alone = output_of("count '{first.text()}'")
     expect alone.ends_with(" (exact)\n")

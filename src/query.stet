@@ -1,6 +1,6 @@
-// Questions about audiences, such as `(jazz or "Blues Hour") except news`.
+// Questions about audiences, such as `(jazz or "Blues Hour") except news during 2026-10`.
 import scan
-import ./calendar { Period }
+import ./calendar { Period, When }
 import ./history { Listen }
 import ./sketch { Hash, Operation, Sketch }
 import ./truth { Facts }
@@ -15,6 +15,7 @@ pub data Segment { audience: Audience, hours: Period = calendar.all_time }
 pub type Query = segment(Segment) | combined(operation: Operation, first: Query, rest: List<Query>)
 
 const station_word = "all"
+const period_word = "during"
 
 table operation_named(word: Str) -> Operation? {
   "or"     => :union
@@ -205,25 +206,58 @@ fn parse_operation(edit input: scan.Scanner) -> Operation? {
   )
 }
 
+// `during` is only a keyword after an operand, where no name can be, so a show can have that name.
 fn parse_operand(edit input: scan.Scanner) -> Query {
-  if input.eat_token("(") {
+  operand: Query = if input.eat_token("(") {
     inner = parse_chain(edit input)
     input.expect_token(")")
-    return inner
+    inner
+  } else {
+    :segment(Segment { audience: parse_audience(edit input) })
   }
 
-  if input.eat_token(`"`) {
-    return :segment(Segment { audience: :show(parse_quoted(edit input)) })
-  }
+  if not eat_during(edit input) { return operand }
+  period = parse_period(edit input)
+  if eat_during(edit input) { fail input.error("use parentheses to add a second `during`") }
+  operand.during(period)
+}
 
+fn eat_during(edit input: scan.Scanner) -> Bool {
+  _ = input.skip_to_token()
+  var ahead = scan.new(input.rest)
+  ahead.eat_chars_while(is_word_char) == period_word and input.eat(period_word)
+}
+
+fn parse_period(edit input: scan.Scanner) -> Period {
+  _ = input.skip_to_token()
+  start = input.offset()
+  (from, through) = parse_ends(input.eat_chars_while(is_word_char)) else fail input.error_at(
+    start,
+    "expected a period like 2026-10, 2026-W41..2026-W43, 2026-10-05.. or ..2026-10-05T20",
+  )
+
+  Period.between(from, through) else fail input.error_at(start, "the period starts after it ends")
+}
+
+fn parse_ends(word: Str) -> (When?, When?)? {
+  match word.cut_text("..") {
+    (only, none) => (try When.parse(only), When.parse(only))
+    ("", some(last)) => (none, try When.parse(last))
+    (first, some("")) => (try When.parse(first), none)
+    (first, some(last)) => (try When.parse(first), try When.parse(last))
+  }
+}
+
+fn parse_audience(edit input: scan.Scanner) -> Audience {
+  if input.eat_token(`"`) { return :show(parse_quoted(edit input)) }
   start = input.offset()
   word = input.eat_chars_while(is_word_char)
-  if word == station_word { return :segment(Segment { audience: :station }) }
+  if word == station_word { return :station }
   if needs_quotes(word) {
     fail input.error_at(start, "expected a show's name or `all`")
   }
 
-  :segment(Segment { audience: :show(word) })
+  :show(word)
 }
 
 // As in CSV, a quote inside quotes is written twice.
