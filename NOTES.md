@@ -68,7 +68,7 @@ None.
   that leaves no hour of the calendar counts 0 listeners. The ends of a `during` work the same way.
 - A report's offsets are compared by value, so `+00:00`, `-00:00` and none are the same.
 - The calendar starts at 0001-01-01T00 in UTC. West of UTC, a few of its hours come before the first
-  period that can be named, and a report counts them as the period before that one.
+  period that can be named, and a report counts them like any other earlier hours.
 - A report reads the fewest sketches for each of its periods, for the one before the first, and for
   all the time before the first. It merges the rest from those, so it may not meet a damaged file
   that `count` would, such as a week's in a report by days.

@@ -46,6 +46,7 @@ still called an estimate when the two meet. NOTES.md says how they're worked out
 | `init [--hashes N]` | Creates a store. 4,096 hashes give about ±3%, and four times as many halve that. |
 | `import LOG...` | Adds logs, all of them or none. `-` is standard input. |
 | `count QUERY [--from WHEN] [--through WHEN] [--explain]` | Counts listeners. `--explain` lists the sketches that were read. |
+| `returning QUERY --from WHEN --through WHEN` | Prints new, returning and lost listeners for each period, as CSV. |
 | `shows` | Lists the shows, and when they were recorded. |
 | `verify` | Checks every file of the store for damage. |
 
@@ -62,6 +63,35 @@ still called an estimate when the two meet. NOTES.md says how they're worked out
   inside every `during` around it, and inside `count`'s bounds.
 - It exits with 2 for a mistake in the command or a log, 3 for a damaged store, and 1 for any other
   failure.
+
+## Who comes back
+
+    $ listeners returning jazz --from 2026-W41 --through 2026-W42
+    period,measure,count,low,high,quality
+    2026-W41,listeners,2,2,2,exact
+    2026-W41,new,2,2,2,exact
+    2026-W41,returning,0,0,0,exact
+    2026-W41,lost,0,0,0,exact
+    2026-W42,listeners,1,1,1,exact
+    2026-W42,new,1,1,1,exact
+    2026-W42,returning,0,0,0,exact
+    2026-W42,lost,2,2,2,exact
+
+The bounds are two hours, days, weeks or months with the same offset, and span at most 1,000 periods.
+They only choose the periods, so listening before `--from` still counts as earlier listening. For a
+period P, with B just before it:
+
+| Measure | What it counts |
+|-|-|
+| `listeners` | `(QUERY) during P` |
+| `new` | `(QUERY) during P except (QUERY) during ..B` |
+| `returning` | `(QUERY) during P and (QUERY) during ..B` |
+| `lost` | `(QUERY) during B except (QUERY) during P` |
+
+`low` and `high` are the 95% range, and `quality` is `exact`, `estimate` or `unreliable`. Each line is
+estimated by itself, so **estimates needn't add up**: new plus returning is only sure to be listeners
+when all three are exact. A number of `new` or `returning` that would be above the same column of
+`listeners` is lowered to it.
 
 ## The store
 

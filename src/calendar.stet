@@ -58,6 +58,8 @@ pub fn Period.overlap(self, other: Period) -> Period {
   if shared.start < shared.end { shared } else { no_time }
 }
 
+pub fn Period.before(end: Int) -> Period { Period { start: 0, end } }
+
 pub fn Period.lies_within(self, other: Period) -> Bool {
   @start >= @end or (other.start <= @start and @end <= other.end)
 }
@@ -99,11 +101,31 @@ pub fn When.period(self) -> Period {
   Period { start: @unit.start_of(@number) - @offset, end: @unit.start_of(@number + 1) - @offset }
 }
 
+// Returns the period of the same unit that's just before this one. West of UTC, even the first that
+// has a name comes after a few hours of the calendar.
+pub fn When.period_before(self) -> Period {
+  Period { start: @unit.start_of(@number - 1) - @offset, end: @period().start }
+}
+
+pub fn When.plus(self, periods: Size) -> When { When { ..self, number: @number + periods } }
+
+// Returns the name that `When.parse` reads, with no offset if that's zero.
+pub fn When.label(self) -> Text {
+  name = match @unit {
+    :span(level) => Span.around(@unit.start_of(@number), level).label()
+    :month => "{(@number / 12 + 1).zero_pad(4)}-{(@number % 12 + 1).zero_pad(2)}"
+  }
+
+  if @offset == 0 { return name }
+  "{name}{if @offset < 0 { "-" } else { "+" }}{@offset.abs().zero_pad(2)}:00"
+}
+
 fn Unit.start_of(self, number: Int) -> Int {
   if self is :span(level) { return number * level.hours }
 
   // The month after the calendar's last has no date.
-  first_day = time.Date.of(number / 12 + 1, number % 12 + 1, 1) else return end_of_time
+  first_day =
+    time.Date.of(number.floor_div(12) + 1, number.floor_mod(12) + 1, 1) else return end_of_time
   (first_day.day_number() + days_before_1970) * 24
 }
 

@@ -66,3 +66,26 @@ test "a span's label reads back as its hours" (hour: Hour, level: Level) {
   span = Span.around(hour, level)
   expect hours_in(span.label()) == Period { start: span.start, end: span.end() }
 }
+
+fn named(text: Str) -> When { When.parse(text) else panic("that's a time") }
+
+test "each period is followed by the next of its kind, at the same offset" {
+  (first, second) = each(
+    ("2026-12-31T23+09:00", "2027-01-01T00+09:00"),
+    ("2028-02-28-00:00", "2028-02-29"),
+    ("2026-W52+00:00", "2026-W53"),
+    ("2027-W52", "2028-W01"),
+    ("2026-12-04:00", "2027-01-04:00"),
+    ("9999-W51-23:00", "9999-W52-23:00"),
+    ("0001-01+23:00", "0001-02+23:00"),
+  )
+  expect named(first).plus(1).label() == second
+  expect named(second).period_before() == named(first).period()
+}
+
+type Offset = Int where -23 <= it <= 23
+
+test "a time's label reads back" (hour: Hour, unit: Unit, offset: Offset) {
+  number = if unit is :span(level) { hour / level.hours } else { hour % (9999 * 12) }
+  expect named(When { unit, number, offset }.label()) == When { unit, number, offset }
+}

@@ -8,6 +8,7 @@ import ./calendar { Period, When }
 import ./logs
 import ./query
 import ./reports
+import ./returning
 import ./sketch { Capacity }
 import ./store
 
@@ -20,11 +21,12 @@ data Options {
 Options is cli.Cli { store as "-s --store FOLDER", command as "COMMAND" }
 
 type Command =
-  | init(Init)                  // create an empty store
-  | import_logs(logs: Logs)     // add CSV logs with the columns time, show and token
-  | count(query: Words, Count)  // count listeners, as in: all, jazz and news, (a or b) except c
-  | shows                       // list the shows, and when they were recorded
-  | verify                      // check every file of the store for damage
+  | init(Init)                          // create an empty store
+  | import_logs(logs: Logs)             // add CSV logs with the columns time, show and token
+  | count(query: Words, Count)          // count listeners: all, a and b, (a or b) during 2026-10
+  | returning(query: Words, Returning)  // print new, returning and lost listeners, as CSV
+  | shows                               // list the shows, and when they were recorded
+  | verify                              // check every file of the store for damage
 
 Command is cli.Cli { import_logs as "import" }
 
@@ -42,6 +44,13 @@ data Count {
 }
 
 Count is cli.Cli { from as "--from WHEN", through as "--through WHEN" }
+
+data Returning {
+  from: Text,     // the first month, week, day or hour to report
+  through: Text,  // the last one, of the same kind and offset
+}
+
+Returning is cli.Cli { from as "--from WHEN", through as "--through WHEN" }
 
 type Failure = bad_log(name: Text, logs.InvalidLog) | bad_period(message: Text)
 
@@ -72,6 +81,12 @@ fn count_listeners(folder: Path, words: Words, options: Count) -> Text {
   store.with_reader(folder, opened => reports.answer(opened, asked.during(period), options.explain))
 }
 
+fn report_returning(folder: Path, words: Words, options: Returning) -> Text {
+  asked = query.parse(words.join(" "))
+  periods = returning.periods_between(parse_when(options.from), parse_when(options.through))
+  store.with_reader(folder, opened => returning.report(opened, asked, periods))
+}
+
 fn parse_when(text: Str) -> When {
   When.parse(text) else fail Failure.bad_period(
     "expected a time like 2026-10, 2026-W41, 2026-10-05 or 2026-10-05T20, not {text}"
@@ -87,6 +102,7 @@ fn run(folder: Path, command: Command) -> Text {
     }
     :import_logs(files) => import_logs(folder, files)
     :count(words, options) => count_listeners(folder, words, options)
+    :returning(words, options) => report_returning(folder, words, options)
     :shows => store.with_reader(folder, opened => reports.list_shows(opened.catalog))
     :verify => {
       files = store.with_reader(folder, opened => opened.verify())
@@ -123,6 +139,7 @@ fn main() -> u8 {
         "{name}, line {invalid.line}: {invalid.problem.message}; nothing was imported",
       )
       Failure(:bad_period(message)) => stop(:bad_input, message)
+      returning.BadBounds(e) => stop(:bad_input, e.message)
       scan.ParseError(e) => stop(:bad_input, "query, column {e.column}: {e.message}")
       reports.UnknownShow(e) => stop(:bad_input, "no log has named the show {e.label}")
       store.StoreError(:no_store) =>

@@ -302,6 +302,141 @@ test "a mistaken period is refused, and so is an unknown show with no hours" wit
   })
 }
 
+test "a report has four lines for each period, even one with no logs" with scenarios {
+  with_autumn(() => {
+    expect output_of("returning jazz --from 2026-W41 --through 2026-W43") == """
+      period,measure,count,low,high,quality
+      2026-W41,listeners,3,3,3,exact
+      2026-W41,new,1,1,1,exact
+      2026-W41,returning,2,2,2,exact
+      2026-W41,lost,2,2,2,exact
+      2026-W42,listeners,0,0,0,exact
+      2026-W42,new,0,0,0,unreliable
+      2026-W42,returning,0,0,0,unreliable
+      2026-W42,lost,3,3,3,exact
+      2026-W43,listeners,2,2,2,exact
+      2026-W43,new,0,0,0,unreliable
+      2026-W43,returning,2,2,2,unreliable
+      2026-W43,lost,0,0,0,exact
+
+      """
+    expect output_of("returning all --from 2026-W43 --through 2026-W43") == """
+      period,measure,count,low,high,quality
+      2026-W43,listeners,5,4,9,unreliable
+      2026-W43,new,0,0,9,unreliable
+      2026-W43,returning,5,2,9,unreliable
+      2026-W43,lost,0,0,0,unreliable
+
+      """
+    expect output_of(
+      "returning jazz during 2026-09-30.. --from 2026-09-04:00 --through 2026-10-04:00"
+    ) == """
+      period,measure,count,low,high,quality
+      2026-09-04:00,listeners,1,1,1,exact
+      2026-09-04:00,new,1,1,1,exact
+      2026-09-04:00,returning,0,0,0,exact
+      2026-09-04:00,lost,0,0,0,exact
+      2026-10-04:00,listeners,4,4,4,exact
+      2026-10-04:00,new,4,4,4,exact
+      2026-10-04:00,returning,0,0,0,exact
+      2026-10-04:00,lost,1,1,1,exact
+
+      """
+  })
+}
+
+test "a report needs two bounds that match, in order and not too far apart" with scenarios {
+  (options, complaint) = each(
+    ("--from 2026-W41 --through 2026-10-25", "of one kind"),
+    ("--from 2026-10-04:00 --through 2026-11-05:00", "the same offset"),
+    ("--from 2026-11 --through 2026-10", "--from is after --through"),
+    ("--from 2026-01-01 --through 2028-09-27", "more than 1,000 periods"),
+    ("--from 2026-10.. --through 2026-11", "expected a time"),
+    ("--from 2026-10", "--through"),
+    ("--through 2026-10", "--from"),
+  )
+  with_autumn(() => {
+    ended = run_command("returning jazz {options}")
+    expect ended is CommandResult { exit_code: 2, stdout: "", .. }
+    expect ended.stderr.lines()[0].contains(complaint)
+  })
+}
+
+test "a report can have 1,000 periods" with scenarios {
+  with_autumn(() => {
+    lines = output_of("returning jazz --from 2026-01-01+00:00 --through 2028-09-26").lines()
+    expect lines.size == 4001 and lines[4000] == "2028-09-26,lost,0,0,0,exact"
+  })
+}
+
+test "a report has plain digits, and calls a count an estimate when `count` does" with scenarios {
+  with_machine(() => {
+    _ = output_of("init --hashes 128")
+    _ = output_of("import -", hour_log("u", [("jazz", 1, 2000)]))
+    numbers = numbers_in(output_of("count jazz")).map(number => "{number}").join(",")
+    expect output_of("returning jazz --from 2026-10 --through 2026-10").lines()[1..3]
+      == ["2026-10,listeners,{numbers},estimate", "2026-10,new,{numbers},estimate"]
+  })
+}
+
+test "a report reaches both ends of the calendar" with scenarios {
+  // Each has a period, and its listeners, new, returning and lost.
+  (period, counts) = each(
+    ("0001-01-01T00", [2, 2, 0, 0]),
+    ("0001-01-01T00+05:00", [0, 0, 0, 0]),
+    ("0001-01-01T00-01:00", [0, 0, 0, 2]),
+    ("0001-01-01T00-12:00", [1, 0, 1, 0]),
+    ("0001-W01", [2, 2, 0, 0]),
+    ("0001-01", [2, 2, 0, 0]),
+    ("0001-01-05:00", [1, 0, 1, 1]),
+    ("9999-12-31T23-05:00", [0, 0, 0, 0]),
+    ("9999-W52", [1, 0, 1, 0]),
+    ("9999-12", [1, 0, 1, 0]),
+  )
+  log = broadcast_log([
+    ("0001-01-01T00", "jazz", 0, 2),
+    ("0001-01-01T12", "jazz", 0, 1),
+    ("9999-12-31T23", "jazz", 0, 1),
+  ])
+  with_machine(() => {
+    _ = output_of("init")
+    _ = output_of("import -", log)
+    var expected: Text = report_header
+    for at, count in counts {
+      expected.add("{period},{measures[at]},{count},{count},{count},exact\n")
+    }
+
+    expect output_of("returning all --from {period} --through {period}") == expected
+  })
+}
+
+const report_header = "period,measure,count,low,high,quality\n"
+const measures: List<Text> = ["listeners", "new", "returning", "lost"]
+const weekly_report = "returning jazz --from 2026-W41 --through 2026-W42"
+
+test "a report that fails prints none of its table" with scenarios {
+  damage = each(Damage.all)
+  with_monday(() => {
+    _ = output_of("import later.csv")
+    expect run_command("returning jazz or nwes --from 2020-01 --through 2020-01")
+      == refusal(2, "no log has named the show nwes")
+
+    last_week = output_of("count jazz during 2026-W42 --explain")
+    for name, _ in files_in("audience/sketches") {
+      if last_week.contains(name[..12]) { damage.apply("audience/sketches/{name}") }
+    }
+
+    _ = output_of("returning jazz --from 2026-W41 --through 2026-W41")
+    expect run_command(weekly_report) is CommandResult { exit_code: 3, stdout: "", .. }
+    expect run_command(weekly_report) == run_command("count jazz")
+  })
+}
+
+test "a report sees all of an import or none of it" with scenarios {
+  (first, second) = each((weekly_report, "import later.csv"), ("import later.csv", weekly_report))
+  with_monday(() => check_concurrent(first, second, reads: state_reads))
+}
+
 test "shows are listed by the names that queries use" with scenarios {
   with_monday(() => {
     _ = output_of("import -", "time,show,token\n2026-10-06T09:00:00Z,all,token-eve\n")

@@ -26,7 +26,7 @@ pub fn answer(opened: Store, asked: Query, explain: Bool) -> Text {
 }
 
 // On a store that's true to its connections, the count is too.
-fn count(opened: Store, asked: Query) -> Count {
+pub fn count(opened: Store, asked: Query) -> Count {
   claim every facts: Facts {
     if succeeds and store.files_match(facts) and opened.catalog.is_true_to(facts) {
       is_true_count(result, asked, facts.past, opened.catalog.capacity)

@@ -1,0 +1,92 @@
+// The report of new, returning and lost listeners.
+import ./calendar { Period, When }
+import ./estimate { Count }
+import ./query { Query }
+import ./reports
+import ./store { Store }
+
+const max_periods = 1000
+
+pub table BadBounds | message: Str {
+  mixed_units       | "--from and --through have to be of one kind: hours, days, weeks or months"
+  mixed_offsets     | "--from and --through have to have the same offset"
+  reversed          | "--from is after --through"
+  too_many          | "a report can't have more than 1,000 periods"
+}
+
+pub fn periods_between(first: When, last: When) -> List<When> {
+  if first.unit != last.unit { fail BadBounds.mixed_units }
+  if first.offset != last.offset { fail BadBounds.mixed_offsets }
+  if first.number > last.number { fail BadBounds.reversed }
+  periods = last.number - first.number + 1
+  if periods > max_periods { fail BadBounds.too_many }
+  List.filled_by(periods, index => first.plus(index))
+}
+
+type Quality = exact | estimate | unreliable
+
+// The columns of one line.
+data Figures { count: Int, low: Int, high: Int, quality: Quality }
+
+fn Figures.of(counted: Count) -> Figures {
+  match counted {
+    :exact(count) => Figures { count, low: count, high: count, quality: :exact }
+    :estimated(guess) | :unreliable(guess) => Figures {
+      count: guess.listeners,
+      low: guess.low,
+      high: guess.high,
+      quality: if counted is :unreliable(_) { :unreliable } else { :estimate },
+    }
+  }
+}
+
+fn Figures.at_most(self, limit: Figures) -> Figures {
+  Figures {
+    count: min(@count, limit.count),
+    low: min(@low, limit.low),
+    high: min(@high, limit.high),
+    quality: @quality,
+  }
+}
+
+fn Figures.cells(self) -> Text { "{@count},{@low},{@high},{@quality.name}" }
+
+// The lines of one period.
+type Turnover { listeners: Figures, new: Figures, returning: Figures, lost: Figures }
+
+fn Turnover.of(opened: Store, asked: Query, when: When) -> Turnover {
+  current = asked.during(when.period())
+  previous = asked.during(when.period_before())
+  earlier = asked.during(Period.before(when.period().start))
+
+  listeners = measure(opened, current)
+  new = measure(opened, :combined(:difference, current, [earlier]))
+  returning = measure(opened, :combined(:intersection, current, [earlier]))
+  lost = measure(opened, :combined(:difference, previous, [current]))
+
+  // Each is estimated by itself, so a part can come out larger than the whole.
+  Turnover { listeners, new: new.at_most(listeners), returning: returning.at_most(listeners), lost }
+}
+
+fn measure(opened: Store, asked: Query) -> Figures { Figures.of(reports.count(opened, asked)) }
+
+fn Turnover.lines(self, period: Str) -> Text {
+  """
+    {period},listeners,{@listeners.cells()}
+    {period},new,{@new.cells()}
+    {period},returning,{@returning.cells()}
+    {period},lost,{@lost.cells()}
+
+    """
+}
+
+pub fn report(opened: Store, asked: Query, periods: [When]) -> Text {
+  claim never uses files except [files.read]
+
+  var csv = "period,measure,count,low,high,quality\n"
+  for when in periods {
+    csv.add(Turnover.of(opened, asked, when).lines(when.label()))
+  }
+
+  csv
+}
