@@ -1073,3 +1073,90 @@ test "a period has just the bounds that are given, and is refused if two cross" 
     }
   })
 }
+
+// Each lists some periods around the airtimes. The first is the one before a report's.
+table Stride    | periods: Str {
+  hours         | "2026-12-31T22 2026-12-31T23 2027-01-01T00 2027-01-01T01"
+  days          | "2026-12-31 2027-01-01 2027-01-02 2027-01-03 2027-01-04"
+  western_days  | "2026-12-30-05:00 2026-12-31-05:00 2027-01-01-05:00 2027-01-02-05:00"
+  weeks         | "2026-W52 2026-W53 2027-W01 2027-W02"
+  months        | "2026-11 2026-12 2027-01 2027-02"
+  western_month | "2026-12-04:00 2027-01-04:00"
+}
+
+// The count, low and high of what `count` printed, and its quality.
+fn columns_of(output: Str) -> (List<Int>, Text) {
+  numbers = numbers_in(output)
+  if output.contains("(exact)") { return (List.filled(3, numbers[0]), "exact") }
+  (numbers, if output.contains("unreliable") { "unreliable" } else { "estimate" })
+}
+
+fn lines_from_counts(asked: Str, previous: Str, period: Str) -> Text {
+  queries = [
+    "({asked}) during {period}",
+    "({asked}) during {period} except ({asked}) during ..{previous}",
+    "({asked}) during {period} and ({asked}) during ..{previous}",
+    "({asked}) during {previous} except ({asked}) during {period}",
+  ]
+  counts = queries.map(text => columns_of(output_of("count '{text}'")))
+  var lines = ""
+  for at, (numbers, quality) in counts {
+    limits = if measures[at] is "new" | "returning" { counts[0].0 } else { numbers }
+    shown = List.filled_by(3, column => "{min(numbers[column], limits[column])}")
+    lines.add("{period},{measures[at]},{shown.join(",")},{quality}\n")
+  }
+
+  lines
+}
+
+fn with_rows(drawn: [Row], capacity: Int, scene: fn()) {
+  rows = Show.all.map(show => Row { show, airtime: :friday_noon, token: 0 }) + drawn
+  with_machine(() => {
+    _ = output_of("init --hashes {capacity}")
+    _ = output_of("import -", log_of(rows))
+    scene()
+  })
+}
+
+fn report_of(question: Question, stride: Stride) -> Text {
+  periods = stride.periods.words().list()
+  output_of(
+    "returning '{question.text()}' --from {periods[1]} --through {periods[periods.size - 1]}"
+  )
+}
+
+test "each line of a report is what `count` gives, lowered to the period's listeners" (
+  drawn: [Row; 24],
+  question: Question,
+  stride: Stride,
+  capacity: SmallCapacity,
+) with scenarios {
+  periods = stride.periods.words().list()
+  with_rows(drawn, capacity, () => {
+    var expected: Text = report_header
+    for at in 1..periods.size {
+      expected.add(lines_from_counts(question.text(), periods[at - 1], periods[at]))
+    }
+
+    expect report_of(question, stride) == expected
+  })
+}
+
+test "new and returning never outnumber listeners, and add up to them if all are exact" (
+  drawn: [Row; 24],
+  question: Question,
+  stride: Stride,
+  capacity: SmallCapacity,
+) with scenarios {
+  with_rows(drawn, capacity, () => {
+    report = report_of(question, stride)
+    for lines in report.lines()[1..].chunks(4) {
+      numbers = lines.map(line => line.split(',').filter_map(cell => cell.to_int()))
+      (listeners, new, back) = (numbers[0], numbers[1], numbers[2])
+      for column in 0..3 { expect max(new[column], back[column]) <= listeners[column] }
+      if lines[..3].all(line => line.ends_with(",exact")) {
+        expect new[0] + back[0] == listeners[0]
+      }
+    }
+  })
+}
