@@ -19,51 +19,35 @@ pub data UnknownShow { label: Text }
 pub fn answer(opened: Store, asked: Query, explain: Bool) -> Text {
   claim never uses files except [files.read]
 
-  report = count(opened, asked).report()
+  report = count(opened, asked, Map()).report()
   if not explain { return report }
   sources = asked.segments().keys().flat_map(segment => list_sources(opened.catalog, segment))
   report + unicode.format_table(sources, [])
 }
 
 // On a store that's true to its connections, the count is too.
-pub fn count(opened: Store, asked: Query) -> Count {
+pub fn count(opened: Store, asked: Query, known: Map<Segment, Sketch>) -> Count {
   claim every facts: Facts {
-    if succeeds and store.files_match(facts) and opened.catalog.is_true_to(facts) {
+    if succeeds and store.files_match(facts) and are_true(opened.catalog, known, facts) {
       is_true_count(result, asked, facts.past, opened.catalog.capacity)
         and (result is :exact(_)) == all_fit(asked, facts.past, opened.catalog.capacity)
     }
   }
 
   claim every facts: Facts {
-    if succeeds and store.files_match(facts) and opened.catalog.is_true_to(facts) {
+    if succeeds and store.files_match(facts) and are_true(opened.catalog, known, facts) {
       result is :exact(_) or is_within_limits(result, asked, facts.past, opened.catalog.capacity)
     }
   }
 
   claim every facts: Facts {
-    if succeeds and store.files_match(facts) and opened.catalog.is_true_to(facts) {
+    if succeeds and store.files_match(facts) and are_true(opened.catalog, known, facts) {
       agrees_with_first(result, asked, facts.past, opened.catalog.capacity)
     }
   }
 
   capacity = opened.catalog.capacity
-  segments = asked.segments()
-  var sketches = Map<Segment, Sketch>()
-  for segment in segments {
-    invariant every facts: Facts {
-      if store.files_match(facts) and opened.catalog.is_true_to(facts) {
-        are_sketches(sketches, facts.past, capacity)
-      }
-    }
-
-    // A misspelled name mustn't pass for a show that nobody heard.
-    if segment.audience is :show(_) and not opened.catalog.files.has(segment.audience) {
-      fail UnknownShow { label: segment.audience.label() }
-    }
-
-    sketches[segment] = opened.merged(segment.audience, segment.hours)
-  }
-
+  sketches = sketches_for(opened, asked, known)
   listeners = asked.evaluate(sketches)
   prove every facts: Facts {
     if are_sketches(sketches, facts.past, capacity) {
@@ -105,6 +89,47 @@ pub fn count(opened: Store, asked: Query) -> Count {
   }
 
   counted.within(certain)
+}
+
+// Returns the sketch of each of the query's segments, and only reads those that aren't `known`.
+pub fn sketches_for(
+  opened: Store,
+  asked: Query,
+  known: Map<Segment, Sketch>,
+) -> Map<Segment, Sketch> {
+  claim if succeeds {
+    every segment: Segment { result.has(segment) == asked.names(segment) }
+  }
+
+  claim every facts: Facts {
+    if succeeds and store.files_match(facts) and are_true(opened.catalog, known, facts) {
+      are_sketches(result, facts.past, opened.catalog.capacity)
+    }
+  }
+
+  segments = asked.segments()
+  var sketches = Map<Segment, Sketch>()
+  for segment in segments {
+    invariant every facts: Facts {
+      if store.files_match(facts) and are_true(opened.catalog, known, facts) {
+        are_sketches(sketches, facts.past, opened.catalog.capacity)
+      }
+    }
+
+    // A misspelled name mustn't pass for a show that nobody heard.
+    if segment.audience is :show(_) and not opened.catalog.files.has(segment.audience) {
+      fail UnknownShow { label: segment.audience.label() }
+    }
+
+    sketches[segment] = known.get(segment) else opened.merged(segment.audience, segment.hours)
+  }
+
+  sketches
+}
+
+// Whether the catalog is true to the connections, and so are the sketches that are kept in memory.
+pub spec fn are_true(saved: Catalog, known: Map<Segment, Sketch>, facts: Facts) -> Bool {
+  saved.is_true_to(facts) and are_sketches(known, facts.past, saved.capacity)
 }
 
 // An exact count is the number of different listeners that the query asks for. An estimate rests on

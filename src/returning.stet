@@ -1,9 +1,10 @@
 // The report of new, returning and lost listeners.
 import ./calendar { Period, When }
 import ./estimate { Count }
-import ./query { Query }
+import ./query { Query, Segment }
 import ./reports
 import ./store { Store }
+import ./sketch { Capacity, Sketch }
 
 const max_periods = 1000
 
@@ -54,21 +55,45 @@ fn Figures.cells(self) -> Text { "{@count},{@low},{@high},{@quality.name}" }
 // The lines of one period.
 type Turnover { listeners: Figures, new: Figures, returning: Figures, lost: Figures }
 
-fn Turnover.of(opened: Store, asked: Query, when: When) -> Turnover {
+// Leaves just the sketches that it used in `known`.
+fn Turnover.of(
+  opened: Store,
+  asked: Query,
+  when: When,
+  edit known: Map<Segment, Sketch>,
+) -> Turnover {
   current = asked.during(when.period())
-  previous = asked.during(when.period_before())
   earlier = asked.during(Period.before(when.period().start))
+  previous = asked.during(when.period_before())
+  known = reports.sketches_for(opened, :combined(:union, current, [earlier, previous]), known)
 
-  listeners = measure(opened, current)
-  new = measure(opened, :combined(:difference, current, [earlier]))
-  returning = measure(opened, :combined(:intersection, current, [earlier]))
-  lost = measure(opened, :combined(:difference, previous, [current]))
+  listeners = measure(opened, current, known)
+  new = measure(opened, :combined(:difference, current, [earlier]), known)
+  returning = measure(opened, :combined(:intersection, current, [earlier]), known)
+  lost = measure(opened, :combined(:difference, previous, [current]), known)
 
   // Each is estimated by itself, so a part can come out larger than the whole.
   Turnover { listeners, new: new.at_most(listeners), returning: returning.at_most(listeners), lost }
 }
 
-fn measure(opened: Store, asked: Query) -> Figures { Figures.of(reports.count(opened, asked)) }
+fn measure(opened: Store, asked: Query, known: Map<Segment, Sketch>) -> Figures {
+  Figures.of(reports.count(opened, asked, known))
+}
+
+// Merges a period's sketches with those of the time before it. Otherwise the next period would read
+// all of that time again.
+fn carry_forward(
+  edit known: Map<Segment, Sketch>,
+  asked: Query,
+  period: Period,
+  capacity: Capacity,
+) {
+  for segment in asked.segments() {
+    earlier = known[segment.during(Period.before(period.start))]
+    merged = sketch.merge(earlier, known[segment.during(period)], capacity)
+    known[segment.during(Period.before(period.end))] = merged
+  }
+}
 
 fn Turnover.lines(self, period: Str) -> Text {
   """
@@ -84,8 +109,10 @@ pub fn report(opened: Store, asked: Query, periods: [When]) -> Text {
   claim never uses files except [files.read]
 
   var csv = "period,measure,count,low,high,quality\n"
+  var known = Map<Segment, Sketch>()
   for when in periods {
-    csv.add(Turnover.of(opened, asked, when).lines(when.label()))
+    csv.add(Turnover.of(opened, asked, when, edit known).lines(when.label()))
+    carry_forward(edit known, asked, when.period(), opened.catalog.capacity)
   }
 
   csv
