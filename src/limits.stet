@@ -131,6 +131,18 @@ fn judge_station(station: Segment, hashes: [Int], sketches: Map<Segment, Sketch>
 
   var verdicts = judge_show(sketches[station], hashes)
   for segment, sample in sketches {
+    invariant verdicts.size == hashes.size
+    invariant every at, hash in hashes {
+      verdicts[at]
+        == if any done, kept in sketches {
+          not _rest.has(done) and done.hours.lies_within(station.hours) and holds(kept, hash)
+        } {
+          :yes
+        } else {
+          shows_verdict(sketches[station], hash)
+        }
+    }
+
     if segment != station and segment.hours.lies_within(station.hours) {
       confirm_held(edit verdicts, sample, hashes)
     }
@@ -156,8 +168,7 @@ fn confirm_held(edit verdicts: List<Verdict>, sample: Sketch, hashes: [Int]) {
   proved require is_increasing(hashes), verdicts.size == hashes.size
   claim verdicts.size == hashes.size
   claim every at, hash in hashes {
-    verdicts[at]
-      == if any held in sample.hashes { held == hash } { :yes } else { (old verdicts)[at] }
+    verdicts[at] == if holds(sample, hash) { :yes } else { (old verdicts)[at] }
   }
 
   (some(first), some(last)) = (hashes.first(), hashes.last()) else return
@@ -237,14 +248,16 @@ spec fn verdict_on(asked: Query, hash: Int, sketches: Map<Segment, Sketch>) -> V
 
 // Whether someone who's in one of the segments has certainly heard the station in these hours.
 spec fn has_heard(hash: Int, hours: Period, sketches: Map<Segment, Sketch>) -> Bool {
-  (every segment, _ in sketches { segment.hours.lies_within(hours) })
-    or any segment, sample in sketches {
-      segment.hours.lies_within(hours) and any held in sample.hashes { held == hash }
-    }
+  all_lie_within(sketches, hours)
+    or any segment, sample in sketches { segment.hours.lies_within(hours) and holds(sample, hash) }
+}
+
+pub spec fn all_lie_within(sketches: Map<Segment, Sketch>, hours: Period) -> Bool {
+  every segment, _ in sketches { segment.hours.lies_within(hours) }
 }
 
 spec fn shows_verdict(show: Sketch, hash: Int) -> Verdict {
-  if any held in show.hashes { held == hash } { return :yes }
+  if holds(show, hash) { return :yes }
   if show.cutoff == hash_space or hash < show.cutoff { :no } else { :unknown }
 }
 
@@ -271,10 +284,12 @@ pub spec fn has_operands(sketches: Map<Segment, Sketch>, asked: Query) -> Bool {
   }
 }
 
+spec fn holds(sample: Sketch, hash: Int) -> Bool {
+  any held in sample.hashes { held == hash }
+}
+
 spec fn is_held(hash: Int, sketches: Map<Segment, Sketch>) -> Bool {
-  any _, sample in sketches {
-    any held in sample.hashes { held == hash }
-  }
+  any _, sample in sketches { holds(sample, hash) }
 }
 
 spec fn is_increasing(hashes: [Int]) -> Bool {

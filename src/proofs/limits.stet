@@ -136,11 +136,11 @@ proof fn the_ceiling_is_true(
   pigeonhole(people, hash => Int(hash), possible)
 }
 
-// Whether the query names only shows, and their sketches discarded nothing.
+// Whether the query's sketches discarded nothing, and none of its segments says yes to everyone.
 pub spec fn is_complete(asked: Query, sketches: Map<Segment, Sketch>) -> Bool {
   every segment: Segment {
     if asked.names(segment) {
-      segment.audience is :show(_)
+      (segment.audience is :show(_) or not all_lie_within(sketches, segment.hours))
         and sketches.get(segment) is some(sample)
         and sample.cutoff == hash_space
     }

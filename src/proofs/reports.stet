@@ -46,9 +46,20 @@ proof fn an_estimate_agrees(
   :combined(operation, first, _) = asked else return
   if not all_fit(first, facts.past, capacity) { return }
 
-  // If the station fitted in a sketch, every show would, and the count would be exact.
+  // If the station fitted in a sketch, so would any segment within its hours. They aren't all
+  // within them, or the count would be exact.
   prove every segment: Segment {
-    if first.names(segment) { segment.audience is :show(_) }
+    if first.names(segment) and segment.audience is :station {
+      not limits.all_lie_within(sketches, segment.hours)
+    }
+  } by {
+    prove every inner: Segment {
+      if inner.hours.lies_within(segment.hours) {
+        sketch.fits(inner.listeners(facts.past), capacity)
+      }
+    } by {
+      a_part_of_the_station_fits(inner, segment, facts, capacity)
+    }
   }
 
   prove every segment, sample in sketches {
@@ -68,4 +79,12 @@ proof fn an_estimate_agrees(
   } by {
     limits.an_exact_operand_sets_a_limit(certain, asked, people, sketches, facts)
   }
+}
+
+proof fn a_part_of_the_station_fits(inner: Segment, station: Segment, facts: Facts, capacity: Int) {
+  require station.audience is :station, inner.hours.lies_within(station.hours)
+  require sketch.fits(station.listeners(facts.past), capacity)
+  claim sketch.fits(inner.listeners(facts.past), capacity)
+
+  prove every hash in inner.listeners(facts.past) { station.listeners(facts.past).has(hash) }
 }
