@@ -106,21 +106,26 @@ token that they've guessed, so tokens should be random, and not addresses or stu
 ## What's proved
 
 The claims compare the store with a history of every connection, which the program never keeps.
-src/history.stet and src/truth.stet define their terms.
+src/history.stet, src/truth.stet and src/proofs/returning.stet define their terms.
 
 - **Imports.** A store is *true* if each hour, day and week, of each show and of the station, has the
   sketch that's built directly from its connections, and has none if it had none. A new catalog is
   true, and an import that succeeds keeps it true. So the sketches are the same however the logs
   were split, ordered or repeated.
-- **Counts.** On a true store, for any period and a query of any depth, a count is exact just when
-  every audience that it names fits in a sketch. It's then the number of different listeners that
-  the query asks for. Any other rests on just those of them whose hashes are below the first that
-  one of its audiences discarded, and is unreliable just when they're fewer than 100.
+- **Counts.** An *audience* is a show, or `all`, with its own hours, and `during` asks a query of just
+  the connections in its period. On a true store, for a query of any depth and any mix of periods, a
+  count is exact just when every audience that it names fits in a sketch. It's then the number of
+  different listeners that the query asks for. Any other rests on just those of them whose hashes are
+  below the first that one of its audiences discarded, and is unreliable just when they're fewer than
+  100.
 - **Floors and ceilings.** On a true store, an estimate's floor and ceiling are those that NOTES.md
   describes. The true count lies between them, and so do the estimate and both ends of its range. Any
   of those three that was outside is moved to the nearer limit, and no further, so a range that held
   the true count still does. If a query `a` has an exact count, no count or range of `(a) and b` or
   `(a) except b` is above it, and none of `(a) or b` is below it.
+- **Reports.** No count, low or high of `new` or `returning` is above that of the period's
+  `listeners`. On a true store, each line that's called exact has the true count in all three
+  columns, and new plus returning is listeners when those three lines are exact.
 - **Covers.** Each hour in a catalog has its day and week. The spans that are chosen for a period
   hold all of its recorded hours and no others, no fewer would do, and only their files are merged.
 - **Files.** A sketch or a catalog reads back from its bytes, and is only used if it matches its
@@ -131,12 +136,16 @@ src/history.stet and src/truth.stet define their terms.
   others, and passes only if all of them are read and match their checksums.
 
 These proofs start from connections whose times have been read and tokens hashed, and from a parsed
-query and period. They end at the catalog that an import hands over to be saved, and at the count
-before it's printed. They don't say that any command succeeds, or what one prints if it fails.
+query and periods. They end at the catalog that an import hands over to be saved, and at the counts
+before they're printed. They don't say that any command succeeds, or what one prints if it fails.
 
 ## What's only tested
 
-- Reading logs, queries and dates, which hours belong to a day, a week or a period, and printing.
+- Reading logs, queries and dates, which hours belong to a day, a week, a month or a period, and
+  printing.
+- Which periods a report has, that its estimates and their quality are those that `count` gives, and
+  that it comes from one state of the store and is printed whole or not at all.
+- That a year by days, for 30,000 listeners, takes a few seconds at most.
 - That new sketches reach their files, and that the next command opens the catalog that the last
   import made. Whole stores are compared byte for byte, and the counts of nested queries with models
   that keep every token, on up to a million connections.

@@ -28,7 +28,10 @@ pub type Unit = span(Level) | month
 
 // An hour, day, week or month as a user names it, on a clock that's `offset` hours ahead of UTC.
 // Those of each unit are numbered from the start of the calendar.
-pub type When { pub readonly unit: Unit, pub readonly number: Size, pub readonly offset: Int }
+pub type When { pub readonly unit: Unit, pub readonly number: Ordinal, pub readonly offset: Offset }
+
+pub type Ordinal = Int where 0 <= it < end_of_time
+pub type Offset = Int where -23 <= it <= 23
 
 pub fn hour_of(moment: Moment) -> Hour? {
   Hour.of(moment.micros().floor_div(3_600_000_000) + days_before_1970 * 24)

@@ -83,8 +83,6 @@ test "each period is followed by the next of its kind, at the same offset" {
   expect named(second).period_before() == named(first).period()
 }
 
-type Offset = Int where -23 <= it <= 23
-
 test "a time's label reads back" (hour: Hour, unit: Unit, offset: Offset) {
   number = if unit is :span(level) { hour / level.hours } else { hour % (9999 * 12) }
   expect named(When { unit, number, offset }.label()) == When { unit, number, offset }

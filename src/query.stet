@@ -9,7 +9,8 @@ import ./truth { Facts }
 // everyone takes no more files than counting one show.
 pub type Audience = station | show(Text)
 
-// An audience during just some hours. A query can name several segments of one show.
+// A show, or the station, with its own hours. A query can name several segments of one show.
+// README.md and NOTES.md call each of them an audience.
 pub data Segment { audience: Audience, hours: Period = calendar.all_time }
 
 pub type Query = segment(Segment) | combined(operation: Operation, first: Query, rest: List<Query>)

@@ -189,13 +189,13 @@ spec fn has_cutoff(asked: Query, cutoff: Int, past: [Listen], capacity: Int) -> 
 }
 
 // Whether no segment that the query names had more different listeners than a sketch keeps.
-spec fn all_fit(asked: Query, past: [Listen], capacity: Int) -> Bool {
+pub spec fn all_fit(asked: Query, past: [Listen], capacity: Int) -> Bool {
   every segment: Segment {
     if asked.names(segment) { sketch.fits(segment.listeners(past), capacity) }
   }
 }
 
-spec fn are_sketches(sketches: Map<Segment, Sketch>, past: [Listen], capacity: Int) -> Bool {
+pub spec fn are_sketches(sketches: Map<Segment, Sketch>, past: [Listen], capacity: Int) -> Bool {
   every segment, sample in sketches { sample.is_sketch_of(segment.listeners(past), capacity) }
 }
 

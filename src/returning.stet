@@ -1,10 +1,14 @@
 // The report of new, returning and lost listeners.
+part proofs/returning
+
 import ./calendar { Period, When }
 import ./estimate { Count }
+import ./history { Listen }
 import ./query { Query, Segment }
 import ./reports
 import ./store { Store }
-import ./sketch { Capacity, Sketch }
+import ./truth { Facts }
+import ./sketch { Capacity, Hash, Sketch }
 
 const max_periods = 1000
 
@@ -54,6 +58,17 @@ fn Figures.cells(self) -> Text { "{@count},{@low},{@high},{@quality.name}" }
 
 // The lines of one period.
 type Turnover { listeners: Figures, new: Figures, returning: Figures, lost: Figures }
+  claim @new.is_at_most(@listeners) and @returning.is_at_most(@listeners)
+
+// Each line is estimated by itself, so a part can come out larger than the whole.
+fn Turnover.lowered(
+  listeners: Figures,
+  new: Figures,
+  returning: Figures,
+  lost: Figures,
+) -> Turnover {
+  Turnover { listeners, new: new.at_most(listeners), returning: returning.at_most(listeners), lost }
+}
 
 // Leaves just the sketches that it used in `known`.
 fn Turnover.of(
@@ -62,6 +77,14 @@ fn Turnover.of(
   when: When,
   edit known: Map<Segment, Sketch>,
 ) -> Turnover {
+  claim every facts: Facts {
+    if succeeds
+        and store.files_match(facts)
+        and reports.are_true(opened.catalog, old known, facts) {
+      reports.are_true(opened.catalog, known, facts) and result.is_true(asked, when, facts.past)
+    }
+  }
+
   current = asked.during(when.period())
   earlier = asked.during(Period.before(when.period().start))
   previous = asked.during(when.period_before())
@@ -72,11 +95,42 @@ fn Turnover.of(
   returning = measure(opened, :combined(:intersection, current, [earlier]), known)
   lost = measure(opened, :combined(:difference, previous, [current]), known)
 
-  // Each is estimated by itself, so a part can come out larger than the whole.
-  Turnover { listeners, new: new.at_most(listeners), returning: returning.at_most(listeners), lost }
+  prove every facts: Facts {
+    if store.files_match(facts) and reports.are_true(opened.catalog, old known, facts) {
+      listeners.counts(:listeners, asked, when, facts.past)
+        and new.counts(:new, asked, when, facts.past)
+        and returning.counts(:returning, asked, when, facts.past)
+        and lost.counts(:lost, asked, when, facts.past)
+        and if new.is_exact() or returning.is_exact() { listeners.is_exact() }
+    }
+  }
+
+  turnover = Turnover.lowered(listeners, new, returning, lost)
+  prove every facts: Facts {
+    if store.files_match(facts) and reports.are_true(opened.catalog, old known, facts) {
+      turnover.is_true(asked, when, facts.past)
+    }
+  } by {
+    an_exact_part_is_not_lowered(:new, new, listeners, asked, when, facts)
+    an_exact_part_is_not_lowered(:returning, returning, listeners, asked, when, facts)
+    exact_parts_add_up(new, returning, listeners, asked, when, facts)
+  }
+
+  turnover
 }
 
 fn measure(opened: Store, asked: Query, known: Map<Segment, Sketch>) -> Figures {
+  claim every facts: Facts {
+    if succeeds and store.files_match(facts) and reports.are_true(opened.catalog, known, facts) {
+      result.is_exact() == reports.all_fit(asked, facts.past, opened.catalog.capacity)
+        and if result.is_exact() {
+          any people: List<Hash> {
+            asked.is_answered_by(people, facts.past) and result.is_just(people.size)
+          }
+        }
+    }
+  }
+
   Figures.of(reports.count(opened, asked, known))
 }
 
@@ -88,11 +142,51 @@ fn carry_forward(
   period: Period,
   capacity: Capacity,
 ) {
+  require period.start <= period.end
+  claim every facts: Facts {
+    if reports.are_sketches(old known, facts.past, capacity) {
+      reports.are_sketches(known, facts.past, capacity)
+    }
+  }
+
   for segment in asked.segments() {
+    invariant every facts: Facts {
+      if reports.are_sketches(old known, facts.past, capacity) {
+        reports.are_sketches(known, facts.past, capacity)
+      }
+    }
+
     earlier = known[segment.during(Period.before(period.start))]
-    merged = sketch.merge(earlier, known[segment.during(period)], capacity)
+    current = known[segment.during(period)]
+    merged = sketch.merge(earlier, current, capacity)
+    proof merging_extends_a_segment(earlier, current, segment, period, capacity)
     known[segment.during(Period.before(period.end))] = merged
   }
+}
+
+fn turnovers(opened: Store, asked: Query, periods: [When]) -> List<Turnover> {
+  claim if succeeds { result.size == periods.size }
+  claim every facts: Facts {
+    if succeeds and store.files_match(facts) and opened.catalog.is_true_to(facts) {
+      every at, turnover in result { turnover.is_true(asked, periods[at], facts.past) }
+    }
+  }
+
+  var found = List<Turnover>(), known = Map<Segment, Sketch>()
+  for done, when in periods {
+    invariant found.size == done
+    invariant every facts: Facts {
+      if store.files_match(facts) and opened.catalog.is_true_to(facts) {
+        reports.are_true(opened.catalog, known, facts)
+          and every at, turnover in found { turnover.is_true(asked, periods[at], facts.past) }
+      }
+    }
+
+    found.push(Turnover.of(opened, asked, when, edit known))
+    carry_forward(edit known, asked, when.period(), opened.catalog.capacity)
+  }
+
+  found
 }
 
 fn Turnover.lines(self, period: Str) -> Text {
@@ -109,10 +203,8 @@ pub fn report(opened: Store, asked: Query, periods: [When]) -> Text {
   claim never uses files except [files.read]
 
   var csv = "period,measure,count,low,high,quality\n"
-  var known = Map<Segment, Sketch>()
-  for when in periods {
-    csv.add(Turnover.of(opened, asked, when, edit known).lines(when.label()))
-    carry_forward(edit known, asked, when.period(), opened.catalog.capacity)
+  for at, turnover in turnovers(opened, asked, periods) {
+    csv.add(turnover.lines(periods[at].label()))
   }
 
   csv
