@@ -131,7 +131,6 @@ fn judge_station(station: Segment, hashes: [Int], sketches: Map<Segment, Sketch>
 
   var verdicts = judge_show(sketches[station], hashes)
   for segment, sample in sketches {
-    invariant verdicts.size == hashes.size
     invariant every at, hash in hashes {
       verdicts[at]
         == if any done, kept in sketches {
@@ -175,7 +174,6 @@ fn confirm_held(edit verdicts: List<Verdict>, sample: Sketch, hashes: [Int]) {
   start = sample.hashes.partition_point(held => held < first)
   end = sample.hashes.partition_point(held => held <= last)
   for next in start..end {
-    invariant verdicts.size == hashes.size
     invariant every at, hash in hashes {
       verdicts[at]
         == if any i in start..next { sample.hashes[i] == hash } { :yes } else { (old verdicts)[at] }

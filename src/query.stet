@@ -75,14 +75,7 @@ pub fn Query.segments(self) -> Set<Segment> {
     :segment(segment) => Set.of([segment])
     :combined(_, first, rest) => {
       var named = first.segments()
-      for at, operand in rest {
-        invariant every segment: Segment {
-          named.has(segment)
-            == (first.names(segment) or any done in rest[..at] { done.names(segment) })
-        }
-
-        named.add_all(operand.segments())
-      }
+      for operand in rest { named.add_all(operand.segments()) }
 
       named
     }

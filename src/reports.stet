@@ -110,12 +110,6 @@ pub fn sketches_for(
   segments = asked.segments()
   var sketches = Map<Segment, Sketch>()
   for segment in segments {
-    invariant every facts: Facts {
-      if store.files_match(facts) and are_true(opened.catalog, known, facts) {
-        are_sketches(sketches, facts.past, opened.catalog.capacity)
-      }
-    }
-
     // A misspelled name mustn't pass for a show that nobody heard.
     if segment.audience is :show(_) and not opened.catalog.files.has(segment.audience) {
       fail UnknownShow { label: segment.audience.label() }

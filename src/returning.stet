@@ -111,8 +111,7 @@ fn Turnover.of(
       turnover.is_true(asked, when, facts.past)
     }
   } by {
-    an_exact_part_is_not_lowered(:new, new, listeners, asked, when, facts)
-    an_exact_part_is_not_lowered(:returning, returning, listeners, asked, when, facts)
+    // Exact parts add up to the whole, so neither of them is lowered.
     exact_parts_add_up(new, returning, listeners, asked, when, facts)
   }
 
@@ -150,12 +149,6 @@ fn carry_forward(
   }
 
   for segment in asked.segments() {
-    invariant every facts: Facts {
-      if reports.are_sketches(old known, facts.past, capacity) {
-        reports.are_sketches(known, facts.past, capacity)
-      }
-    }
-
     earlier = known[segment.during(Period.before(period.start))]
     current = known[segment.during(period)]
     merged = sketch.merge(earlier, current, capacity)

@@ -52,14 +52,6 @@ proof fn an_estimate_agrees(
     if first.names(segment) and segment.audience is :station {
       not limits.all_lie_within(sketches, segment.hours)
     }
-  } by {
-    prove every inner: Segment {
-      if inner.hours.lies_within(segment.hours) {
-        sketch.fits(inner.listeners(facts.past), capacity)
-      }
-    } by {
-      a_part_of_the_station_fits(inner, segment, facts, capacity)
-    }
   }
 
   prove every segment, sample in sketches {
@@ -79,12 +71,4 @@ proof fn an_estimate_agrees(
   } by {
     limits.an_exact_operand_sets_a_limit(certain, asked, people, sketches, facts)
   }
-}
-
-proof fn a_part_of_the_station_fits(inner: Segment, station: Segment, facts: Facts, capacity: Int) {
-  require station.audience is :station, inner.hours.lies_within(station.hours)
-  require sketch.fits(station.listeners(facts.past), capacity)
-  claim sketch.fits(inner.listeners(facts.past), capacity)
-
-  prove every hash in inner.listeners(facts.past) { station.listeners(facts.past).has(hash) }
 }

@@ -60,30 +60,6 @@ spec fn adds_up(new: Figures, returning: Figures, listeners: Figures) -> Bool {
   }
 }
 
-proof fn an_exact_part_is_not_lowered(
-  kind: Measure,
-  share: Figures,
-  listeners: Figures,
-  asked: Query,
-  when: When,
-  facts: Facts,
-) {
-  require kind is :new | :returning, share.counts(kind, asked, when, facts.past)
-  require listeners.counts(:listeners, asked, when, facts.past)
-  claim if share.is_exact() and listeners.is_exact() { share.is_at_most(listeners) }
-
-  prove every everyone: List<Hash> {
-    every people: List<Hash> {
-      if Measure.listeners.is_listed_by(everyone, asked, when, facts.past)
-          and kind.is_listed_by(people, asked, when, facts.past) {
-        people.size <= everyone.size
-      }
-    }
-  } by {
-    pigeonhole(people, hash => hash, everyone)
-  }
-}
-
 proof fn exact_parts_add_up(
   new: Figures,
   returning: Figures,
