@@ -1160,3 +1160,22 @@ test "new and returning never outnumber listeners, and add up to them if all are
     }
   })
 }
+
+test "lowering never takes a line of a report below its floor" (
+  drawn: [Row; 24],
+  question: Question,
+  capacity: SmallCapacity,
+) with scenarios {
+  hour = Airtime.friday_first.hour
+  current = Question.during(question, :just(:friday_first))
+  earlier = Question.during(question, :until(:thursday_last))
+  with_rows(drawn, capacity, () => {
+    report = output_of("returning '{question.text()}' --from {hour} --through {hour}")
+    for (at, joiner) in [(2, Joiner.only_first), (3, Joiner.both)] {
+      measured = Question.chain(joiner, current, earlier, none)
+      (floor, _) = measured.floor_and_ceiling(Heard.ever(drawn), capacity)
+      numbers = report.lines()[at].split(',').filter_map(cell => cell.to_int())
+      expect numbers.size == 3 and numbers.all(number => number >= floor)
+    }
+  })
+}
