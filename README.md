@@ -112,12 +112,12 @@ src/history.stet, src/truth.stet and src/proofs/returning.stet define their term
   sketch that's built directly from its connections, and has none if it had none. A new catalog is
   true, and an import that succeeds keeps it true. So the sketches are the same however the logs
   were split, ordered or repeated.
-- **Counts.** An *audience* is a show, or `all`, with its own hours, and `during` asks a query of just
-  the connections in its period. On a true store, for a query of any depth and any mix of periods, a
-  count is exact just when every audience that it names fits in a sketch. It's then the number of
-  different listeners that the query asks for. Any other rests on just those of them whose hashes are
-  below the first that one of its audiences discarded, and is unreliable just when they're fewer than
-  100.
+- **Counts.** An *audience* is a show, or `all`, with its own hours, and `during` asks a query of
+  just the connections in its period. On a true store, for a query of any depth and any mix of
+  periods, a count is exact just when every audience that it names fits in a sketch. It's then the
+  number of different listeners that the query asks for. Any other rests on just those of them whose
+  hashes are below the first that one of its audiences discarded, and is unreliable just when
+  they're fewer than 100.
 - **Floors and ceilings.** On a true store, an estimate's floor and ceiling are those that NOTES.md
   describes. The true count lies between them, and so do the estimate and both ends of its range. Any
   of those three that was outside is moved to the nearer limit, and no further, so a range that held
