@@ -1,7 +1,10 @@
 # Notes
 
 ## Open questions about the spec
-None.
+- May the noticeboard show an estimate as a bare number? `ranking` was asked to have just a name and
+  a number for each show, but SPEC.md and rule 2 say that an estimate is labeled, and comes with its
+  uncertainty. The rule is kept: a line that's an estimate has a note after its number. Exact lines
+  are as they were asked for.
 
 ## Rules that must always hold
 1. A merged sketch is identical to one built directly from the same connections. So importing a log
@@ -24,7 +27,11 @@ None.
     less, whatever queries `a` and `b` are.
 11. No period of a report shows more new or more returning listeners than listeners. When all three
     are exact, new plus returning is listeners.
-12. A report comes from one state of the store, and is printed whole or not at all.
+12. A report or a ranking comes from one state of the store, and is printed whole or not at all.
+13. Each number in a ranking is the one that `count` gives for that show, or for `all`, with the same
+    bounds.
+14. A ranking lists every show that had a listener in the period, once, and none is above a show with
+    a larger number.
 
 ## Other rules
 - A floor and a ceiling come from judging each hash that's held by the sketch of an audience that the
@@ -72,6 +79,7 @@ None.
 - A report reads the fewest sketches for each of its periods, for the one before the first, and for
   all the time before the first. It merges the rest from those, so it may not meet a damaged file
   that `count` would, such as a week's in a report by days.
+- A ranking orders shows by their numbers alone, exact or not, even where their ranges overlap.
 - A show that's called `all`, `and`, `or` or `except` is named in quotes. A quote in a name is doubled.
 - An audience that a query names twice is read once, and `--explain` lists its sketches once.
 - A query's parentheses nest less than 1,000 deep.
