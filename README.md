@@ -47,6 +47,7 @@ still called an estimate when the two meet. NOTES.md says how they're worked out
 | `import LOG...` | Adds logs, all of them or none. `-` is standard input. |
 | `count QUERY [--from WHEN] [--through WHEN] [--explain]` | Counts listeners. `--explain` lists the sketches that were read. |
 | `returning QUERY --from WHEN --through WHEN` | Prints new, returning and lost listeners for each period, as CSV. |
+| `ranking [--from WHEN] [--through WHEN]` | Ranks the shows by their listeners. |
 | `shows` | Lists the shows, and when they were recorded. |
 | `verify` | Checks every file of the store for damage. |
 
@@ -92,6 +93,25 @@ period P, with B just before it:
 estimated by itself, so **estimates needn't add up**: new plus returning is only sure to be listeners
 when all three are exact. A number of `new` or `returning` that would be above the same column of
 `listeners` is lowered to it.
+
+## Ranking the shows
+
+    $ listeners ranking --from 2026-10 --through 2026-10
+    show  listeners
+    jazz          3
+    news          1
+    all           3
+
+Each number is the one that `count` gives with the same bounds. Shows with the same number are in the
+order of `shows`, and one that nobody heard is left out. The last line is the whole station, where
+someone who heard several shows counts once.
+
+A bare number is exact. Once a show or the station outgrows its sketch, its line says so:
+
+    jazz        208  (estimate, 95% range 186 to 232)
+
+It says `unreliable estimate` if it rests on fewer than 100 hashes. Two shows whose ranges overlap may
+really be the other way around.
 
 ## The store
 

@@ -127,6 +127,11 @@ pub fn Catalog.digests(self) -> Set<Digest> {
   digests
 }
 
+// A catalog that was read from its file has them in the order of their labels.
+pub fn Catalog.shows(self) -> List<Audience> {
+  @files.keys().filter(audience => audience is :show(_))
+}
+
 pub fn Catalog.recorded_hours(self, audience: Audience) -> List<Hour> {
   claim result.is_empty() == not @files.has(audience)
   claim every hour: Hour {

@@ -87,6 +87,22 @@ fn Estimate.within(self, certain: Limits) -> Estimate {
   }
 }
 
+pub fn Count.listeners(self) -> Int {
+  match self {
+    :exact(listeners) => listeners
+    :estimated(guess) | :unreliable(guess) => guess.listeners
+  }
+}
+
+// What has to be said beside the number, where there's no room for a whole report.
+pub fn Count.caveat(self) -> Text? {
+  match self {
+    :exact(_) => none
+    :estimated(estimate) => "(estimate, {estimate.range()})"
+    :unreliable(estimate) => "(unreliable estimate, {estimate.range()})"
+  }
+}
+
 pub fn Count.report(self) -> Text {
   match self {
     :exact(listeners) => "{listeners.with_noun("listener", "listeners")} (exact)\n"
@@ -98,9 +114,10 @@ pub fn Count.report(self) -> Text {
 
 fn Estimate.report(self) -> Text {
   listeners = @listeners.with_noun("listener", "listeners")
-  range = "{@low.with_commas()} to {@high.with_commas()}"
-  "about {listeners} (estimate from {@hashes.with_noun("hash", "hashes")}, 95% range {range})\n"
+  "about {listeners} (estimate from {@hashes.with_noun("hash", "hashes")}, {@range()})\n"
 }
+
+fn Estimate.range(self) -> Text { "95% range {@low.with_commas()} to {@high.with_commas()}" }
 
 // A count that's called exact has missed nobody, made nobody up and counted nobody twice.
 pub proof fn an_exact_count_is_true(listeners: [sketch.Hash], capacity: sketch.Capacity) {

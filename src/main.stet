@@ -7,6 +7,7 @@ import ./batch { Batch }
 import ./calendar { Period, When }
 import ./logs
 import ./query
+import ./ranking
 import ./reports
 import ./returning
 import ./sketch { Capacity }
@@ -25,6 +26,7 @@ type Command =
   | import_logs(logs: Logs)             // add CSV logs with the columns time, show and token
   | count(query: Words, Count)          // count listeners: all, a and b, (a or b) during 2026-10
   | returning(query: Words, Returning)  // print new, returning and lost listeners, as CSV
+  | ranking(Ranking)                    // rank the shows by their listeners
   | shows                               // list the shows, and when they were recorded
   | verify                              // check every file of the store for damage
 
@@ -52,6 +54,13 @@ data Returning {
 
 Returning is cli.Cli { from as "--from WHEN", through as "--through WHEN" }
 
+data Ranking {
+  from: Text?,     // the first month, week, day or hour, as in 2026-10, 2026-W41 or 2026-10-05T20
+  through: Text?,  // the last one; both are in UTC, unless an offset such as -04:00 follows
+}
+
+Ranking is cli.Cli { from as "--from WHEN", through as "--through WHEN" }
+
 type Failure = bad_log(name: Text, logs.InvalidLog) | bad_period(message: Text)
 
 fn import_logs(folder: Path, files: Logs) -> Text {
@@ -75,9 +84,7 @@ fn read_log(file: cli.FileOrDash, edit incoming: Batch) {
 
 fn count_listeners(folder: Path, words: Words, options: Count) -> Text {
   asked = query.parse(words.join(" "))
-  from = options.from.map(text => parse_when(text))
-  through = options.through.map(text => parse_when(text))
-  period = Period.between(from, through) else fail Failure.bad_period("--from is after --through")
+  period = parse_bounds(options.from, options.through)
   store.with_reader(folder, opened => reports.answer(opened, asked.during(period), options.explain))
 }
 
@@ -85,6 +92,17 @@ fn report_returning(folder: Path, words: Words, options: Returning) -> Text {
   asked = query.parse(words.join(" "))
   periods = returning.periods_between(parse_when(options.from), parse_when(options.through))
   store.with_reader(folder, opened => returning.report(opened, asked, periods))
+}
+
+fn rank_shows(folder: Path, options: Ranking) -> Text {
+  period = parse_bounds(options.from, options.through)
+  store.with_reader(folder, opened => ranking.report(opened, period))
+}
+
+fn parse_bounds(from: Text?, through: Text?) -> Period {
+  first = from.map(text => parse_when(text))
+  last = through.map(text => parse_when(text))
+  Period.between(first, last) else fail Failure.bad_period("--from is after --through")
 }
 
 fn parse_when(text: Str) -> When {
@@ -103,6 +121,7 @@ fn run(folder: Path, command: Command) -> Text {
     :import_logs(files) => import_logs(folder, files)
     :count(words, options) => count_listeners(folder, words, options)
     :returning(words, options) => report_returning(folder, words, options)
+    :ranking(options) => rank_shows(folder, options)
     :shows => store.with_reader(folder, opened => reports.list_shows(opened.catalog))
     :verify => {
       files = store.with_reader(folder, opened => opened.verify())

@@ -451,6 +451,123 @@ test "shows are listed by the names that queries use" with scenarios {
   })
 }
 
+const term_log = """
+  time,show,token
+  2026-09-28T09:00:00Z,all,r1
+  2026-09-29T20:00:00Z,jazz,r7
+  2026-10-01T02:00:00Z,news,r8
+  2026-10-05T18:05:00Z,news,r1
+  2026-10-05T18:20:00Z,news,r5
+  2026-10-05T20:10:00Z,jazz,r1
+  2026-10-05T20:40:00Z,jazz,r2
+  2026-10-05T21:15:00Z,jazz,r2
+  2026-10-07T22:00:00Z,Blues Hour,r2
+  2026-10-07T22:30:00Z,Blues Hour,r6
+  2026-10-12T20:15:00Z,jazz,r1
+  2026-10-12T20:16:00Z,jazz,r3
+  2026-11-01T03:59:59Z,jazz,r4
+  2026-11-01T04:00:00Z,news,r9
+  2026-11-02T18:00:00Z,news,r10
+  2026-11-02T18:00:00Z,news,r11
+  2026-11-02T18:00:00Z,news,r1
+
+  """
+
+test "a ranking has the shows that were heard, largest first, and then `all`" with scenarios {
+  with_machine(() => {
+    _ = output_of("init")
+    expect output_of("ranking") == "show  listeners\nall           0\n"
+    expect output_of("import -", term_log) == "read 17 connections, which changed 55 sketches\n"
+    expect output_of("ranking") == """
+      show          listeners
+      news                  6
+      jazz                  5
+      "Blues Hour"          2
+      "all"                 1
+      all                  11
+
+      """
+    expect output_of("ranking --from 2026-10-04:00 --through 2026-10-04:00") == """
+      show          listeners
+      jazz                  4
+      "Blues Hour"          2
+      news                  2
+      all                   6
+
+      """
+    expect output_of("ranking --through 2026-W40") == """
+      show   listeners
+      "all"          1
+      jazz           1
+      news           1
+      all            3
+
+      """
+    expect output_of("ranking --from 2026-12") == "show  listeners\nall           0\n"
+  })
+}
+
+test "a ranking labels its estimates, and only those" with scenarios {
+  with_first_store(() => {
+    expect output_of("ranking") == """
+      show         listeners
+      jazz               208  (estimate, 95% range 186 to 232)
+      news               110
+      "Café Hour"          5
+      all                295  (estimate, 95% range 258 to 337)
+
+      """
+  })
+}
+
+test "a ranking has commas, and calls an estimate unreliable when `count` does" with scenarios {
+  with_machine(() => {
+    _ = output_of("init --hashes 4")
+    _ = output_of("import -", hour_log("u", [("music", 1, 5000), ("jazz", 1, 4)]))
+    expect output_of("count music")
+      == "about 6,595 listeners (estimate from 4 hashes, 95% range 2,113 to 18,133)\n{too_few}"
+    expect output_of("ranking") == """
+      show   listeners
+      music      6,595  (unreliable estimate, 95% range 2,113 to 18,133)
+      jazz           4
+      all        6,595  (unreliable estimate, 95% range 2,113 to 18,133)
+
+      """
+  })
+}
+
+test "a ranking is refused as a count is, for its bounds and then for its store" with scenarios {
+  (options, exit_code) = each(
+    ("", 1),
+    ("--from 2026-11 --through 2026-10", 2),
+    ("--from May", 2),
+    ("--through 2026-10..", 2),
+  )
+  with_machine(() => {
+    ended = run_command("ranking {options}")
+    expect (ended.exit_code, ended.stdout) == (exit_code, "")
+    expect ended == run_command("count all {options}")
+  })
+}
+
+test "a ranking that meets a damaged file prints none of its table" with scenarios {
+  (damage, audience) = (each(Damage.all), each("jazz", "news", "all"))
+  with_monday(() => {
+    sources = output_of("count {audience} --explain")
+    for name, _ in files_in("audience/sketches") {
+      if sources.contains(name[..12]) { damage.apply("audience/sketches/{name}") }
+    }
+
+    expect run_command("ranking") is CommandResult { exit_code: 3, stdout: "", .. }
+    expect run_command("ranking") == run_command("count {audience}")
+  })
+}
+
+test "a ranking sees all of an import or none of it" with scenarios {
+  (first, second) = each(("ranking", "import later.csv"), ("import later.csv", "ranking"))
+  with_monday(() => check_concurrent(first, second, reads: state_reads))
+}
+
 type Damage = removed | emptied | flipped | swapped
 
 fn Damage.apply(self, path: Str) {
@@ -500,7 +617,7 @@ test "a damaged catalog is reported, and never replaced" with scenarios {
   with_monday(() => {
     damage.apply("audience/catalog")
     before = files_in("audience")
-    for command in ["verify", "shows", "count jazz", "import later.csv"] {
+    for command in ["verify", "shows", "ranking", "count jazz", "import later.csv"] {
       expect run_command(command) == refusal(3, "damaged or missing in the store: catalog")
     }
 

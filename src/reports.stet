@@ -200,7 +200,7 @@ fn list_sources(saved: Catalog, segment: Segment) -> List<List<Text>> {
 
 pub fn list_shows(saved: Catalog) -> Text {
   var rows: List<List<Text>> = [["show", "hours", "first", "last"]]
-  for audience in saved.files.keys().filter(audience => audience is :show(_)) {
+  for audience in saved.shows() {
     hours = saved.recorded_hours(audience)
     (some(first), some(last)) =
       (hours.min(), hours.max()) else panic("a show is only entered with an hour")

@@ -29,6 +29,9 @@ rm log.csv
 expect_exit 0 "$PROGRAM" count jazz
 expect_text out '1 listener (exact)'
 expect_exit 2 "$PROGRAM" count polka
+expect_exit 0 "$PROGRAM" ranking
+expect_text out 'jazz          1'
 
 expect_exit 0 "$PROGRAM" --help
 expect_text out usage
+expect_text out ranking
