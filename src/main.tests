@@ -1296,3 +1296,48 @@ test "lowering never takes a line of a report below its floor" (
     }
   })
 }
+
+// The name, the number and any note on a line of a ranking.
+fn cells_of(line: Str) -> List<Text> {
+  line.split_text("  ").filter(cell => not cell.is_blank()).map(cell => "{cell.trim()}")
+}
+
+fn cells_from_count(name: Str, options: Str) -> List<Text> {
+  (numbers, quality) = columns_of(output_of("count {name} {options}"))
+  var cells: List<Text> = [name, numbers[0].with_commas()]
+  if quality == "exact" { return cells }
+  kind = if quality == "unreliable" { "unreliable estimate" } else { "estimate" }
+  cells.push("({kind}, 95% range {numbers[1].with_commas()} to {numbers[2].with_commas()})")
+  cells
+}
+
+test "a ranking has just the shows that were heard, in order, and as `count` gives them" (
+  drawn: List<Row>,
+  stretch: Stretch,
+  capacity: SmallCapacity,
+) with scenarios {
+  options = "--from {stretch.ends()[0]} --through {stretch.ends()[1]}"
+  heard = Heard.ever(drawn).during(stretch).rows
+  with_machine(() => {
+    _ = output_of("init --hashes {capacity}")
+    _ = output_of("import -", log_of(drawn))
+    shows = Set.of(heard.map(row => "{row.show.name}"))
+      .keys()
+      .sorted_by(name => (-numbers_in(output_of("count {name} {options}"))[0], name[..]))
+    expect output_of("ranking {options}").lines()[1..].map(line => cells_of(line))
+      == (shows + ["all"]).map(name => cells_from_count(name, options))
+  })
+}
+
+test "many shows with the same number stay in the order of `shows`" with scenarios {
+  // A name that needs quotes is listed before those that don't.
+  names = List.filled_by(60, at => if at % 3 == 0 { "show {99 - at}" } else { "s{99 - at}" })
+  with_machine(() => {
+    _ = output_of("init")
+    _ = output_of("import -", hour_log("u", names.map(name => (name[..], 1, 1))))
+    _ = output_of("import -", hour_log("u", [("top", 1, 2), ("a", 1, 1)]))
+    listed = output_of("shows").lines()[1..].map(line => cells_of(line)[0])
+    expect output_of("ranking").lines()[1..].map(line => cells_of(line)[0])
+      == ["top"] + listed.filter(name => name != "top") + ["all"]
+  })
+}

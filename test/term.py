@@ -106,12 +106,25 @@ def check_count(output, query):
     assert abs(listeners - len(truth)) <= high - low, (output, len(truth))
 
 
+def check_ranking(heard, bounds):
+    lines = []
+    for name in sorted(show for show in heard if heard[show]) + ["all"]:
+        output = run("merged", "count", name, *bounds)
+        number, ends = re.match(r"(?:about )?(\S+) .*?(?:(95% range .*)|exact)\)", output).groups()
+        lines.append([name, number] + ([f"(estimate, {ends})"] if ends else []))
+    shows = sorted(lines[:-1], key=lambda line: -int(line[1].replace(",", "")))
+    output = run("merged", "ranking", *bounds)
+    print(output, end="")
+    assert [line.split(maxsplit=2) for line in output.splitlines()[1:]] == shows + lines[-1:], output
+
+
 def check_period(term, first, last):
     heard = {show: set() for show in AUDIENCES}
     for _, show, tokens in term[first : last + 1]:
         heard[show].update(tokens)
     jazz, news, polka = (audience(heard[show]) for show in ["jazz", "news", "polka"])
     everyone = audience(set().union(*heard.values()), is_station=True)
+    bounds = ["--from", hour_name(first), "--through", hour_name(last)]
     for text, query in [
         ("all", everyone),
         ("polka", polka),
@@ -124,9 +137,10 @@ def check_period(term, first, last):
         ("(jazz or polka) and (all except news)", (jazz | polka) & (everyone - news)),
         ("news except (jazz except polka)", news - (jazz - polka)),
     ]:
-        output = run("merged", "count", text, "--from", hour_name(first), "--through", hour_name(last))
+        output = run("merged", "count", text, *bounds)
         print(f"{text}, truly {len(query.truth):,}: {output}", end="")
         check_count(output, query)
+    check_ranking(heard, bounds)
 
 
 def main():
