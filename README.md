@@ -126,7 +126,7 @@ token that they've guessed, so tokens should be random, and not addresses or stu
 ## What's proved
 
 The claims compare the store with a history of every connection, which the program never keeps.
-src/history.stet, src/truth.stet and src/proofs/returning.stet define their terms.
+src/history.stet, src/truth.stet, src/ranking.stet and src/proofs/returning.stet define their terms.
 
 - **Imports.** A store is *true* if each hour, day and week, of each show and of the station, has the
   sketch that's built directly from its connections, and has none if it had none. A new catalog is
@@ -146,6 +146,9 @@ src/history.stet, src/truth.stet and src/proofs/returning.stet define their term
 - **Reports.** No count, low or high of `new` or `returning` is above that of the period's
   `listeners`. On a true store, each line that's called exact has the true count in all three
   columns, and new plus returning is listeners when those three lines are exact.
+- **Rankings.** No show is listed twice, or above one with a larger number. On a true store, the shows
+  that are listed are just those that had a listener in the period, and a show's exact number is its
+  true count. A line has a note after its number just when it isn't exact.
 - **Covers.** Each hour in a catalog has its day and week. The spans that are chosen for a period
   hold all of its recorded hours and no others, no fewer would do, and only their files are merged.
 - **Files.** A sketch or a catalog reads back from its bytes, and is only used if it matches its
@@ -165,6 +168,8 @@ before they're printed. They don't say that any command succeeds, or what one pr
   printing.
 - Which periods a report has, that its estimates and their quality are those that `count` gives, and
   that it comes from one state of the store and is printed whole or not at all.
+- That a ranking's numbers and ranges are those that `count` gives, the order of its ties, its line for
+  `all`, and that it comes from one state of the store and is printed whole or not at all.
 - That a year by days, for 30,000 listeners, takes a few seconds at most.
 - That new sketches reach their files, and that the next command opens the catalog that the last
   import made. Whole stores are compared byte for byte, and the counts of nested queries with models

@@ -88,6 +88,8 @@ fn Estimate.within(self, certain: Limits) -> Estimate {
 }
 
 pub fn Count.listeners(self) -> Int {
+  claim result == @numbers()[0]
+
   match self {
     :exact(listeners) => listeners
     :estimated(guess) | :unreliable(guess) => guess.listeners
