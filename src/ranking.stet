@@ -95,6 +95,7 @@ fn ranked_shows(opened: Store, period: Period) -> List<Line> {
   shows = opened.catalog.shows()
   var lines = List<Line>()
   for at, show in shows {
+    // Each line is for a different show, among those that are done.
     invariant lines.all_distinct(line => line.audience)
     invariant every line in lines { shows[..at].has(line.audience) }
     invariant every facts: Facts {
@@ -124,7 +125,11 @@ fn ranked_shows(opened: Store, period: Period) -> List<Line> {
     }
   }
 
-  lines.sorted_by(line => -line.counted.listeners())
+  ranked = lines.sorted_by(line => -line.counted.listeners())
+
+  // Sorting moves the lines, but repeats none.
+  prove ranked.all_distinct(line => line.audience)
+  ranked
 }
 
 // An estimate mustn't pass for an exact count, even on the noticeboard.
