@@ -125,52 +125,57 @@ token that they've guessed, so tokens should be random, and not addresses or stu
 
 ## What's proved
 
-The claims compare the store with a history of every connection, which the program never keeps.
-src/history.stet, src/truth.stet, src/ranking.stet and src/proofs/returning.stet define their terms.
+A store is *true* if each hour, day and week, of each show and of the station, has the sketch that
+would be built directly from its connections, and has none if it had none. An *audience* is a show, or
+`all`, in the hours that a query asks about. The rules on counts, floors and ceilings, reports and
+rankings are for a true store.
 
-- **Imports.** A store is *true* if each hour, day and week, of each show and of the station, has the
-  sketch that's built directly from its connections, and has none if it had none. A new catalog is
-  true, and an import that succeeds keeps it true. So the sketches are the same however the logs
-  were split, ordered or repeated.
-- **Counts.** An *audience* is a show, or `all`, with its own hours, and `during` asks a query of
-  just the connections in its period. On a true store, for a query of any depth and any mix of
-  periods, a count is exact just when every audience that it names fits in a sketch. It's then the
-  number of different listeners that the query asks for. Any other rests on just those of them whose
-  hashes are below the first that one of its audiences discarded, and is unreliable just when
-  they're fewer than 100.
-- **Floors and ceilings.** On a true store, an estimate's floor and ceiling are those that NOTES.md
-  describes. The true count lies between them, and so do the estimate and both ends of its range. Any
-  of those three that was outside is moved to the nearer limit, and no further, so a range that held
-  the true count still does. If a query `a` has an exact count, no count or range of `(a) and b` or
-  `(a) except b` is above it, and none of `(a) or b` is below it.
+- **Imports.** A new store is true, and the catalog that an import makes keeps it true. So the sketches
+  are the same however the logs were split, ordered or repeated.
+- **Counts.** A count is exact just when every audience that it names fits in a sketch. It's then the
+  number of different listeners that the query asks for, whatever its depth and its mix of periods.
+  Any other count is an estimate. That rests on just the matching listeners whose hashes are below
+  every hash that those audiences discarded, and is unreliable just when they're fewer than 100.
+- **Floors and ceilings.** An estimate from `count` has the floor and ceiling that NOTES.md describes.
+  The true count lies between them, and so do the estimate and both ends of its range. Keeping a range
+  within them never makes it miss the true count. If a query `a` has an exact count, no count or range
+  of `(a) and b` or `(a) except b` is above it, and none of `(a) or b` is below it.
 - **Reports.** No count, low or high of `new` or `returning` is above that of the period's
-  `listeners`. On a true store, each line that's called exact has the true count in all three
-  columns, and new plus returning is listeners when those three lines are exact.
-- **Rankings.** No show is listed twice, or above one with a larger number. On a true store, the shows
-  that are listed are just those that had a listener in the period, and a show's exact number is its
-  true count. A line has a note after its number just when it isn't exact.
-- **Covers.** Each hour in a catalog has its day and week. The spans that are chosen for a period
-  hold all of its recorded hours and no others, no fewer would do, and only their files are merged.
-- **Files.** A sketch or a catalog reads back from its bytes, and is only used if it matches its
-  checksum. Working out a count writes nothing. An import replaces the catalog once, after its new
-  sketches are saved. It removes no sketch before that, and then none whose name is in that catalog.
-  It never reads standard input while it holds the store's lock.
+  `listeners`. Each line that's called exact has the true count in all three columns, and new plus
+  returning is listeners when those three lines are exact.
+- **Rankings.** The shows that are listed are just those that had a listener in the period. None is
+  listed twice, or above one with a larger number, and a show's exact number is its true count. A line
+  has a note after its number just when it isn't exact, but what the note says is only tested.
+- **Fewest files.** The hours, days and weeks that are read for a period hold all of its recorded hours
+  and no others, and no fewer would do.
+- **Files.** A sketch or a catalog reads back from its bytes, and is refused if it doesn't match its
+  checksum. Working out a count writes nothing. An import replaces the catalog once, and not if saving
+  its sketches failed. It removes no sketch before that, and then none that the new catalog names. It
+  never reads a log from `-` while it has the store locked.
 - **Verifying.** `verify` tries every sketch that the catalog names, whatever is wrong with the
   others, and passes only if all of them are read and match their checksums.
 
-These proofs start from connections whose times have been read and tokens hashed, and from a parsed
-query and periods. They end at the catalog that an import hands over to be saved, and at the counts
-before they're printed. They don't say that any command succeeds, or what one prints if it fails.
+The proofs have three limits:
+- They start once logs, queries and dates have been read. They end before anything is printed, or
+  reaches the disk, so it's only tested that the store on disk stays true.
+- They don't say that any command succeeds, or what one prints if it fails.
+- They take the store's folder to stay in place. If it's moved or replaced while an import saves, or a
+  link to it is changed, the import can be lost and destroy the store that took its place (REVIEWS.md).
+
+src/history.stet, src/truth.stet, src/ranking.stet and src/proofs/returning.stet define the claims' terms.
 
 ## What's only tested
 
-- Reading logs, queries and dates, which hours belong to a day, a week, a month or a period, and
-  printing.
-- Which periods a report has, that its estimates and their quality are those that `count` gives, and
-  that it comes from one state of the store and is printed whole or not at all.
-- That a ranking's numbers and ranges are those that `count` gives, the order of its ties, its line for
-  `all`, and that it comes from one state of the store and is printed whole or not at all.
-- That a year by days, for 30,000 listeners, takes a few seconds at most.
+- Reading logs, queries and dates, which hours belong to a day, a week, a month or a period, that
+  `--from` and `--through` are applied, and printing.
+- Which periods a report has, and which comes before each. That its estimates and their quality are
+  those that `count` gives, but for being lowered to `listeners`, and that this keeps them at or above
+  their floors.
+- That a ranking's numbers and ranges are those that `count` gives, the order of its ties, and its line
+  for `all`.
+- That a report or a ranking comes from one state of the store, and is printed whole or not at all.
+- That a report of a year by days, for 30,000 listeners, takes a few seconds at most. That's tested for
+  `all` and for six shows. A query of many more takes longer (REVIEWS.md).
 - That new sketches reach their files, and that the next command opens the catalog that the last
   import made. Whole stores are compared byte for byte, and the counts of nested queries with models
   that keep every token, on up to a million connections.
