@@ -76,3 +76,80 @@ These were all seen, and follow from README.md or NOTES.md, but could hurt a use
   the next 1,000 for news, `jazz` is about 9,982, and `jazz and all` is about 10,004.
 - **`verify` passes a catalog that was edited and given a new checksum.** With a day and week pointed at
   one hour's file, a show with 2 listeners counts `1 listener (exact)`.
+
+## 2027-01-08, a second review, at 702101d
+
+The code is as it was for the first review, so its three bugs are still open.
+
+### What was tried
+- 1,805 runs of `import`, `init`, `ranking` and `verify`, with one of four errors or a Ctrl-C at each
+  system call on files in turn. None damaged the store, half imported a log or hid a failed sync.
+- A log that's appended to, emptied, renamed over or overwritten while it's read. An import among busy
+  readers, and a backup during an import.
+- Hard-linked copies of a store, and links, pipes and folders in place of its files. A limit on file
+  size, closed or full standard streams, and a path that isn't UTF-8.
+- 34 odd logs and timestamps, and 30 odd names of shows, such as `-s`, each ranked and counted.
+- Ranges for 12 hard cases, each by itself in 1,000 default stores, such as one listener more than
+  fits, or 50 new among 6,050. In each case, 94% or more held the true count.
+- A year's import, ranking and reports with 16,384 and 32,768 hashes, which each took under 2 s.
+
+### Bugs, worst first
+
+**4. A log that's overwritten in place while it's read is imported as part of one log and part of
+another, with listeners and shows that neither has.**
+
+    log() { echo time,show,token; yes "$1" | head -n 3000000; }
+    log 2026-10-05T20:00:00Z,jazz,aaaaaaaa > log.csv
+    log 2026-10-06T18:00:00Z,news,bbbbbbbb > tuesday.csv
+    listeners init
+    listeners import log.csv &
+    sleep 0.1; dd if=tuesday.csv of=log.csv bs=1M conv=notrunc; wait $!
+    listeners ranking
+
+- Right: one of the logs is imported whole, or the import fails, as it does when the log is emptied.
+  Rule 5 of NOTES.md says "completely or not at all, whatever fails and whoever else is running", and
+  nothing can be taken back out of a sketch.
+- Seen: in 37 of 40 tries it printed `read 3,000,000 connections` and exited with 0, with the start of
+  the first log and the end of the second. In 9 of those, `all` was exactly 3, from two tokens. In 5, the
+  ranking had a third show, such as `jaws`. With a million different tokens in each log, Monday was
+  left with about 354,287 listeners.
+- It takes a writer that doesn't empty the file first, or an import that's paused meanwhile. With
+  `kill -STOP $!; cp tuesday.csv log.csv; kill -CONT $!` it was also 37 of 40, but a plain `cp` was
+  refused all 40 times.
+
+**5. An import waits for as long as reports keep overlapping, even those that start after it.** Nothing
+is lost, but those reports leave its connections out.
+
+- Input: every hour of 2026 has 200 connections, drawn from 30,000 tokens. Two shells each repeat
+  `returning all --from 2026-01-01 --through 2026-12-31`, which takes 0.16 s, for 150 s. A second after
+  they start, import a log of one row.
+- Right: it waits for the reports that are under way, which is under a second. Alone it takes 0.02 s.
+- Seen: 149 s, until the loops ended. Both tries with loops of 40 s took 39 s. Its message
+  says to "end the run that has" the lock, though no run holds it for long, and gives advice about WASI.
+
+Bug 2 also has a form with no shows. On that store, ask for evening listeners by
+`all during 2026-01-01T18..2026-01-01T23 or …`, with one term for each day. `count` takes 0.05 s, and a
+report of the year by days takes 11 s.
+
+### For the owner to decide
+These were all seen, and could hurt a user, but no rule forbids them.
+- **A report can't follow daylight saving time.** Someone in New York hears a show at 23:30 on three
+  Sundays, from 2026-10-25. A report by weeks at `-04:00` calls them `lost` in W44, and says that's
+  exact. An offset such as `+05:30` is refused, though a log may have it.
+- **The noticeboard's total can exceed the sum of its shows.** With the tokens b1 to b4000 for jazz and
+  the next 4,000 for news, both are exactly 4,000, and `all` is an estimate of 8,037.
+  `count jazz or news` is exactly 8,000.
+- **More can be `lost` than had listened.** With u1 to u5000 on one day and the next 25,000 on the next,
+  the first day has an estimated 4,977 listeners, and the second has lost 5,166.
+- **Someone can be `returning` without ever being `new`.** In `returning jazz and news` by days, that's
+  whoever hears jazz on Monday, news on Tuesday and both on Wednesday.
+- **Anyone who can choose tokens can inflate the counts for good.** Of x1, x2 and so on, the first 4,097
+  whose SHA-256 starts with a zero byte count as about 1,048,591 listeners, and `all` rises with them.
+- **A log with its `show` and `token` cells swapped stores its tokens,** as names that `shows` prints.
+- **A backup that's taken during an import can be damaged,** as README.md warns. `cp -a` complained in
+  all three tries, and one copy failed `verify`. There's no command for a safe backup.
+- **A link that leads out of the store's folder is refused,** with advice to edit package.stet. So
+  `sketches` can't be a link to another disk, and `-s . import current.csv` fails if that log is a
+  link to another folder. README.md doesn't say so.
+- **New sketches take the importer's umask, while the catalog keeps its mode.** After an import under
+  umask 077, everyone may still read the catalog, but only that user may read the new sketches.
