@@ -1,7 +1,9 @@
 // These tests run the real main on a simulated machine.
+import file_details
 import server/scenarios {
   CommandResult, check_all_or_nothing, check_concurrent, run_command, write_file,
 }
+import sim
 import ./estimate
 
 const monday_log = """
@@ -654,7 +656,7 @@ test "two commands at once act as if one ran after the other" with scenarios {
   commands = ["import later.csv", "import other.csv", "count jazz or news", "verify"]
   (first, second) = (each(commands), each(commands))
   with_monday(() => {
-    write_file("other.csv", "time,show,token\n2026-10-05T21:45:00Z,jazz,token-eve\n")
+    write_file("other.csv", other_log)
     check_concurrent(first, second, reads: state_reads)
   })
 }
@@ -696,6 +698,143 @@ test "an import is refused if its store is replaced by one of another size" with
 
 test "of two commands that create a store at once, one does" with scenarios {
   with_machine(() => check_concurrent("init --hashes 2", "init --hashes 3"))
+}
+
+// No command in these tests makes this many calls on files.
+const max_file_operations = 200
+
+// Pauses a command just before one of its calls on files, while another program does something.
+// Returns none if it ended before that call.
+fn run_interrupted(
+  arguments: Str,
+  operation: Int,
+  meanwhile: concurrent fn() fails io.Error,
+) -> CommandResult? {
+  (ended, interruption) = sim.pause_at_file_operation(
+    operation,
+    1m,
+    () => run_command(arguments),
+    _ => as_another_program(() => meanwhile()),
+  )
+  if interruption is none { return none }
+  expect operation < max_file_operations
+  ended
+}
+
+fn as_another_program(act: fn() fails io.Error) {
+  scenarios.main_host().run_function(() => act() catch e { panic("{e}") })
+}
+
+// The ways in which the name `audience` can pass from its store to the one in `other`. The first is
+// then in `last_term`, unless it was removed.
+type Handover = renamed | relinked | removed
+
+fn Handover.prepare(self) {
+  if self is not :relinked { return }
+  io.rename("audience", "last_term")
+  file_details.make_symlink("last_term", "audience")
+}
+
+fn Handover.apply(self) {
+  match self {
+    :renamed => io.rename("audience", "last_term")
+    :relinked | :removed => io.remove_tree("audience")
+  }
+
+  if self is :relinked {
+    file_details.make_symlink("other", "audience")
+  } else {
+    io.rename("other", "audience")
+  }
+}
+
+fn Handover.other_folder(self) -> Text {
+  if self is :relinked { "other" } else { "audience" }
+}
+
+const other_log = "time,show,token\n2026-10-05T21:45:00Z,jazz,token-eve\n"
+
+test "an import lands whole in one store, whenever another takes its place" with scenarios {
+  set_time_limit(120s)
+  (handover, is_other_new) = (each(Handover.all), each(false, true))
+  operation = each(1..=max_file_operations)
+  with_monday(() => {
+    for folder in ["other", "other_after"] {
+      _ = output_of("-s {folder} init")
+      if not is_other_new { _ = output_of("-s {folder} import -", other_log) }
+    }
+
+    _ = output_of("-s other_after import later.csv")
+    _ = output_of("-s first_after init")
+    _ = output_of("-s first_after import monday.csv later.csv")
+    (first, other) = (files_in("audience"), files_in("other"))
+    as_another_program(() => handover.prepare())
+    ended = run_interrupted("import later.csv", operation, () => handover.apply()) else return
+
+    stores = (files_in("last_term"), files_in(handover.other_folder()))
+    left_alone = if handover is :removed { Map<Text, List<u8>>() } else { first }
+    if ended.exit_code == 0 {
+      expect stores == (files_in("first_after"), other)
+        or stores == (left_alone, files_in("other_after"))
+    } else {
+      expect ended.exit_code == 1 and stores == (left_alone, other)
+    }
+  })
+}
+
+test "a command that only reads answers from one store, and changes neither" with scenarios {
+  set_time_limit(120s)
+  (handover, command) = (each(Handover.all), each("verify", "ranking", weekly_report))
+  operation = each(1..=max_file_operations)
+  with_monday(() => {
+    _ = output_of("-s other init")
+    _ = output_of("-s other import -", other_log)
+    answers = [run_command(command), run_command("-s other {command}")]
+    (first, other) = (files_in("audience"), files_in("other"))
+    as_another_program(() => handover.prepare())
+    ended = run_interrupted(command, operation, () => handover.apply()) else return
+
+    expect files_in(handover.other_folder()) == other
+    if handover is :removed {
+      expect answers.has(ended) or ended is CommandResult { exit_code: 1, stdout: "", .. }
+    } else {
+      expect answers.has(ended) and files_in("last_term") == first
+    }
+  })
+}
+
+test "`init` never changes a store that takes the place of its folder" with scenarios {
+  (handover, operation) = (each(Handover.all), each(1..=max_file_operations))
+  with_machine(() => {
+    _ = output_of("-s other init")
+    _ = output_of("-s other import monday.csv")
+    other = files_in("other")
+    as_another_program(() => {
+      io.make_folders("audience")
+      handover.prepare()
+    })
+
+    ended = run_interrupted("init", operation, () => handover.apply()) else return
+    expect files_in(handover.other_folder()) == other
+    expect ended.exit_code is 0 | 1
+    if handover is not :removed {
+      expect run_command("-s last_term verify").exit_code == ended.exit_code
+    }
+  })
+}
+
+test "a store's own files can be links that stay inside it" with scenarios {
+  name = each("catalog", "sketches")
+  with_monday(() => {
+    as_another_program(() => {
+      io.rename("audience/{name}", "audience/moved")
+      file_details.make_symlink("moved", "audience/{name}")
+    })
+
+    _ = output_of("import later.csv")
+    expect output_of("count all") == "4 listeners (exact)\n"
+    expect not files_in("audience").any((path, _) => path.starts_with(name))
+  })
 }
 
 // The first release wrote these files, from `first_broadcasts`. A station has no logs to rebuild
