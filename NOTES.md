@@ -15,7 +15,8 @@
 4. An *audience* is a show, or `all`, with its own hours: those inside every `during` around it, and
    inside `count`'s bounds. It counts each of those that was recorded and no other, from the fewest
    hours, days and weeks. Those that happen to share a file still count separately.
-5. An import happens completely or not at all, whatever fails and whoever else is running.
+5. An import adds whole logs to one store, or adds nothing, whatever fails and whoever else is
+   running. It never changes another store. If it exits with 0, that store counts its connections.
 6. A damaged file is reported, and never counted.
 7. No connection token is ever written to the store.
 8. A store from any earlier release can still be counted and imported into, since its logs are gone.
@@ -27,7 +28,8 @@
     less, whatever queries `a` and `b` are.
 11. No period of a report shows more new or more returning listeners than listeners. When all three
     are exact, new plus returning is listeners.
-12. A report or a ranking comes from one state of the store, and is printed whole or not at all.
+12. A command that only reads answers from one state of one store, or fails. A report or a ranking is
+    printed whole or not at all.
 13. Each number in a ranking is the one that `count` gives for that show, or for `all`, with the same
     bounds.
 14. A ranking lists every show that had a listener in the period, once, and none is above a show with
@@ -86,6 +88,9 @@
 - The number of hashes is fixed when the store is created.
 - Other commands wait while an import saves, but not while it reads its logs. It's refused if the
   store is meanwhile replaced by one that keeps a different number of hashes.
+- A command stays with the folder that it opened, even if that's renamed or a link to it is repointed.
+  An import opens it once its logs have been read. A command that finds its store removed, or its
+  sketches moved out from under it, exits with 1.
 - An import that exits with 1 may have failed after taking effect. Running it again is always safe.
 - An import that fails may leave unused files, until the next one that succeeds removes them.
 - A large import has about 200 files open at once, and fails if the system allows fewer.

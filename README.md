@@ -120,6 +120,10 @@ says which of them holds each hour, day and week, for each show and for the stat
 writes new files, replaces the catalog in one step, and then removes the files that aren't needed.
 So back up and restore the whole folder, while no import is running.
 
+The folder can be renamed at any time, and a link to it can be repointed. An import lands in the store
+where it began saving, and any other command stays with the one that it opened. Move the whole folder,
+and not the files in it.
+
 A token's hash is the first 62 bits of its SHA-256, with no secret. Anyone with the store can test a
 token that they've guessed, so tokens should be random, and not addresses or student numbers.
 
@@ -151,16 +155,15 @@ rankings are for a true store.
 - **Files.** A sketch or a catalog reads back from its bytes, and is refused if it doesn't match its
   checksum. Working out a count writes nothing. An import replaces the catalog once, and not if saving
   its sketches failed. It removes no sketch before that, and then none that the new catalog names. It
-  never reads a log from `-` while it has the store locked.
+  never reads a log from `-` while it has the store locked. It opens only one folder for changes, and
+  changes no file by its path.
 - **Verifying.** `verify` tries every sketch that the catalog names, whatever is wrong with the
   others, and passes only if all of them are read and match their checksums.
 
-The proofs have three limits:
+The proofs have two limits:
 - They start once logs, queries and dates have been read. They end before anything is printed, or
   reaches the disk, so it's only tested that the store on disk stays true.
 - They don't say that any command succeeds, or what one prints if it fails.
-- They take the store's folder to stay in place. If it's moved or replaced while an import saves, or a
-  link to it is changed, the import can be lost and destroy the store that took its place (REVIEWS.md).
 
 src/history.stet, src/truth.stet, src/ranking.stet and src/proofs/returning.stet define the claims' terms.
 
@@ -183,6 +186,7 @@ src/history.stet, src/truth.stet, src/ranking.stet and src/proofs/returning.stet
   95% of ranges hold the true count.
 - That an import is all or nothing under kills, power cuts, disk faults and other runs, and that
   damaged or missing files are reported.
+- That each command keeps to one store, whenever another takes its place.
 - That an import that's waiting for its log holds up no other command.
 - That no token is stored, or printed when a log is refused.
 - That a store from the first release, which is kept in test/first_store, can still be counted

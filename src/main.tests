@@ -1,5 +1,6 @@
 // These tests run the real main on a simulated machine.
 import file_details
+import file_trees
 import server/scenarios {
   CommandResult, check_all_or_nothing, check_concurrent, run_command, write_file,
 }
@@ -752,6 +753,10 @@ fn Handover.other_folder(self) -> Text {
   if self is :relinked { "other" } else { "audience" }
 }
 
+fn Handover.what_remains_of(self, files: Map<Text, List<u8>>) -> Map<Text, List<u8>> {
+  if self is :removed { Map() } else { files }
+}
+
 const other_log = "time,show,token\n2026-10-05T21:45:00Z,jazz,token-eve\n"
 
 test "an import lands whole in one store, whenever another takes its place" with scenarios {
@@ -772,9 +777,9 @@ test "an import lands whole in one store, whenever another takes its place" with
     ended = run_interrupted("import later.csv", operation, () => handover.apply()) else return
 
     stores = (files_in("last_term"), files_in(handover.other_folder()))
-    left_alone = if handover is :removed { Map<Text, List<u8>>() } else { first }
+    left_alone = handover.what_remains_of(first)
     if ended.exit_code == 0 {
-      expect stores == (files_in("first_after"), other)
+      expect stores == (handover.what_remains_of(files_in("first_after")), other)
         or stores == (left_alone, files_in("other_after"))
     } else {
       expect ended.exit_code == 1 and stores == (left_alone, other)
@@ -820,6 +825,41 @@ test "`init` never changes a store that takes the place of its folder" with scen
     if handover is not :removed {
       expect run_command("-s last_term verify").exit_code == ended.exit_code
     }
+  })
+}
+
+test "an import is refused if another store's files are moved in as it saves" with scenarios {
+  operation = each(1..=max_file_operations)
+  with_monday(() => {
+    _ = output_of("-s other init")
+    _ = output_of("-s other import -", other_log)
+    (first, other) = (files_in("audience"), files_in("other"))
+    ended = run_interrupted("import later.csv", operation, () => {
+      if not files_in("audience/sketches").any((name, _) => file_trees.is_unfinished(name)) {
+        return
+      }
+
+      io.make_folders("last_term")
+      for name in ["catalog", "sketches"] {
+        io.rename("audience/{name}", "last_term/{name}")
+        io.rename("other/{name}", "audience/{name}")
+      }
+    }) else return
+
+    if files_in("last_term").is_empty() { return }
+    expect ended.exit_code == 1 and files_in("audience") == other
+    expect first.all((name, contents) => files_in("last_term").get(name) == contents)
+  })
+}
+
+test "an import removes the half-saved files of one that was killed" with scenarios {
+  operation = each(1..=max_file_operations)
+  with_monday(() => {
+    _ = output_of("-s direct init")
+    _ = output_of("-s direct import monday.csv later.csv")
+    _ = run_interrupted("import later.csv", operation, () => scenarios.kill())
+    _ = output_of("import later.csv")
+    expect files_in("audience/sketches") == files_in("direct/sketches")
   })
 }
 

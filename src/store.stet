@@ -3,6 +3,7 @@
 // beside the old ones, and takes effect all at once when it replaces the catalog.
 import codec
 import file_changes { SaveBatch, SaveOptions }
+import file_trees
 import io
 import sha256
 import ./batch { Batch, SealedHour }
@@ -11,18 +12,21 @@ import ./catalog { Catalog, Digest }
 import ./history { Listen, Slot }
 import ./query { Audience }
 import ./sketch { Capacity, Sketch }
+import ./store_folder { StoreFolder }
 import ./truth { Facts }
 
 pub type StoreError = no_store | exists | replaced
 pub data Damaged { file: Text }
 
-pub type Store { folder: Path, pub readonly catalog: Catalog }
+pub type Store { folder: StoreFolder, sketches: io.Folder?, pub readonly catalog: Catalog }
 
 // The claims suppose that a digest names one sketch: each file that's read or written is as the
 // facts have it.
 pub spec fn files_match(facts: Facts) -> Bool {
   (every Store.load(_, digest) returned loaded { facts.files.get(digest) == loaded })
-    and (every NewFiles.save(_, saved, _, _) returned digest { facts.files.get(digest) == saved })
+    and (every NewFiles.save(_, saved, _, _, _) returned digest {
+      facts.files.get(digest) == saved
+    })
 }
 
 // Whether a catalog that was true to its history is now true to that and to these connections.
@@ -32,59 +36,64 @@ spec fn has_imported(before: Catalog, after: Catalog, added: [Listen]) -> Bool {
   }
 }
 
-pub fn create(folder: Path, capacity: Capacity) {
-  io.make_folders(folder)
-  _lock = io.lock("{folder}/")
-  io.make_folders("{folder}/sketches")
+pub fn create(path: Path, capacity: Capacity) {
+  io.make_folders(path)
+  folder = StoreFolder.open(path, to_edit: true)
+  _lock = folder.lock(shared: false)
+  folder.make_sketches()
 
   // Sketches that have lost their catalog count too, since the next import would remove them.
-  if io.exists("{folder}/catalog") or has_sketches(folder) { fail StoreError.exists }
+  if folder.has_catalog() or has_files(folder.sketches()) { fail StoreError.exists }
 
-  io.save("{folder}/catalog", Catalog.new(capacity).encode())
+  folder.save_catalog(Catalog.new(capacity).encode())
 }
 
-fn has_sketches(folder: Path) -> Bool {
-  names = io.list_names("{folder}/sketches") catch io.Error { reason: :missing, .. } {
-    return false
-  }
-
-  not names.is_empty()
+fn has_files(sketches: io.Folder?) -> Bool {
+  sketches is some(folder) and not folder.list_names().is_empty()
 }
 
-pub fn with_reader<R: Owned, E>(folder: Path, work: fn(Store) -> R fails E) -> R {
-  with_store(folder, shared: true, store => work(store))
+pub fn with_reader<R: Owned, E>(path: Path, work: fn(Store) -> R fails E) -> R {
+  with_store(path, shared: true, store => work(store))
 }
 
 // Readers share the lock, and an import has it alone.
-fn with_store<R: Owned, E>(folder: Path, shared: Bool, work: fn(edit Store) -> R fails E) -> R {
+fn with_store<R: Owned, E>(path: Path, shared: Bool, work: fn(edit Store) -> R fails E) -> R {
   // Whoever holds the lock never waits for input, whose writer might be waiting for the lock.
   claim never uses Stdin
 
-  _lock = io.lock("{folder}/", shared: shared) catch io.Error { reason: :missing, .. } {
+  folder = StoreFolder.open(path, to_edit: not shared) catch io.Error { reason: :missing, .. } {
     fail StoreError.no_store
   }
 
-  contents = io.read("{folder}/catalog") catch io.Error { reason: :missing, .. } {
-    if has_sketches(folder) { fail Damaged { file: "catalog" } }
+  _lock = folder.lock(shared)
+  sketches = folder.sketches()
+  contents = folder.read("catalog") catch io.Error { reason: :missing, .. } {
+    folder.check_in_place()
+    if has_files(sketches) { fail Damaged { file: "catalog" } }
     fail StoreError.no_store
   }
 
   saved = Catalog.decode(contents) else fail Damaged { file: "catalog" }
-  var store = Store { folder, catalog: saved }
+  var store = Store { folder, sketches, catalog: saved }
   work(edit store)
 }
+
+fn Store.sketch_folder(self) -> read io.Folder { @sketches else fail Damaged { file: "sketches" } }
 
 fn Store.load(self, digest: Digest) -> Sketch {
   // A damaged file is never counted.
   claim if succeeds {
-    any io.read(_, _) returned contents {
+    any io.Folder.read(_, _, _) returned contents {
       sha256.sha256(contents) == digest and Sketch.decode(contents) == result
     }
   }
 
   name = codec.hex(digest)
   damaged = Damaged { file: "sketches/{name}" }
-  contents = io.read("{@folder}/sketches/{name}") catch io.Error { reason: :missing, .. } {
+  contents = @folder.read("sketches/{name}") catch io.Error { reason: :missing, .. } {
+    // A store that's been taken away since it was opened isn't a damaged one.
+    @folder.check_in_place()
+    if @sketches is some(opened) { @folder.check_holds(opened) }
     fail damaged
   }
 
@@ -175,11 +184,14 @@ pub fn Store.verify(self) -> Int {
 pub data Imported { connections: Int, changed_sketches: Int }
 
 // Returns an empty batch for this store. No lock is held while the caller fills it.
-pub fn new_batch(folder: Path) -> Batch {
-  with_reader(folder, store => Batch.new(store.catalog.capacity))
+pub fn new_batch(path: Path) -> Batch {
+  with_reader(path, store => Batch.new(store.catalog.capacity))
 }
 
-pub fn import_batch(folder: Path, take incoming: Batch) -> Imported {
+pub fn import_batch(path: Path, take incoming: Batch) -> Imported {
+  // Only one folder is opened by its path, and every change is made through what's open.
+  claim io.Folder.open_to_edit.calls.size <= 1
+
   // The catalog is replaced once, and only after all of the new files have been saved.
   claim before Store.commit(_) { Store.save_merged returned _ }
   claim Store.commit.calls.size <= 1
@@ -195,7 +207,7 @@ pub fn import_batch(folder: Path, take incoming: Batch) -> Imported {
   // Until then, it only adds sketches.
   claim never uses files except [
     files.read,
-    io.lock,
+    io.Folder.lock,
     io.Folder.open_to_edit,
     file_changes.save_many,
     NewFiles.save,
@@ -206,7 +218,7 @@ pub fn import_batch(folder: Path, take incoming: Batch) -> Imported {
   connections = incoming.connections
   added = incoming.added
   weeks = incoming.seal()
-  with_store(folder, shared: false, store => {
+  with_store(path, shared: false, store => {
     // The store may have been removed and created again since the batch was begun.
     if store.catalog.capacity != capacity { fail StoreError.replaced }
 
@@ -226,11 +238,7 @@ fn Store.save_merged(
   proved require batch.is_sealed(weeks, added, @catalog.capacity)
   claim if succeeds { has_imported(old @catalog, @catalog, added) }
 
-  folder = io.Folder.open_to_edit("{@folder}/sketches") catch io.Error { reason: :missing, .. } {
-    fail Damaged { file: "sketches" }
-  }
-
-  var new_files = NewFiles { folder }
+  var new_files = NewFiles {}
   file_changes.save_many(saves => @save_weeks(weeks, edit new_files, edit saves, added))
   new_files.changed_sketches
 }
@@ -316,6 +324,7 @@ fn Store.merged_entries(
     every slot: Slot { result.has(slot) == sketches.has(slot) }
   }
 
+  folder = @sketch_folder()
   var entries = Map<Slot, Digest>()
   for slot, added in sketches {
     invariant every other: Slot {
@@ -341,16 +350,22 @@ fn Store.merged_entries(
       truth.a_merged_slot_is_right(@catalog, facts, slot, added, fresh)
     }
 
-    entries[slot] = new_files.save(merged, current, edit saves)
+    entries[slot] = new_files.save(merged, current, folder, edit saves)
   }
 
   entries
 }
 
-type NewFiles { folder: io.Folder, written: Set<Digest> = Set(), changed_sketches: Int = 0 }
+type NewFiles { written: Set<Digest> = Set(), changed_sketches: Int = 0 }
 
 // Returns the file that holds the sketch. It's only written if it isn't the `current` one.
-fn NewFiles.save(edit self, merged: Sketch, current: Digest?, edit saves: SaveBatch) -> Digest {
+fn NewFiles.save(
+  edit self,
+  merged: Sketch,
+  current: Digest?,
+  folder: io.Folder,
+  edit saves: SaveBatch,
+) -> Digest {
   claim if succeeds { result == sha256.sha256(merged.encode()) }
   claim before SaveBatch.stage(name: name) { name == codec.hex(sha256.sha256(merged.encode())) }
   claim never uses files except [SaveBatch.stage]
@@ -360,7 +375,7 @@ fn NewFiles.save(edit self, merged: Sketch, current: Digest?, edit saves: SaveBa
   if current == digest { return digest }
   @changed_sketches += 1
   if not @written.has(digest) {
-    saves.stage(@folder, codec.hex(digest), SaveOptions { mode: 0o666 }, add => add(contents))
+    saves.stage(folder, codec.hex(digest), SaveOptions { mode: 0o666 }, add => add(contents))
     @written.add(digest)
   }
 
@@ -370,35 +385,31 @@ fn NewFiles.save(edit self, merged: Sketch, current: Digest?, edit saves: SaveBa
 // The catalog is saved even if it's unchanged. An import that was killed may have put it there
 // without syncing it, and a power cut would then bring back one that needs the files removed here.
 fn Store.commit(self) {
-  claim before io.save(_, contents, _) { contents == @catalog.encode() }
-  claim io.save.calls.size <= 1
-  claim if succeeds { io.save returned _ }
+  claim before io.Folder.save(data: contents) { contents == @catalog.encode() }
+  claim io.Folder.save.calls.size <= 1
+  claim if succeeds { io.Folder.save returned _ }
 
   // A sketch's file is only removed once a catalog that doesn't need it has been saved.
-  claim before Store.remove_sketch(_, name) {
-    io.save returned _ and every slot: Slot {
+  claim before io.Folder.remove(path: name) {
+    io.Folder.save returned _ and every slot: Slot {
       if @catalog.get(slot.0, slot.1) is some(digest) { codec.hex(digest) != name }
     }
   }
 
-  claim never uses files except [
-    files.read,
-    io.save,
-    io.sync,
-    Store.remove_sketch,
-    file_changes.remove_temps,
-  ]
+  claim never uses files except [files.read, io.Folder.save, io.Folder.remove, io.Folder.sync]
 
-  io.save("{@folder}/catalog", @catalog.encode())
+  contents = @catalog.encode()
+  sketches = @sketch_folder()
+  @folder.check_holds(sketches)
+  @folder.save_catalog(contents)
+
   in_use = Set.of(@catalog.digests().map(digest => codec.hex(digest)))
-  for name in io.list_names("{@folder}/sketches") {
-    if is_sketch_name(name) and not in_use.has(name) { @remove_sketch(name) }
+  for name in sketches.list_names() {
+    is_ours = is_sketch_name(name) or file_trees.is_unfinished(name)
+    if is_ours and not in_use.has(name) { sketches.remove(name, durable: false) }
   }
 
-  _ = file_changes.remove_temps("{@folder}/sketches")
-  io.sync("{@folder}/sketches")
+  sketches.sync()
 }
-
-fn Store.remove_sketch(self, name: Str) { io.remove("{@folder}/sketches/{name}", durable: false) }
 
 fn is_sketch_name(name: Str) -> Bool { name.size == 64 and codec.from_hex(name) is not none }

@@ -1,0 +1,56 @@
+// A store's folder, held open. Its path may come to name another store at any moment, so that's
+// kept in this module, and no file is ever read or changed through it.
+import file_details
+import io
+
+pub type StoreFolder { path: Path, root: io.Folder }
+
+pub fn StoreFolder.open(path: Path, to_edit: Bool) -> StoreFolder {
+  root = if to_edit { io.Folder.open_to_edit(path) } else { io.Folder.open_to_read(path) }
+  StoreFolder { path, root }
+}
+
+// Fails unless the path still names this folder.
+pub fn StoreFolder.check_in_place(self) {
+  if not is_same(io.stat(@path), @root.stat()) { fail io.error(@path, :changed) }
+}
+
+// Fails unless this is still its folder of sketches.
+pub fn StoreFolder.check_holds(self, sketches: io.Folder) {
+  if not is_same(@sketches()?.stat(), sketches.stat()) { fail io.error(@path, :changed) }
+}
+
+fn is_same(one: io.Stat?, other: io.Stat?) -> Bool {
+  one is some(first) and other is some(second) and first.is_same_file(second)
+}
+
+pub fn StoreFolder.lock(self, shared: Bool) -> io.Lock { @root.lock(shared: shared) }
+
+pub fn StoreFolder.has_catalog(self) -> Bool { @root.exists("catalog") }
+
+pub fn StoreFolder.read(self, name: Str) -> List<u8> {
+  @root.read(name) catch io.Error { reason: :link, .. } { @root.read(@resolved(name)) }
+}
+
+pub fn StoreFolder.save_catalog(self, contents: [u8]) { @root.save(@followed("catalog"), contents) }
+
+pub fn StoreFolder.make_sketches(self) { @root.make_folders(@followed("sketches")) }
+
+// Returns none if there's no folder of sketches.
+pub fn StoreFolder.sketches(self) -> io.Folder? {
+  @root.subfolder(@followed("sketches")) catch io.Error { reason: :missing, .. } { return none }
+}
+
+fn StoreFolder.followed(self, name: Str) -> Text {
+  if @root.stat(name)?.kind == :link { @resolved(name) } else { name }
+}
+
+// An open folder follows no link, so this finds the name that one leads to, inside the store.
+fn StoreFolder.resolved(self, name: Str) -> Text {
+  target = file_details.resolve_inside_text(@path, name, :follow) catch e {
+    fail @root.error(name, e.reason)
+  }
+
+  @check_in_place()
+  target
+}
