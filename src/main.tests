@@ -877,6 +877,30 @@ test "a store's own files can be links that stay inside it" with scenarios {
   })
 }
 
+// Each of these takes several reads.
+const jazz_log = "time,show,token\n" + "2026-10-05T20:00:00Z,jazz,aaaaaaaa\n".repeat(1000)
+const news_log = "time,show,token\n" + "2026-10-06T18:00:00Z,news,bbbbbbbb\n".repeat(1000)
+
+const log_changed = "log.csv changed while it was read; nothing was imported"
+
+test "a log that's overwritten as it's read isn't spliced with the new one" with scenarios {
+  operation = each(1..=max_file_operations)
+  with_machine(() => {
+    _ = output_of("init")
+    write_file("log.csv", jazz_log)
+    ended = run_interrupted("import log.csv", operation, () => {
+      io.open_to_write("log.csv").write_at(0, news_log)
+    }) else return
+
+    if ended.exit_code == 0 {
+      expect output_of("count all") == "1 listener (exact)\n"
+    } else {
+      expect ended == refusal(1, log_changed)
+      expect output_of("count all") == "0 listeners (exact)\n"
+    }
+  })
+}
+
 // The first release wrote these files, from `first_broadcasts`. A station has no logs to rebuild
 // its store from, so never make them again: every later release has to read them as they are.
 const first_catalog: [u8] = embed "../test/first_store/catalog"
