@@ -901,6 +901,80 @@ test "a log that's overwritten as it's read isn't spliced with the new one" with
   })
 }
 
+// What another program may do to log.csv, which starts as `jazz_log`.
+table LogEdit   | keeps_bytes: Bool {
+  appended_to   | true
+  renamed       | true
+  renamed_over  | true
+  rewritten     | true
+  first_token   | false
+  last_token    | false
+  shifted       | false
+  copied_over   | false
+  cut_at_a_line | false
+  emptied       | false
+}
+
+// The time of the last change is put back, so only the bytes can tell.
+fn LogEdit.apply(self) {
+  log = io.open_to_write("log.csv")
+  modified = log.stat().modified
+  match self {
+    :appended_to => log.add("2026-10-05T20:00:00Z,jazz,late\n")
+    :renamed => {
+      io.rename("log.csv", "rotated.csv")
+      io.save("log.csv", news_log)
+    }
+    :renamed_over => io.save("log.csv", news_log)
+    :rewritten => log.write_at(0, jazz_log)
+    :first_token => log.write_at(45, "b")
+    :last_token => log.write_at(jazz_log.size - 2, "b")
+    :shifted => log.write_at(0, news_log.replace("news", "the late news"))
+    :copied_over => {
+      log.resize(0)
+      log.add(news_log)
+    }
+    :cut_at_a_line => log.resize(jazz_log.size - 35 * 500)
+    :emptied => log.resize(0)
+  }
+
+  file_details.set_metadata(log, modified: modified)
+}
+
+test "whenever a log changes, it's imported as it was when opened, or not at all" with scenarios {
+  set_time_limit(120s)
+  (change, operation) = (each(LogEdit.all), each(1..=max_file_operations))
+  with_monday(() => {
+    before = files_in("audience")
+    write_file("log.csv", jazz_log)
+    ended = run_interrupted("import later.csv log.csv", operation, () => change.apply()) else return
+    if ended.exit_code != 0 {
+      expect ended == refusal(1, log_changed)
+      expect not change.keeps_bytes and files_in("audience") == before
+      return
+    }
+
+    for (folder, log) in [("with_old", "-"), ("with_new", "log.csv")] {
+      _ = output_of("-s {folder} init")
+      _ = output_of("-s {folder} import monday.csv later.csv {log}", jazz_log)
+    }
+
+    expect [files_in("with_old"), files_in("with_new")].has(files_in("audience"))
+  })
+}
+
+test "no kind of change to a log's bytes always goes unnoticed" with scenarios {
+  change = each(LogEdit.all.filter(kind => not kind.keeps_bytes))
+  with_monday(() => {
+    for operation in 1..=max_file_operations {
+      write_file("log.csv", jazz_log)
+      ended = run_interrupted("import log.csv", operation, () => change.apply())
+      if ended == refusal(1, log_changed) { return }
+      expect ended is not none
+    }
+  })
+}
+
 // The first release wrote these files, from `first_broadcasts`. A station has no logs to rebuild
 // its store from, so never make them again: every later release has to read them as they are.
 const first_catalog: [u8] = embed "../test/first_store/catalog"
