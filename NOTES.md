@@ -63,6 +63,9 @@
   given a new checksum.
 - There's one catalog, and the station backs up the whole folder.
 - A log whose last line has no line ending is refused, since half a token would be a new listener.
+- A log's file is checked for changes as soon as it has been read, and not again. One that has changed
+  is refused as that, with exit 1, even if an invalid line was read from it. So is one that's cut
+  shorter before its end has been read.
 - An empty log has no connections, and needs no header.
 - All of a log has to be valid UTF-8 and CSV, even the columns that are ignored. Those may share a
   name, but `time`, `show` and `token` can't be repeated.

@@ -65,6 +65,21 @@ still called an estimate when the two meet. NOTES.md says how they're worked out
 - It exits with 2 for a mistake in the command or a log, 3 for a damaged store, and 1 for any other
   failure.
 
+## A log that changes while it's read
+
+A log is imported as it was when it was opened, even if it's meanwhile appended to, renamed or renamed
+over. Each file is read twice. If it no longer begins with the bytes that were read, the import exits
+with 1 and adds nothing. These can't be noticed:
+
+- A log that's already half overwritten or half copied, if it ends with a whole line and none of
+  those bytes changes between the two readings, as when its writer has stalled or died.
+- A change to just the part that's still to be read. The new bytes are imported, but only as far as the
+  size that the log had when it was opened.
+- A change that's undone before the second reading, or made after it. The latter does no harm.
+- Any overwriting behind a pipe or `-`, even `- < log.csv`, since those are read only once.
+
+So write a new log under another name, and rename it when it's whole.
+
 ## Who comes back
 
     $ listeners returning jazz --from 2026-W41 --through 2026-W42
@@ -187,6 +202,7 @@ src/history.stet, src/truth.stet, src/ranking.stet and src/proofs/returning.stet
 - That an import is all or nothing under kills, power cuts, disk faults and other runs, and that
   damaged or missing files are reported.
 - That each command keeps to one store, whenever another takes its place.
+- That a log that changes while it's read is imported as it was when opened, or not at all.
 - That an import that's waiting for its log holds up no other command.
 - That no token is stored, or printed when a log is refused.
 - That a store from the first release, which is kept in test/first_store, can still be counted
@@ -199,4 +215,5 @@ each hour of a catalog has its day and week. `verify` checks no more than that, 
 compare a day's sketch with those of its hours.
 
 It's assumed that no two sketches share a SHA-256, and that no two tokens share a hash. Among a
-million listeners, the second fails about once in ten million stores.
+million listeners, the second fails about once in ten million stores. The two readings of a log are
+taken to be the same if their 64-bit xxHashes are.

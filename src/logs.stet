@@ -5,6 +5,7 @@ import io
 import streams
 import system
 import time
+import xxh
 import ./calendar { Hour }
 import ./sketch { Hash }
 
@@ -19,6 +20,46 @@ pub table Problem | message: Str {
   bad_show        | "the show's name is empty, or has a control character"
   no_token        | "the token is empty"
   cut_short       | "the last line has no line ending, so the log may have been cut short"
+}
+
+// The log's file no longer begins with the bytes that were read from it.
+pub data ChangedLog { name: Text }
+
+// Passes on each connection of a log's file. They mustn't be kept unless this succeeds.
+pub fn each_connection_in(file: io.File, handle: fn(Connection)) {
+  var input = file.reader()
+
+  // A pipe has no size. It can't be overwritten, or read again.
+  if input.size() is none { return each_connection(() => input.next(), handle) }
+
+  // A read says `busy` if it finds that the file has become shorter.
+  read_twice(file, edit input, handle) catch io.Error { reason: :busy, .. } {
+    fail ChangedLog { name: file.name }
+  }
+}
+
+fn read_twice(file: io.File, edit input: io.Reader, handle: fn(Connection)) {
+  var seen = xxh.Xxh64.new()
+  each_connection(() => next_hashed(edit input, edit seen), handle) catch InvalidLog(invalid) {
+    // The line may only be invalid because it's part of one log and part of another.
+    check_begins_with(file, input.position(), seen.digest())
+    fail invalid
+  }
+
+  check_begins_with(file, input.position(), seen.digest())
+}
+
+fn next_hashed(edit input: io.Reader, edit seen: xxh.Xxh64) -> List<u8>? {
+  chunk = try input.next()
+  seen.add(chunk)
+  chunk
+}
+
+// The bytes are read again, since a file's size and time can't tell an overwrite from an append.
+fn check_begins_with(file: io.File, size: Size, checksum: u64) {
+  var again = xxh.Xxh64.new()
+  file.read_with(max_bytes: size, chunk => again.add(chunk))
+  if again.digest() != checksum { fail ChangedLog { name: file.name } }
 }
 
 // Passes on each connection of a log, whose bytes come from `next_chunk`. It fails at the first

@@ -65,20 +65,24 @@ type Failure = bad_log(name: Text, logs.InvalidLog) | bad_period(message: Text)
 
 fn import_logs(folder: Path, files: Logs) -> Text {
   var incoming = store.new_batch(folder)
-  for file in files { read_log(file, edit incoming) }
+  for file in files { read_log(file, connection => incoming.add(connection)) }
   imported = store.import_batch(folder, incoming)
 
   connections = imported.connections.with_noun("connection", "connections")
   "read {connections}, which changed {imported.changed_sketches.with_noun("sketch", "sketches")}\n"
 }
 
-fn read_log(file: cli.FileOrDash, edit incoming: Batch) {
-  var input = io.reader_or_stdin(file.path())
-  logs.each_connection(
-    () => input.next(),
-    connection => incoming.add(connection),
-  ) catch logs.InvalidLog(invalid) {
-    fail Failure.bad_log(input.name, invalid)
+fn read_log(file: cli.FileOrDash, handle: fn(logs.Connection)) {
+  if file.path() is some(path) {
+    log = io.open(path)
+    logs.each_connection_in(log, handle) catch logs.InvalidLog(invalid) {
+      fail Failure.bad_log(log.name, invalid)
+    }
+  } else {
+    var input = io.stdin()
+    logs.each_connection(() => input.next(), handle) catch logs.InvalidLog(invalid) {
+      fail Failure.bad_log(input.name, invalid)
+    }
   }
 }
 
@@ -157,6 +161,8 @@ fn main() -> u8 {
         :bad_input,
         "{name}, line {invalid.line}: {invalid.problem.message}; nothing was imported",
       )
+      logs.ChangedLog(e) =>
+        stop(:failed, "{e.name} changed while it was read; nothing was imported")
       Failure(:bad_period(message)) => stop(:bad_input, message)
       returning.BadBounds(e) => stop(:bad_input, e.message)
       scan.ParseError(e) => stop(:bad_input, "query, column {e.column}: {e.message}")

@@ -941,6 +941,8 @@ fn LogEdit.apply(self) {
   file_details.set_metadata(log, modified: modified)
 }
 
+const cut_at_old_size = "log.csv, line 797: {logs.Problem.cut_short.message}; nothing was imported"
+
 test "whenever a log changes, it's imported as it was when opened, or not at all" with scenarios {
   set_time_limit(120s)
   (change, operation) = (each(LogEdit.all), each(1..=max_file_operations))
@@ -949,7 +951,10 @@ test "whenever a log changes, it's imported as it was when opened, or not at all
     write_file("log.csv", jazz_log)
     ended = run_interrupted("import later.csv log.csv", operation, () => change.apply()) else return
     if ended.exit_code != 0 {
+      // A longer log that's written after the size is taken, and before the first read, can't be
+      // told from an append. So it's read up to the old size, which is in the middle of a line.
       expect ended == refusal(1, log_changed)
+        or (change is :shifted and ended == refusal(2, cut_at_old_size))
       expect not change.keeps_bytes and files_in("audience") == before
       return
     }
@@ -972,6 +977,28 @@ test "no kind of change to a log's bytes always goes unnoticed" with scenarios {
       if ended == refusal(1, log_changed) { return }
       expect ended is not none
     }
+  })
+}
+
+test "once a log is being read, an append or a rename makes no difference" with scenarios {
+  change = each(LogEdit.all.filter(kind => kind.keeps_bytes))
+  with_machine(() => {
+    _ = output_of("init")
+
+    // Reading has begun once a change to the first line is noticed.
+    var operation = 1
+    loop {
+      write_file("log.csv", jazz_log)
+      probe = run_interrupted("import log.csv", operation, () => LogEdit.first_token.apply())
+      if probe?.exit_code != 0 { break }
+      operation += 1
+    }
+
+    _ = output_of("-s fresh init")
+    write_file("log.csv", jazz_log)
+    expect run_interrupted("-s fresh import log.csv", operation, () => change.apply())
+      == CommandResult { stdout: "read 1,000 connections, which changed 6 sketches\n" }
+    expect output_of("-s fresh count jazz") == "1 listener (exact)\n"
   })
 }
 
