@@ -1002,6 +1002,59 @@ test "once a log is being read, an append or a rename makes no difference" with 
   })
 }
 
+// Starts each of the later commands in turn, while the first is paused before one of its calls on
+// files. Returns how they all ended, and whether each had ended before the first went on.
+fn run_behind(first: Str, operation: Int, later: [Text]) -> List<(CommandResult, Bool)>? {
+  (_, started) = sim.pause_at_file_operation(
+    operation,
+    1m,
+    () => run_command(first),
+    _ => later.map(command => {
+      process = scenarios.start_command(command)
+      (process, process.wait_for_exit(300ms) is not none)
+    }),
+  )
+  processes = try started
+  expect operation < max_file_operations
+  processes.map(((process, was_prompt)) => {
+    exit_code = process.wait_for_exit(5s) else panic("a command never got its turn")
+    (CommandResult { exit_code, stdout: process.stdout(), stderr: process.stderr() }, was_prompt)
+  })
+}
+
+const readers: List<Text> = ["count all", weekly_report, "ranking", "shows", "verify"]
+
+test "no reader overtakes an import, whatever is under way" with scenarios {
+  set_time_limit(120s)
+  (first, operation) = (each(readers), each(1..=max_file_operations))
+  with_monday(() => {
+    ended = run_behind(first, operation, ["import later.csv"] + readers) else return
+    expect ended[0].0.exit_code == 0
+    for at, reader in readers { expect ended[at + 1].0 == run_command(reader) }
+  })
+}
+
+test "no reader overtakes an `init` that's waiting to be refused" with scenarios {
+  operation = each(1..=max_file_operations)
+  with_monday(() => {
+    ended = run_behind(weekly_report, operation, ["init", "shows"]) else return
+    expect ended[0].0 == refusal(1, "that folder already holds a store")
+    expect ended[0].1 or not ended[1].1
+  })
+}
+
+test "readers never wait for each other, and write nothing" with scenarios {
+  (first, operation) = (each(readers), each(1..=max_file_operations))
+  with_monday(() => {
+    before = changes_to_disk()
+    ended = run_behind(first, operation, readers) else return
+    expect ended.all(((result, was_prompt)) => result.exit_code == 0 and was_prompt)
+    expect changes_to_disk() == before
+  })
+}
+
+fn changes_to_disk() -> Int { scenarios.main_host().edit_disk(disk => disk.changes_tried) }
+
 // The first release wrote these files, from `first_broadcasts`. A station has no logs to rebuild
 // its store from, so never make them again: every later release has to read them as they are.
 const first_catalog: [u8] = embed "../test/first_store/catalog"
