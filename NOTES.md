@@ -89,8 +89,9 @@
 - An audience that a query names twice is read once, and `--explain` lists its sketches once.
 - A query's parentheses nest less than 1,000 deep.
 - The number of hashes is fixed when the store is created.
-- Other commands wait while an import saves, but not while it reads its logs. It's refused if the
-  store is meanwhile replaced by one that keeps a different number of hashes.
+- An import is refused if, while it reads its logs, the store is replaced by one that keeps a different
+  number of hashes.
+- Commands that are waiting for an import get their turns in no set order.
 - A command stays with the folder that it opened, even if that's renamed or a link to it is repointed.
   An import opens it once its logs have been read. A command that finds its store removed, or its
   sketches moved out from under it, exits with 1.

@@ -139,6 +139,9 @@ The folder can be renamed at any time, and a link to it can be repointed. An imp
 where it began saving, and any other command stays with the one that it opened. Move the whole folder,
 and not the files in it.
 
+Commands that only read run side by side. Once an import has read its logs, it waits for those that are
+under way, and later ones wait until it has saved. Before that it holds up nobody.
+
 A token's hash is the first 62 bits of its SHA-256, with no secret. Anyone with the store can test a
 token that they've guessed, so tokens should be random, and not addresses or student numbers.
 
@@ -203,7 +206,8 @@ src/history.stet, src/truth.stet, src/ranking.stet and src/proofs/returning.stet
   damaged or missing files are reported.
 - That each command keeps to one store, whenever another takes its place.
 - That a log that changes while it's read is imported as it was when opened, or not at all.
-- That an import that's waiting for its log holds up no other command.
+- That an import that's waiting for its log holds up no other command, that later readers don't keep
+  it from saving, and that readers don't wait for each other.
 - That no token is stored, or printed when a log is refused.
 - That a store from the first release, which is kept in test/first_store, can still be counted
   and takes new logs.

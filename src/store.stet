@@ -39,7 +39,7 @@ spec fn has_imported(before: Catalog, after: Catalog, added: [Listen]) -> Bool {
 pub fn create(path: Path, capacity: Capacity) {
   io.make_folders(path)
   folder = StoreFolder.open(path, to_edit: true)
-  _lock = folder.lock(shared: false)
+  _turn = folder.wait_for_turn(shared: false)
   folder.make_sketches()
 
   // Sketches that have lost their catalog count too, since the next import would remove them.
@@ -65,7 +65,7 @@ fn with_store<R: Owned, E>(path: Path, shared: Bool, work: fn(edit Store) -> R f
     fail StoreError.no_store
   }
 
-  _lock = folder.lock(shared)
+  _turn = folder.wait_for_turn(shared)
   sketches = folder.sketches()
   contents = folder.read("catalog") catch io.Error { reason: :missing, .. } {
     folder.check_in_place()

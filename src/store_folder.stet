@@ -24,7 +24,17 @@ fn is_same(one: io.Stat?, other: io.Stat?) -> Bool {
   one is some(first) and other is some(second) and first.is_same_file(second)
 }
 
-pub fn StoreFolder.lock(self, shared: Bool) -> io.Lock { @root.lock(shared: shared) }
+// The locks that a command holds, until this is dropped.
+pub type Turn { _gate: io.Lock?, _store: io.Lock }
+
+// Shared locks that keep overlapping would keep a writer out for ever. So everyone first passes a
+// gate, which a writer keeps shut behind it. The gate is a lock on the folder of sketches, since
+// every release's stores have that, and a reader mustn't create a file.
+pub fn StoreFolder.wait_for_turn(self, shared: Bool) -> Turn {
+  var gate = @sketches()?.lock(shared: shared)
+  if shared { gate = none }
+  Turn { _gate: gate, _store: @root.lock(shared: shared) }
+}
 
 pub fn StoreFolder.has_catalog(self) -> Bool { @root.exists("catalog") }
 
