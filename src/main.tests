@@ -641,6 +641,20 @@ test "a lost folder of sketches is reported as damage" with scenarios {
   })
 }
 
+test "even an empty store misses its sketches, and `init` doesn't hide that" with scenarios {
+  with_machine(() => {
+    _ = output_of("init")
+    as_another_program(() => io.remove("audience/sketches"))
+    for _ in 0..2 {
+      for command in ["verify", "import monday.csv"] {
+        expect run_command(command) == refusal(3, "damaged or missing in the store: sketches")
+      }
+
+      expect run_command("init") == refusal(1, "that folder already holds a store")
+    }
+  })
+}
+
 const state_reads: List<Text> = ["verify", "count jazz --explain", "count all --explain"]
 
 test "whatever fails, an import happens completely or not at all" with scenarios {
