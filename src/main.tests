@@ -655,6 +655,53 @@ test "even an empty store misses its sketches, and `init` doesn't hide that" wit
   })
 }
 
+// What can be left where a part of the store was.
+type Remains = nothing | empty_file | broken_link
+
+fn lose(path: Path, remains: Remains) {
+  as_another_program(() => {
+    io.remove_tree(path)
+    match remains {
+      :nothing => {}
+      :empty_file => io.save(path, "")
+      :broken_link => file_details.make_symlink("gone", path)
+    }
+  })
+}
+
+test "whichever part a store loses, that's reported, and no command changes it" with scenarios {
+  (part, remains) = (each("catalog", "sketches"), each(Remains.all))
+  (first_log, next_log) = (each("", monday_log), each("", monday_log, autumn_log))
+  with_machine(() => {
+    _ = output_of("init")
+    _ = output_of("import -", first_log)
+    lose("audience/{part}", remains)
+
+    // That leaves what an `init` does if it's killed, which isn't a store yet.
+    if part == "catalog" and first_log == "" and remains is not :empty_file {
+      expect run_command("verify").stderr.contains("there's no store")
+      return
+    }
+
+    before = (entries_in("audience"), files_in("audience"))
+    expect run_command("init") == refusal(1, "that folder already holds a store")
+    for command in ["verify", "import -"] {
+      ended = run_command(command, next_log)
+      expect ended.exit_code == 3 and ended.stderr.replace(",", "").words().has(part)
+    }
+
+    for reader in readers { _ = run_command(reader) }
+    expect (entries_in("audience"), files_in("audience")) == before
+  })
+}
+
+// Unlike `files_in`, this has empty folders too.
+fn entries_in(folder: Path) -> List<Text> {
+  var names = List<Text>()
+  as_another_program(() => { names = io.walk(folder, _ => true).map(entry => entry.name) })
+  names
+}
+
 const state_reads: List<Text> = ["verify", "count jazz --explain", "count all --explain"]
 
 test "whatever fails, an import happens completely or not at all" with scenarios {

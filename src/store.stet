@@ -37,16 +37,28 @@ spec fn has_imported(before: Catalog, after: Catalog, added: [Listen]) -> Bool {
 }
 
 pub fn create(path: Path, capacity: Capacity) {
+  // Nothing is put in a folder until it's known to hold no store.
+  claim before io.Folder.make_folders(_, _, _, _) { holds_store returned false }
+  claim before io.Folder.save(_, _, _, _, _) { holds_store returned false }
+  claim never uses files except [
+    files.read,
+    io.make_folders,
+    io.Folder.open_to_edit,
+    io.Folder.lock,
+    io.Folder.make_folders,
+    io.Folder.save,
+  ]
+
   io.make_folders(path)
   folder = StoreFolder.open(path, to_edit: true)
   _turn = folder.wait_for_turn(shared: false)
   folder.make_sketches()
-
-  // Sketches that have lost their catalog count too, since the next import would remove them.
-  if folder.has_catalog() or has_files(folder.sketches()) { fail StoreError.exists }
-
+  if holds_store(folder) { fail StoreError.exists }
   folder.save_catalog(Catalog.new(capacity).encode())
 }
+
+// Sketches that have lost their catalog count too, since the next import would remove them.
+fn holds_store(folder: StoreFolder) -> Bool { folder.has_catalog() or has_files(folder.sketches()) }
 
 fn has_files(sketches: io.Folder?) -> Bool {
   sketches is some(folder) and not folder.list_names().is_empty()
