@@ -1,16 +1,14 @@
 # Notes
 
 ## Open questions about the spec
-- May the noticeboard show an estimate as a bare number? `ranking` was asked to have just a name and
-  a number for each show, but SPEC.md and rule 2 say that an estimate is labeled, and comes with its
-  uncertainty. The rule is kept: a line that's an estimate has a note after its number. Exact lines
-  are as they were asked for.
+None.
 
 ## Rules that must always hold
 1. A merged sketch is identical to one built directly from the same connections. So importing a log
    twice changes nothing, and neither does the order of the logs or how they were split.
 2. A count is called exact only if no hash behind it was discarded, and then it's the true count,
-   whatever periods it mixes. Any other is called an estimate, and comes with its uncertainty.
+   whatever periods it mixes. Any other is called an estimate, and comes with its uncertainty, even
+   in a ranking.
 3. An overlap that's estimated from too few hashes is flagged as unreliable.
 4. An *audience* is a show, or `all`, with its own hours: those inside every `during` around it, and
    inside `count`'s bounds. It counts each of those that was recorded and no other, from the fewest
@@ -34,6 +32,7 @@
     bounds.
 14. A ranking lists every show that had a listener in the period, once, and none is above a show with
     a larger number.
+15. A command that only reads, and an `init` that's refused, leave the store just as they found it.
 
 ## Other rules
 - A floor and a ceiling come from judging each hash that's held by the sketch of an audience that the
@@ -99,6 +98,7 @@
 - An import that fails may leave unused files, until the next one that succeeds removes them.
 - A large import has about 200 files open at once, and fails if the system allows fewer.
 - A damaged file isn't repaired, and stops the commands that need it until it's restored. A store
-  that has sketches but no catalog is damaged, and so is one that has lost its folder of sketches.
+  that has sketches but no catalog is damaged, and so is one that has lost its folder of sketches,
+  even if that was empty. `verify` and `import` then name `sketches`, the latter before it reads a log.
 - `verify` goes on past a sketch that it can't read, and names them all. It exits with 3 if any other
   is damaged or missing, and otherwise with 1.

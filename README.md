@@ -176,7 +176,10 @@ rankings are for a true store.
   never reads a log from `-` while it has the store locked. It opens only one folder for changes, and
   changes no file by its path.
 - **Verifying.** `verify` tries every sketch that the catalog names, whatever is wrong with the
-  others, and passes only if all of them are read and match their checksums.
+  others. It passes only if it found the folder `sketches`, and all of them are read and match their
+  checksums.
+- **Creating.** `init` puts nothing in a folder until it has looked for a store there, and found none.
+  What it takes for a store is only tested.
 
 The proofs have two limits:
 - They start once logs, queries and dates have been read. They end before anything is printed, or

@@ -52,8 +52,8 @@ pub fn create(path: Path, capacity: Capacity) {
   io.make_folders(path)
   folder = StoreFolder.open(path, to_edit: true)
   _turn = folder.wait_for_turn(shared: false)
-  folder.make_sketches()
   if holds_store(folder) { fail StoreError.exists }
+  folder.make_sketches()
   folder.save_catalog(Catalog.new(capacity).encode())
 }
 
@@ -102,7 +102,7 @@ fn Store.load(self, digest: Digest) -> Sketch {
 
   name = codec.hex(digest)
   damaged = Damaged { file: "sketches/{name}" }
-  contents = @folder.read("sketches/{name}") catch io.Error { reason: :missing, .. } {
+  contents = @folder.read("sketches/{name}") catch io.Error { reason: :missing | :not_folder, .. } {
     // A store that's been taken away since it was opened isn't a damaged one.
     @folder.check_in_place()
     if @sketches is some(opened) { @folder.check_holds(opened) }
@@ -171,15 +171,17 @@ pub data Faults { damaged: List<Text>, unreadable: List<io.Error> }
 
 // Reads every sketch's file, and returns how many there are. It fails with all of their faults.
 pub fn Store.verify(self) -> Int {
-  // Whatever goes wrong, every file is tried, and the store only passes if all of them load.
+  // Whatever goes wrong, every file is tried, and the store only passes if it has its folder of
+  // sketches and all of them load.
   claim every slot: Slot {
     if @catalog.get(slot.0, slot.1) is some(file) { Store.load(digest: file) called }
   }
 
-  claim succeeds == (Store.load never failed)
+  claim succeeds == (@sketches is not none and Store.load never failed)
 
   digests = @catalog.digests()
   var damaged = List<Text>(), unreadable = List<io.Error>()
+  if @sketches is none { damaged.push("sketches") }
   for digest in digests {
     _ = @load(digest) catch failure {
       match failure {
@@ -197,7 +199,10 @@ pub data Imported { connections: Int, changed_sketches: Int }
 
 // Returns an empty batch for this store. No lock is held while the caller fills it.
 pub fn new_batch(path: Path) -> Batch {
-  with_reader(path, store => Batch.new(store.catalog.capacity))
+  with_reader(path, store => {
+    _ = store.sketch_folder()  // Without it, there's no use in reading the logs.
+    Batch.new(store.catalog.capacity)
+  })
 }
 
 pub fn import_batch(path: Path, take incoming: Batch) -> Imported {

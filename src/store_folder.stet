@@ -48,7 +48,9 @@ pub fn StoreFolder.make_sketches(self) { @root.make_folders(@followed("sketches"
 
 // Returns none if there's no folder of sketches.
 pub fn StoreFolder.sketches(self) -> io.Folder? {
-  @root.subfolder(@followed("sketches")) catch io.Error { reason: :missing, .. } { return none }
+  @root.subfolder(@followed("sketches")) catch io.Error { reason: :missing | :not_folder, .. } {
+    return none
+  }
 }
 
 fn StoreFolder.followed(self, name: Str) -> Text {
