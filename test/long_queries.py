@@ -1,0 +1,53 @@
+#!/usr/bin/env python3
+"""Times reports of a year by days, for 30,000 listeners, on queries of many shows or periods."""
+import datetime
+import hashlib
+import os
+import random
+import subprocess
+
+MAX_CPU_SECONDS = 5
+DAYS = [datetime.date(2026, 1, 1) + datetime.timedelta(days=day) for day in range(365)]
+SHOWS = [f"s{number}" for number in range(168)]
+EVENINGS = [f"all during {day}T18..{day}T23" for day in DAYS]
+
+# Each has a name, a query, and the start of the SHA-256 of its report. Those came from a release that
+# went through every hash of every sketch.
+CASES = [
+    ("shows", " or ".join(SHOWS), "30f39317901e"),
+    ("evenings", " or ".join(EVENINGS), "3659aa8eb140"),
+]
+
+
+def run(*arguments):
+    command = [os.environ["PROGRAM"], *arguments]
+    return subprocess.run(command, check=True, stdout=subprocess.PIPE).stdout
+
+
+def import_year():
+    rng = random.Random(1)
+    with open("year.csv", "w") as log:
+        log.write("time,show,token\n")
+        for hour in range(24 * len(DAYS)):
+            start = f"{DAYS[hour // 24]}T{hour % 24:02}:30:00Z,{SHOWS[hour % len(SHOWS)]}"
+            log.writelines(f"{start},{int(30_000 * rng.random())}\n" for _ in range(200))
+    run("init")
+    run("import", "year.csv")
+
+
+def check_report(name, query, expected):
+    started = os.times().children_user
+    report = run("returning", query, "--from", str(DAYS[0]), "--through", str(DAYS[-1]))
+    seconds = os.times().children_user - started
+    digest = hashlib.sha256(report).hexdigest()[:12]
+    print(f"{name}: {seconds:.2f} s, {digest}, expected {expected}")
+    return seconds < MAX_CPU_SECONDS and digest == expected
+
+
+def main():
+    import_year()
+    failed = [case[0] for case in CASES if not check_report(*case)]
+    assert not failed, failed
+
+
+main()
