@@ -16,6 +16,11 @@ EVENINGS = [f"all during {day}T18..{day}T23" for day in DAYS]
 CASES = [
     ("shows", " or ".join(SHOWS), "30f39317901e"),
     ("evenings", " or ".join(EVENINGS), "3659aa8eb140"),
+    ("every show", " and ".join(SHOWS), "b101c727502e"),
+    ("one show only", " except ".join(SHOWS), "27021578b1cd"),
+    ("pairs", " or ".join(f"({a} and {b})" for a, b in zip(SHOWS[::2], SHOWS[1::2])), "faa1e91cfbac"),
+    ("other shows", f"all except ({' or '.join(SHOWS[::2])})", "c5f03022f476"),
+    ("shows and evenings", " or ".join(SHOWS[::2] + EVENINGS[::2]), "67ad4eb1ff24"),
 ]
 
 
