@@ -18,6 +18,9 @@ pub type Query = segment(Segment) | combined(operation: Operation, first: Query,
 const station_word = "all"
 const period_word = "during"
 
+// Each level of a query holds its own candidates, so with more a deep one could take gigabytes.
+const max_candidates = 32_768
+
 table operation_named(word: Str) -> Operation? {
   "or"     => :union
   "and"    => :intersection
@@ -154,10 +157,73 @@ pub fn Query.evaluate(self, sketches: Map<Segment, Sketch>) -> Sketch {
           }
         }
 
-        combined = sketch.combine(operation, combined, operand.evaluate(sketches))
+        // After `and` or `except`, only the listeners who are left matter.
+        next = if operation is :union or combined.hashes.size > max_candidates {
+          operand.evaluate(sketches)
+        } else {
+          operand.among(combined, sketches)
+        }
+
+        combined = sketch.combine(operation, combined, next)
       }
 
       combined
+    }
+  }
+}
+
+// Returns the candidates whom the query asks for. Each operand is only asked about those that are
+// still undecided, and in a long chain they soon become few.
+fn Query.among(self, candidates: Sketch, sketches: Map<Segment, Sketch>) -> Sketch {
+  proved require every segment: Segment {
+    if @names(segment) { sketches.has(segment) }
+  }
+
+  claim every facts: Facts {
+    if are_samples(sketches, facts.past) {
+      every hash: Hash {
+        result.hashes.has(hash)
+          == (hash < result.cutoff and candidates.hashes.has(hash) and @selects(hash, facts.past))
+      }
+    }
+  }
+
+  claim result.cutoff <= candidates.cutoff and every segment, sample in sketches {
+    if @names(segment) { result.cutoff <= sample.cutoff }
+  }
+
+  claim result.cutoff == candidates.cutoff
+    or any segment, sample in sketches { @names(segment) and result.cutoff == sample.cutoff }
+
+  match self {
+    :segment(segment) => sketch.combine(:intersection, candidates, sketches[segment])
+    :combined(operation, first, rest) => {
+      // `a or b` is everyone but `candidates except a except b`.
+      is_union = operation is :union
+      narrowing = if is_union { Operation.difference } else { operation }
+      var left = first.among(candidates, sketches)
+      if is_union { left = sketch.combine(:difference, candidates, left) }
+      for at, operand in rest {
+        invariant every facts: Facts {
+          if are_samples(sketches, facts.past) {
+            every hash: Hash {
+              left.hashes.has(hash)
+                == (hash < left.cutoff
+                  and candidates.hashes.has(hash)
+                  and is_union != chain_selects(
+                    operation,
+                    first.selects(hash, facts.past),
+                    rest[..at].count(done => done.selects(hash, facts.past)),
+                    at,
+                  ))
+            }
+          }
+        }
+
+        left = sketch.combine(narrowing, left, operand.among(left, sketches))
+      }
+
+      if is_union { sketch.combine(:difference, candidates, left) } else { left }
     }
   }
 }

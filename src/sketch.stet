@@ -18,8 +18,9 @@ pub fn hash_token(token: [u8]) -> Hash {
   Int(first_word >> 2)
 }
 
-// Holds every hash of its set that's below the cutoff. Any others have been discarded.
-pub type Sketch { pub readonly hashes: List<Hash>, pub readonly cutoff: Cutoff }
+// Holds every hash of its set that's below the cutoff. Any others have been discarded. Copies share
+// their hashes, since a report passes hundreds of sketches on for each of its lines.
+pub type Sketch { pub readonly hashes: Frozen<List<Hash>>, pub readonly cutoff: Cutoff }
   claim is_increasing(@hashes)
   claim every hash in @hashes { hash < @cutoff }
 
@@ -47,7 +48,7 @@ pub spec fn fits(listeners: [Hash], capacity: Int) -> Bool {
   }
 }
 
-pub fn Sketch.empty() -> Sketch { Sketch { hashes: [], cutoff: hash_space } }
+pub fn Sketch.empty() -> Sketch { Sketch { hashes: Frozen.of([]), cutoff: hash_space } }
 
 // Builds a sketch directly from hashes, which may repeat and come in any order.
 pub fn Sketch.of(listeners: [Hash], capacity: Capacity) -> Sketch {
@@ -55,11 +56,18 @@ pub fn Sketch.of(listeners: [Hash], capacity: Capacity) -> Sketch {
 
   var hashes = listeners.sorted()
   hashes.dedup()
-  Sketch { hashes, cutoff: hash_space }.trimmed(capacity)
+  Sketch { hashes: Frozen.of(hashes), cutoff: hash_space }.trimmed(capacity)
 }
 
 // Whether no hash has been discarded.
 pub fn Sketch.is_exact(self) -> Bool { @cutoff == hash_space }
+
+pub fn Sketch.holds(self, hash: Int) -> Bool {
+  claim result == any held in @hashes { held == hash }
+
+  at = @hashes.partition_point(held => held < hash)
+  at < @hashes.size and @hashes[at] == hash
+}
 
 pub type Operation = union | intersection | difference
 
@@ -78,6 +86,9 @@ pub proof fn operations_are_those_of_sets(in_left: Bool, in_right: Bool) {
   claim includes(:difference, in_left, in_right) == (in_left and not in_right)
 }
 
+// Looking up one hash takes about as long as this many steps through two sketches side by side.
+const lookup_steps = 8
+
 // Above the lower cutoff, one side no longer knows who listened, so the result stops there.
 pub fn combine(operation: Operation, left: Sketch, right: Sketch) -> Sketch {
   claim result.cutoff == min(left.cutoff, right.cutoff)
@@ -88,6 +99,13 @@ pub fn combine(operation: Operation, left: Sketch, right: Sketch) -> Sketch {
   }
 
   cutoff = min(left.cutoff, right.cutoff)
+  if operation is :intersection {
+    if left.hashes.size < right.hashes.size / lookup_steps { return looked_up(left, right) }
+    if right.hashes.size < left.hashes.size / lookup_steps { return looked_up(right, left) }
+  } else if right.hashes.is_empty() and left.cutoff == cutoff {
+    return left
+  }
+
   var hashes = List<Hash>(), left_at = 0, right_at = 0
   spec var done = 0
   loop {
@@ -110,7 +128,18 @@ pub fn combine(operation: Operation, left: Sketch, right: Sketch) -> Sketch {
     spec done = next + 1
   }
 
-  Sketch { hashes, cutoff }
+  Sketch { hashes: Frozen.of(hashes), cutoff }
+}
+
+// The intersection, without going through all of the larger sketch.
+fn looked_up(few: Sketch, many: Sketch) -> Sketch {
+  claim result.cutoff == min(few.cutoff, many.cutoff)
+  claim every hash: Hash {
+    result.hashes.has(hash) == (few.hashes.has(hash) and many.hashes.has(hash))
+  }
+
+  shared = few.hashes.filter(hash => many.holds(hash))
+  Sketch { hashes: Frozen.of(shared), cutoff: min(few.cutoff, many.cutoff) }
 }
 
 pub fn merge(left: Sketch, right: Sketch, capacity: Capacity) -> Sketch {
@@ -119,7 +148,7 @@ pub fn merge(left: Sketch, right: Sketch, capacity: Capacity) -> Sketch {
 
 fn Sketch.trimmed(take self, capacity: Capacity) -> Sketch {
   if @hashes.size <= capacity { return self }
-  Sketch { hashes: copy @hashes[..capacity], cutoff: @hashes[capacity] }
+  Sketch { hashes: Frozen.of(copy @hashes[..capacity]), cutoff: @hashes[capacity] }
 }
 
 // A Sketch isn't saved as it is, since a reader would test its order on every pair of hashes.
@@ -137,7 +166,7 @@ pub fn Sketch.decode(contents: [u8]) -> Sketch? {
     if hash >= cutoff or (at > 0 and hash <= hashes[at - 1]) { return none }
   }
 
-  Sketch { hashes, cutoff }
+  Sketch { hashes: Frozen.of(hashes), cutoff }
 }
 
 pub proof fn a_saved_sketch_reads_back(saved: Sketch) {
