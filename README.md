@@ -109,6 +109,11 @@ estimated by itself, so **estimates needn't add up**: new plus returning is only
 when all three are exact. A number of `new` or `returning` that would be above the same column of
 `listeners` is lowered to it.
 
+A report's time grows with its periods times the audiences that its query names, where each `during`
+makes another. It also grows with the listeners in each period, and with the store's `--hashes`, and
+estimates take longer than exact counts. For 30,000 listeners, a year by days takes about 0.2 s for
+`all`, under 1 s for 365 evenings, and 2 s for 168 shows.
+
 ## Ranking the shows
 
     $ listeners ranking --from 2026-10 --through 2026-10
@@ -199,7 +204,7 @@ src/history.stet, src/truth.stet, src/ranking.stet and src/proofs/returning.stet
   for `all`.
 - That a report or a ranking comes from one state of the store, and is printed whole or not at all.
 - That a report of a year by days, for 30,000 listeners, takes a few seconds at most. That's tested for
-  `all` and for six shows. A query of many more takes longer (REVIEWS.md).
+  `all`, for up to 168 shows and for 365 evenings.
 - That new sketches reach their files, and that the next command opens the catalog that the last
   import made. Whole stores are compared byte for byte, and the counts of nested queries with models
   that keep every token, on up to a million connections.

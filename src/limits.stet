@@ -32,20 +32,20 @@ pub fn Limits.of(asked: Query, sketches: Map<Segment, Sketch>) -> Limits {
     the_limits_are_true(result, asked, sketches, facts)
   }
 
-  held = held_hashes(sketches)
+  has_ceiling = rules_out_strangers(asked, sketches)
+  held = candidates(asked, has_ceiling, sketches)
   var floor = 0, possible = 0, start = 0
   while start < held.size {
     invariant floor == held[..start].count(hash => verdict_on(asked, hash, sketches) is :yes)
     invariant possible == held[..start].count(hash => verdict_on(asked, hash, sketches) is not :no)
 
     end = min(start + block_size, held.size)
-    verdicts = judge(asked, held[start..end], sketches)
+    verdicts = judge(asked, held[start..end], List.filled(end - start, true), sketches)
     floor += verdicts.count(verdict => verdict is :yes)
     possible += verdicts.count(verdict => verdict is not :no)
     start = end
   }
 
-  has_ceiling = judge(asked, [stranger], sketches)[0] is :no
   Limits { floor, ceiling: if has_ceiling { possible } else { none } }
 }
 
@@ -72,39 +72,97 @@ pub fn Limits.nearest(self, listeners: Int) -> Int {
   if @ceiling is some(most) { min(raised, most) } else { raised }
 }
 
-fn held_hashes(sketches: Map<Segment, Sketch>) -> List<Int> {
-  claim lists_held(result, sketches)
+fn rules_out_strangers(asked: Query, sketches: Map<Segment, Sketch>) -> Bool {
+  proved require has_operands(sketches, asked)
+  claim result == (verdict_on(asked, stranger, sketches) is :no)
 
+  judge(asked, [stranger], [true], sketches)[0] is :no
+}
+
+// The hashes that may count toward the floor or the ceiling. For `and` and `except`, those of the
+// first operand will usually do. In a report, that's one period's and not all of the past's.
+fn candidates(asked: Query, has_ceiling: Bool, sketches: Map<Segment, Sketch>) -> List<Int> {
+  proved require has_operands(sketches, asked)
+  proved require has_ceiling == (verdict_on(asked, stranger, sketches) is :no)
+  claim lists_candidates(result, asked, sketches)
+
+  if asked is :combined(:intersection | :difference, first, _)
+      and (not has_ceiling or rules_out_strangers(first, sketches)) {
+    prove every hash: Int {
+      if is_held(hash, sketches) and counts_toward_a_limit(asked, hash, sketches) {
+        is_known_to(first, hash, sketches)
+      }
+    } by {
+      an_outsider_is_like_a_stranger(first, hash, sketches)
+    }
+
+    return hashes_known_to(first, sketches)
+  }
+
+  hashes_known_to(asked, sketches)
+}
+
+// The hashes of the segments that a query names, and of those within the hours of an `all` in it.
+fn hashes_known_to(asked: Query, sketches: Map<Segment, Sketch>) -> List<Int> {
+  claim is_increasing(result)
+  claim every hash: Int { result.has(hash) == is_known_to(asked, hash, sketches) }
+
+  named = asked.segments()
+  stations = named.keys().filter(segment => segment.audience is :station)
   var held = List<Int>()
-  for _, sample in sketches { held.extend(sample.hashes) }
+  for segment, sample in sketches {
+    invariant every hash: Int {
+      held.has(hash) == any done, kept in sketches {
+        not _rest.has(done) and draws_on(asked, done) and holds(kept, hash)
+      }
+    }
+
+    is_drawn_on =
+      named.has(segment) or stations.any(station => segment.hours.lies_within(station.hours))
+    prove is_drawn_on == draws_on(asked, segment)
+    if is_drawn_on { held.extend(sample.hashes) }
+  }
+
   held.sort()
   held.dedup()
   held
 }
 
-// The hashes are judged together, since each show is likely to hold only a few of them.
-fn judge(asked: Query, hashes: [Int], sketches: Map<Segment, Sketch>) -> List<Verdict> {
-  proved require has_operands(sketches, asked), is_increasing(hashes)
+// The hashes are judged together, since each show is likely to hold only a few of them. Only the
+// verdicts that are `needed` have to be right.
+fn judge(
+  asked: Query,
+  hashes: [Int],
+  needed: [Bool],
+  sketches: Map<Segment, Sketch>,
+) -> List<Verdict> {
+  proved require has_operands(sketches, asked), is_increasing(hashes), needed.size == hashes.size
   claim result.size == hashes.size
-  claim every at, hash in hashes { result[at] == verdict_on(asked, hash, sketches) }
+  claim every at, hash in hashes {
+    if needed[at] { result[at] == verdict_on(asked, hash, sketches) }
+  }
 
   match asked {
-    :segment(station) if station.audience is :station => judge_station(station, hashes, sketches)
-    :segment(show) => judge_show(sketches[show], hashes)
+    :segment(station) if station.audience is :station =>
+      judge_station(station, hashes, needed, sketches)
+    :segment(show) => judge_show(sketches[show], hashes, needed)
     :combined(operation, first, rest) => {
-      var verdicts = judge(first, hashes, sketches)
+      var verdicts = judge(first, hashes, needed, sketches)
       for done, operand in rest {
         invariant every at, hash in hashes {
-          verdicts[at] == chain_verdict(
-            operation,
-            verdict_on(first, hash, sketches),
-            rest[..done].count(other => verdict_on(other, hash, sketches) is :yes),
-            rest[..done].count(other => verdict_on(other, hash, sketches) is :no),
-            done,
-          )
+          if needed[at] {
+            verdicts[at] == chain_verdict(
+              operation,
+              verdict_on(first, hash, sketches),
+              rest[..done].count(other => verdict_on(other, hash, sketches) is :yes),
+              rest[..done].count(other => verdict_on(other, hash, sketches) is :no),
+              done,
+            )
+          }
         }
 
-        verdicts = join_all(operation, verdicts, judge(operand, hashes, sketches))
+        open = still_needed(operation, verdicts, needed)
+        verdicts = join_all(operation, verdicts, judge(operand, hashes, open, sketches))
       }
 
       verdicts
@@ -112,76 +170,121 @@ fn judge(asked: Query, hashes: [Int], sketches: Map<Segment, Sketch>) -> List<Ve
   }
 }
 
+// No later operand can change a yes in a chain of `or`, or a no in any other.
+fn final_verdict(operation: Operation) -> Verdict {
+  if operation is :union { :yes } else { :no }
+}
+
+fn still_needed(operation: Operation, so_far: [Verdict], needed: [Bool]) -> List<Bool> {
+  proved require so_far.size == needed.size
+  claim result.size == so_far.size
+  claim every at, verdict in so_far {
+    result[at] == (needed[at] and verdict != final_verdict(operation))
+  }
+
+  settled = final_verdict(operation)
+  var open = copy needed
+  for at, verdict in so_far { open[at] = open[at] & (verdict != settled) }
+  open
+}
+
 // Whoever heard a show also heard the station, but only in the same hours.
-fn judge_station(station: Segment, hashes: [Int], sketches: Map<Segment, Sketch>) -> List<Verdict> {
-  proved require sketches.has(station), is_increasing(hashes)
+fn judge_station(
+  station: Segment,
+  hashes: [Int],
+  needed: [Bool],
+  sketches: Map<Segment, Sketch>,
+) -> List<Verdict> {
+  proved require sketches.has(station), is_increasing(hashes), needed.size == hashes.size
   claim result.size == hashes.size
   claim every at, hash in hashes {
-    result[at]
-      == if has_heard(hash, station.hours, sketches) {
-        :yes
-      } else {
-        shows_verdict(sketches[station], hash)
-      }
+    not needed[at]
+      or result[at]
+        == if has_heard(hash, station.hours, sketches) {
+          :yes
+        } else {
+          shows_verdict(sketches[station], hash)
+        }
   }
 
   if sketches.all((segment, _) => segment.hours.lies_within(station.hours)) {
     return List.filled(hashes.size, Verdict.yes)
   }
 
-  var verdicts = judge_show(sketches[station], hashes)
+  var verdicts = judge_show(sketches[station], hashes, needed)
   for segment, sample in sketches {
     invariant every at, hash in hashes {
-      verdicts[at]
-        == if any done, kept in sketches {
-          not _rest.has(done) and done.hours.lies_within(station.hours) and holds(kept, hash)
-        } {
-          :yes
-        } else {
-          shows_verdict(sketches[station], hash)
-        }
+      not needed[at]
+        or verdicts[at]
+          == if any done, kept in sketches {
+            not _rest.has(done) and done.hours.lies_within(station.hours) and holds(kept, hash)
+          } {
+            :yes
+          } else {
+            shows_verdict(sketches[station], hash)
+          }
     }
 
-    if segment != station and segment.hours.lies_within(station.hours) {
-      confirm_held(edit verdicts, sample, hashes)
+    if segment.hours.lies_within(station.hours)
+        and not sample.hashes.is_empty()
+        and segment != station {
+      confirm_held(edit verdicts, sample, hashes, still_needed(:union, verdicts, needed))
     }
   }
 
   verdicts
 }
 
-fn judge_show(show: Sketch, hashes: [Int]) -> List<Verdict> {
-  proved require is_increasing(hashes)
+fn judge_show(show: Sketch, hashes: [Int], needed: [Bool]) -> List<Verdict> {
+  proved require is_increasing(hashes), needed.size == hashes.size
   claim result.size == hashes.size
-  claim every at, hash in hashes { result[at] == shows_verdict(show, hash) }
+  claim every at, hash in hashes {
+    if needed[at] { result[at] == shows_verdict(show, hash) }
+  }
 
   decided = hashes.partition_point(hash => show.is_exact() or hash < show.cutoff)
   var verdicts = List.filled(decided, Verdict.no)
   verdicts.grow_to(hashes.size, :unknown)
-  confirm_held(edit verdicts, show, hashes)
+  confirm_held(edit verdicts, show, hashes, needed)
   verdicts
 }
 
-// Says yes of each hash that the sketch holds.
-fn confirm_held(edit verdicts: List<Verdict>, sample: Sketch, hashes: [Int]) {
-  proved require is_increasing(hashes), verdicts.size == hashes.size
+// Says yes of each needed hash that the sketch holds.
+fn confirm_held(edit verdicts: List<Verdict>, sample: Sketch, hashes: [Int], needed: [Bool]) {
+  proved require is_increasing(hashes), verdicts.size == hashes.size, needed.size == hashes.size
   claim verdicts.size == hashes.size
   claim every at, hash in hashes {
-    verdicts[at] == if holds(sample, hash) { :yes } else { (old verdicts)[at] }
+    verdicts[at] == if needed[at] and holds(sample, hash) { :yes } else { (old verdicts)[at] }
   }
 
   (some(first), some(last)) = (hashes.first(), hashes.last()) else return
   start = sample.hashes.partition_point(held => held < first)
   end = sample.hashes.partition_point(held => held <= last)
+  if start == end { return }
+
+  // Whichever side has fewer hashes is looked up in the other.
+  reach = hashes.partition_point(hash => hash < sample.cutoff)
+  if needed[..reach].count(is_needed => is_needed) < end - start {
+    for at in 0..reach {
+      if needed[at] and sample.holds(hashes[at]) { verdicts[at] = :yes }
+    }
+
+    return
+  }
+
   for next in start..end {
     invariant every at, hash in hashes {
       verdicts[at]
-        == if any i in start..next { sample.hashes[i] == hash } { :yes } else { (old verdicts)[at] }
+        == if needed[at] and any i in start..next { sample.hashes[i] == hash } {
+          :yes
+        } else {
+          (old verdicts)[at]
+        }
     }
 
     held = sample.hashes[next]
     at = hashes.partition_point(hash => hash < held)
-    if hashes[at] == held { verdicts[at] = :yes }
+    if hashes[at] == held and needed[at] { verdicts[at] = :yes }
   }
 }
 
@@ -212,7 +315,7 @@ pub spec fn Limits.come_from(self, asked: Query, sketches: Map<Segment, Sketch>)
   opaque
 
   any held: List<Int> {
-    lists_held(held, sketches) and @are_counted_from(held, asked, sketches)
+    lists_candidates(held, asked, sketches) and @are_counted_from(held, asked, sketches)
   }
 }
 
@@ -296,6 +399,28 @@ spec fn is_increasing(hashes: [Int]) -> Bool {
   }
 }
 
-spec fn lists_held(held: [Int], sketches: Map<Segment, Sketch>) -> Bool {
-  is_increasing(held) and every hash: Int { held.has(hash) == is_held(hash, sketches) }
+// Whether the hash is held by a sketch that the query's verdicts draw on.
+spec fn is_known_to(asked: Query, hash: Int, sketches: Map<Segment, Sketch>) -> Bool {
+  any segment, sample in sketches { draws_on(asked, segment) and holds(sample, hash) }
+}
+
+spec fn draws_on(asked: Query, segment: Segment) -> Bool {
+  asked.names(segment) or any station: Segment {
+    asked.names(station)
+      and station.audience is :station
+      and segment.hours.lies_within(station.hours)
+  }
+}
+
+// Whether these are held hashes, once each, and any that's left out would count toward no limit.
+spec fn lists_candidates(held: [Int], asked: Query, sketches: Map<Segment, Sketch>) -> Bool {
+  is_increasing(held) and (every hash in held { is_held(hash, sketches) }) and every hash: Int {
+    if is_held(hash, sketches) and counts_toward_a_limit(asked, hash, sketches) { held.has(hash) }
+  }
+}
+
+spec fn counts_toward_a_limit(asked: Query, hash: Int, sketches: Map<Segment, Sketch>) -> Bool {
+  verdict_on(asked, hash, sketches) is :yes
+    or (verdict_on(asked, hash, sketches) is :unknown
+      and verdict_on(asked, stranger, sketches) is :no)
 }

@@ -26,6 +26,16 @@ test "no query overflows the stack" {
   expect answer("jazz" + " and news".repeat(100_000)) == [2, 3]
 }
 
+test "a first operand can have more listeners than are kept as candidates" {
+  size = max_candidates + each(0, 1)
+  sketches = Map<Segment, Sketch>.of_pairs([
+    (Segment { audience: :show("jazz") }, Sketch.of(List.filled_by(size, at => Hash(at)), size)),
+    (Segment { audience: :show("news") }, Sketch.of([1, 2, size], size)),
+  ])
+  expect parse("jazz and news").evaluate(sketches).hashes[..] == [1, 2]
+  expect parse("jazz except news").evaluate(sketches).hashes.size == size - 2
+}
+
 test "any show can be named" (name: Text) {
   expect parse(Audience.show(name).label()) == :segment(Segment { audience: :show(name) })
 }

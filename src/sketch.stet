@@ -86,9 +86,6 @@ pub proof fn operations_are_those_of_sets(in_left: Bool, in_right: Bool) {
   claim includes(:difference, in_left, in_right) == (in_left and not in_right)
 }
 
-// Looking up one hash takes about as long as this many steps through two sketches side by side.
-const lookup_steps = 8
-
 // Above the lower cutoff, one side no longer knows who listened, so the result stops there.
 pub fn combine(operation: Operation, left: Sketch, right: Sketch) -> Sketch {
   claim result.cutoff == min(left.cutoff, right.cutoff)
@@ -100,11 +97,11 @@ pub fn combine(operation: Operation, left: Sketch, right: Sketch) -> Sketch {
 
   cutoff = min(left.cutoff, right.cutoff)
   if operation is :intersection {
-    if left.hashes.size < right.hashes.size / lookup_steps { return looked_up(left, right) }
-    if right.hashes.size < left.hashes.size / lookup_steps { return looked_up(right, left) }
-  } else if right.hashes.is_empty() and left.cutoff == cutoff {
-    return left
+    is_left_smaller = left.hashes.size <= right.hashes.size
+    return if is_left_smaller { looked_up(left, right) } else { looked_up(right, left) }
   }
+
+  if right.hashes.is_empty() and left.cutoff == cutoff { return left }
 
   var hashes = List<Hash>(), left_at = 0, right_at = 0
   spec var done = 0

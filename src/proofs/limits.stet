@@ -48,6 +48,27 @@ proof fn a_stranger_stands_for_the_rest(asked: Query, hash: Hash, sketches: Map<
   }
 }
 
+// A query never says yes of a hash that only other sketches hold, and is as sure of it as of a
+// stranger.
+proof fn an_outsider_is_like_a_stranger(asked: Query, hash: Int, sketches: Map<Segment, Sketch>) {
+  spec is_outsider = is_held(hash, sketches) and not is_known_to(asked, hash, sketches)
+  claim if is_outsider { is_judged_as_a_stranger(asked, hash, sketches) }
+
+  if is_outsider and asked is :combined(_, first, rest) {
+    an_outsider_is_like_a_stranger(first, hash, sketches)
+    prove is_judged_as_a_stranger(first, hash, sketches)
+    prove every operand in rest { is_judged_as_a_stranger(operand, hash, sketches) } by {
+      an_outsider_is_like_a_stranger(operand, hash, sketches)
+    }
+  }
+}
+
+spec fn is_judged_as_a_stranger(asked: Query, hash: Int, sketches: Map<Segment, Sketch>) -> Bool {
+  verdict = verdict_on(asked, hash, sketches)
+  strangers = verdict_on(asked, stranger, sketches)
+  verdict is not :yes and (strangers is :unknown or strangers == verdict)
+}
+
 proof fn only_listeners_are_selected(
   asked: Query,
   hash: Hash,
@@ -81,7 +102,8 @@ proof fn the_limits_are_true(
     if asked.is_answered_by(people, facts.past) { certain.allows(people.size) }
   } by {
     prove every held: List<Int> {
-      if lists_held(held, sketches) and certain.are_counted_from(held, asked, sketches) {
+      if lists_candidates(held, asked, sketches)
+          and certain.are_counted_from(held, asked, sketches) {
         certain.allows(people.size)
       }
     } by {
@@ -102,7 +124,7 @@ proof fn the_floor_is_true(
 ) {
   require has_operands(sketches, asked), query.are_samples(sketches, facts.past)
   require asked.is_answered_by(people, facts.past)
-  require lists_held(held, sketches)
+  require lists_candidates(held, asked, sketches)
   claim held.count(hash => verdict_on(asked, hash, sketches) is :yes) <= people.size
 
   certain = held.filter(hash => verdict_on(asked, hash, sketches) is :yes)
@@ -123,7 +145,7 @@ proof fn the_ceiling_is_true(
   require has_operands(sketches, asked), query.are_samples(sketches, facts.past)
   require asked.is_answered_by(people, facts.past)
   require verdict_on(asked, stranger, sketches) is :no
-  require lists_held(held, sketches)
+  require lists_candidates(held, asked, sketches)
   claim people.size <= held.count(hash => verdict_on(asked, hash, sketches) is not :no)
 
   possible = held.filter(hash => verdict_on(asked, hash, sketches) is not :no)
@@ -185,7 +207,7 @@ pub proof fn an_exact_operand_sets_a_limit(
   :combined(operation, first, _) = asked else return
   complete_sketches_are_certain(first, stranger, sketches)
   prove every held: List<Int> {
-    if lists_held(held, sketches) and certain.are_counted_from(held, asked, sketches) {
+    if lists_candidates(held, asked, sketches) and certain.are_counted_from(held, asked, sketches) {
       if operation is :union {
         people.size <= certain.floor
       } else {
