@@ -348,6 +348,81 @@ test "a report has four lines for each period, even one with no logs" with scena
   })
 }
 
+const four_days_log = """
+  time,show,token
+  2026-10-04T19:00:00Z,jazz,k1
+  2026-10-04T19:00:00Z,jazz,k2
+  2026-10-04T09:00:00Z,news,k3
+  2026-10-05T18:00:00Z,news,k1
+  2026-10-05T20:00:00Z,jazz,k3
+  2026-10-05T20:00:00Z,jazz,k4
+  2026-10-05T21:00:00Z,folk,k4
+  2026-10-05T08:00:00Z,talk,k5
+  2026-10-06T18:00:00Z,news,k2
+  2026-10-06T19:00:00Z,soul,k6
+  2026-10-06T20:00:00Z,jazz,k7
+  2026-10-06T22:00:00Z,punk,k4
+  2026-10-06T23:00:00Z,punk,k8
+  2026-10-06T07:00:00Z,talk,k5
+  2026-10-07T18:00:00Z,folk,k1
+  2026-10-07T21:00:00Z,soul,k9
+  2026-10-07T17:00:00Z,talk,k8
+
+  """
+
+test "a report can join many shows, or many evenings" with scenarios {
+  days = "--from 2026-10-04 --through 2026-10-07"
+  evenings = [4, 5, 6, 7].map(day => "all during 2026-10-0{day}T18..2026-10-0{day}T23")
+  with_machine(() => {
+    expect output_of("init --hashes 3") == "created a store whose sketches keep 3 hashes\n"
+    write_file("log.csv", four_days_log)
+    expect output_of("import log.csv - log.csv", four_days_log)
+      == "read 51 connections, which changed 58 sketches\n"
+    expect run_command("init") == refusal(1, "that folder already holds a store")
+    expect output_of("returning jazz or news or folk or talk or soul or punk {days}") == """
+      period,measure,count,low,high,quality
+      2026-10-04,listeners,3,3,3,exact
+      2026-10-04,new,3,3,3,exact
+      2026-10-04,returning,0,0,0,exact
+      2026-10-04,lost,0,0,0,exact
+      2026-10-05,listeners,4,4,4,exact
+      2026-10-05,new,2,2,2,exact
+      2026-10-05,returning,2,2,2,exact
+      2026-10-05,lost,1,1,1,exact
+      2026-10-06,listeners,6,6,6,exact
+      2026-10-06,new,3,2,3,unreliable
+      2026-10-06,returning,3,3,4,unreliable
+      2026-10-06,lost,2,2,2,exact
+      2026-10-07,listeners,3,3,3,exact
+      2026-10-07,new,0,0,1,unreliable
+      2026-10-07,returning,3,2,3,unreliable
+      2026-10-07,lost,5,5,5,exact
+
+      """
+    expect output_of("returning {evenings.join(" or ")} {days}") == """
+      period,measure,count,low,high,quality
+      2026-10-04,listeners,2,2,2,exact
+      2026-10-04,new,2,2,2,exact
+      2026-10-04,returning,0,0,0,exact
+      2026-10-04,lost,0,0,0,exact
+      2026-10-05,listeners,3,3,3,exact
+      2026-10-05,new,2,2,2,exact
+      2026-10-05,returning,1,1,1,exact
+      2026-10-05,lost,1,1,1,exact
+      2026-10-06,listeners,5,3,12,unreliable
+      2026-10-06,new,3,2,9,unreliable
+      2026-10-06,returning,2,1,2,unreliable
+      2026-10-06,lost,3,2,3,unreliable
+      2026-10-07,listeners,2,2,2,exact
+      2026-10-07,new,0,0,1,unreliable
+      2026-10-07,returning,2,1,2,unreliable
+      2026-10-07,lost,5,3,12,unreliable
+
+      """
+    expect output_of("verify") == "the catalog and 21 sketch files are intact\n"
+  })
+}
+
 test "a report needs two bounds that match, in order and not too far apart" with scenarios {
   (options, complaint) = each(
     ("--from 2026-W41 --through 2026-10-25", "of one kind"),
@@ -625,6 +700,15 @@ test "a damaged catalog is reported, and never replaced" with scenarios {
     }
 
     expect files_in("audience") == before
+  })
+}
+
+test "a folder with only a damaged catalog still holds a store" with scenarios {
+  with_machine(() => {
+    write_file("audience/catalog", "not a catalog\n")
+    expect run_command("init") == refusal(1, "that folder already holds a store")
+    expect run_command("verify") == refusal(3, "damaged or missing in the store: catalog")
+    expect entries_in("audience") == ["catalog"]
   })
 }
 
