@@ -38,6 +38,7 @@ spec fn has_imported(before: Catalog, after: Catalog, added: [Listen]) -> Bool {
 
 pub fn create(path: Path, capacity: Capacity) {
   // Nothing is put in a folder until it's known to hold no store.
+  claim before io.make_folders(made, _) { identical(made, path) }
   claim before io.Folder.make_folders(_, _, _, _) { holds_store returned false }
   claim before io.Folder.save(_, _, _, _, _) { holds_store returned false }
   claim never uses files except [
