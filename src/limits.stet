@@ -175,7 +175,7 @@ fn final_verdict(operation: Operation) -> Verdict {
   if operation is :union { :yes } else { :no }
 }
 
-fn still_needed(operation: Operation, so_far: [Verdict], needed: [Bool]) -> List<Bool> {
+simd fn still_needed(operation: Operation, so_far: [Verdict], needed: [Bool]) -> List<Bool> {
   proved require so_far.size == needed.size
   claim result.size == so_far.size
   claim every at, verdict in so_far {
@@ -260,11 +260,11 @@ fn confirm_held(edit verdicts: List<Verdict>, sample: Sketch, hashes: [Int], nee
   (some(first), some(last)) = (hashes.first(), hashes.last()) else return
   start = sample.hashes.partition_point(held => held < first)
   end = sample.hashes.partition_point(held => held <= last)
-  if start == end { return }
 
-  // Whichever side has fewer hashes is looked up in the other.
+  // Whichever side has fewer hashes is looked up in the other. But if the sketch has very few,
+  // looking them up is quicker than counting the other side.
   reach = hashes.partition_point(hash => hash < sample.cutoff)
-  if needed[..reach].count(is_needed => is_needed) < end - start {
+  if end - start > reach / 64 and needed[..reach].count(is_needed => is_needed) < end - start {
     for at in 0..reach {
       if needed[at] and sample.holds(hashes[at]) { verdicts[at] = :yes }
     }
