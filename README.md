@@ -111,7 +111,7 @@ when all three are exact. A number of `new` or `returning` that would be above t
 
 A report's time grows with its periods times the audiences that its query names, where each `during`
 makes another. It also grows with the listeners in each period, and with the store's `--hashes`, and
-estimates take longer than exact counts. For 30,000 listeners, a year by days takes about 0.2 s for
+estimates take longer than exact counts. For 30,000 listeners, a year by days takes about 0.3 s for
 `all`, under 1 s for 365 evenings, and 2 s for 168 shows.
 
 ## Ranking the shows

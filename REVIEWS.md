@@ -1,5 +1,7 @@
 # Reviews
 
+Bugs 1 to 5 have since been fixed. The points for the owner to decide still stand.
+
 ## 2027-01-08, at d55047b
 
 ### What was tried
