@@ -93,7 +93,8 @@ None.
 - Commands that are waiting for an import get their turns in no set order.
 - A command stays with the folder that it opened, even if that's renamed or a link to it is repointed.
   An import opens it once its logs have been read. A command that finds its store removed, or its
-  sketches moved out from under it, exits with 1.
+  sketches moved out from under it, exits with 1. So does one that meets a link inside a store that
+  has since been renamed.
 - An import that exits with 1 may have failed after taking effect. Running it again is always safe.
 - An import that fails may leave unused files, until the next one that succeeds removes them.
 - A large import has about 200 files open at once, and fails if the system allows fewer.

@@ -1,5 +1,5 @@
 // A store's folder, held open. Its path may come to name another store at any moment, so that's
-// kept in this module, and no file is ever read or changed through it.
+// kept in this module, and no file is ever opened or changed through it.
 import file_details
 import io
 
