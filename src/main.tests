@@ -1,67 +1,21 @@
 // These tests run the real main on a simulated machine.
 import file_details
 import file_trees
+import sim
 import server/scenarios {
   CommandResult, check_all_or_nothing, check_concurrent, run_command, write_file,
 }
-import sim
 import ./estimate
-
-const monday_log = """
-  time,show,token
-  2026-10-05T18:05:00Z,news,token-ann
-  2026-10-05T18:10:00Z,news,token-bob
-  2026-10-05T20:00:00Z,jazz,token-ann
-  2026-10-05T20:59:59Z,jazz,token-ann
-  2026-10-05T21:00:00Z,jazz,token-cat
-
-  """
-
-// One row comes late for an hour that's in Monday's log.
-const later_log = """
-  time,show,token
-  2026-10-12T20:30:00Z,jazz,token-bob
-  2026-10-05T21:30:00Z,jazz,token-dan
-
-  """
-
-fn with_machine(scene: fn()) {
-  scenarios.run(
-    main,
-    autostart: false,
-    files: [("monday.csv", monday_log), ("later.csv", later_log)],
-    scene,
-  )
+import ./tests/helpers/commands {
+  columns_of, numbers_in, output_of, readers, refusal, state_reads, too_few, weekly_report,
 }
-
-// Runs a scene on a store that has imported Monday's log.
-fn with_monday(scene: fn()) {
-  with_machine(() => {
-    expect output_of("init") == "created a store whose sketches keep 4,096 hashes\n"
-    expect output_of("import monday.csv") == "read 5 connections, which changed 12 sketches\n"
-    scene()
-  })
+import ./tests/helpers/faults { Damage, max_file_operations, run_interrupted }
+import ./tests/helpers/machine {
+  as_another_program, entries_in, files_in, later_log, monday_log, with_machine,
 }
-
-fn output_of(arguments: Str, input: [u8] = []) -> Text {
-  ended = run_command(arguments, input)
-  expect (ended.exit_code, ended.stderr) == (0, "")
-  ended.stdout
-}
-
-fn refusal(exit_code: Int, message: Str) -> CommandResult {
-  CommandResult { exit_code, stderr: "listeners: {message}\n" }
-}
-
-fn files_in(folder: Str) -> Map<Text, List<u8>> {
-  scenarios.main_host().edit_disk(disk => {
-    var found = Map<Text, List<u8>>()
-    for path, contents in disk.files {
-      if path.strip_prefix("{folder}/") is some(name) { found[name] = contents }
-    }
-
-    found
-  })
+import ./tests/helpers/samples {
+  Broadcast, autumn_log, broadcast_log, first_broadcasts, hour_log, other_log, with_autumn,
+  with_first_store, with_monday,
 }
 
 test "importing a log twice changes nothing" with scenarios {
@@ -189,18 +143,6 @@ test "a count is an estimate once hashes are discarded" with scenarios {
   })
 }
 
-// Each has a show, and the numbers of its first and last listeners, who all connect in one hour.
-fn hour_log(prefix: Str, audiences: [(Str, Int, Int)]) -> Text {
-  var log = "time,show,token\n"
-  for (show, first, last) in audiences {
-    for number in first..=last { log.add("2026-10-05T20:00:00Z,{show},{prefix}{number}\n") }
-  }
-
-  log
-}
-
-const too_few = "unreliable: this rests on fewer than 100 hashes\n"
-
 test "an overlap with a large show is no larger than the small one" with scenarios {
   log = hour_log("u", [("music", 1, 60_000), ("jazz", 1, 4000), ("poetry", 1, 3)])
   with_machine(() => {
@@ -235,43 +177,6 @@ test "an estimate is kept between its floor and its ceiling" with scenarios {
     expect output_of("init --hashes 4") == "created a store whose sketches keep 4 hashes\n"
     expect output_of("import -", log) == "read 31 connections, which changed 15 sketches\n"
     expect output_of("count '{asked}'") == "{expected}\n{too_few}"
-  })
-}
-
-const autumn_log = """
-  time,show,token
-  2026-09-29T20:00:00Z,jazz,e1
-  2026-09-29T20:00:00Z,jazz,e2
-  2026-09-29T20:00:00Z,jazz,e3
-  2026-10-01T02:00:00Z,jazz,e4
-  2026-10-01T18:00:00Z,news,e3
-  2026-10-01T18:00:00Z,news,e4
-  2026-10-01T18:00:00Z,news,e5
-  2026-10-01T18:00:00Z,news,e6
-  2026-10-01T18:00:00Z,news,e7
-  2026-10-01T18:00:00Z,news,e8
-  2026-10-06T20:00:00Z,jazz,e2
-  2026-10-06T20:00:00Z,jazz,e3
-  2026-10-06T20:00:00Z,jazz,e9
-  2026-10-08T18:00:00Z,news,e5
-  2026-10-08T18:00:00Z,news,e9
-  2026-10-08T18:00:00Z,news,e10
-  2026-10-08T18:00:00Z,news,e11
-  2026-10-08T18:00:00Z,news,e12
-  2026-10-20T20:00:00Z,jazz,e1
-  2026-10-20T20:00:00Z,jazz,e9
-  2026-10-22T18:00:00Z,news,e2
-  2026-10-22T18:00:00Z,news,e5
-  2026-10-22T18:00:00Z,news,e6
-  2026-10-22T18:00:00Z,news,e10
-
-  """
-
-fn with_autumn(scene: fn()) {
-  with_machine(() => {
-    _ = output_of("init --hashes 4")
-    expect output_of("import -", autumn_log) == "read 24 connections, which changed 36 sketches\n"
-    scene()
   })
 }
 
@@ -490,7 +395,6 @@ test "a report reaches both ends of the calendar" with scenarios {
 
 const report_header = "period,measure,count,low,high,quality\n"
 const measures: List<Text> = ["listeners", "new", "returning", "lost"]
-const weekly_report = "returning jazz --from 2026-W41 --through 2026-W42"
 
 test "a report that fails prints none of its table" with scenarios {
   damage = each(Damage.all)
@@ -646,19 +550,6 @@ test "a ranking sees all of an import or none of it" with scenarios {
   with_monday(() => check_concurrent(first, second, reads: state_reads))
 }
 
-type Damage = removed | emptied | flipped | swapped
-
-fn Damage.apply(self, path: Str) {
-  var contents = scenarios.read_file_bytes(path) else panic("the file is there")
-  contents[contents.size / 2] ^= 1
-  match self {
-    :removed => scenarios.remove_file(path)
-    :emptied => write_file(path, "")
-    :flipped => write_file(path, contents)
-    :swapped => write_file(path, sketch.Sketch.empty().encode())
-  }
-}
-
 test "a damaged sketch is reported, and never counted or merged" with scenarios {
   damage = each(Damage.all)
   with_monday(() => {
@@ -779,15 +670,6 @@ test "whichever part a store loses, that's reported, and no command changes it" 
   })
 }
 
-// Unlike `files_in`, this has empty folders too.
-fn entries_in(folder: Path) -> List<Text> {
-  var names = List<Text>()
-  as_another_program(() => { names = io.walk(folder, _ => true).map(entry => entry.name) })
-  names
-}
-
-const state_reads: List<Text> = ["verify", "count jazz --explain", "count all --explain"]
-
 test "whatever fails, an import happens completely or not at all" with scenarios {
   set_time_limit(120s)
   with_monday(() => check_all_or_nothing("import later.csv", reads: state_reads))
@@ -846,31 +728,6 @@ test "of two commands that create a store at once, one does" with scenarios {
   with_machine(() => check_concurrent("init --hashes 2", "init --hashes 3"))
 }
 
-// No command in these tests makes this many calls on files.
-const max_file_operations = 200
-
-// Pauses a command just before one of its calls on files, while another program does something.
-// Returns none if it ended before that call.
-fn run_interrupted(
-  arguments: Str,
-  operation: Int,
-  meanwhile: concurrent fn() fails io.Error,
-) -> CommandResult? {
-  (ended, interruption) = sim.pause_at_file_operation(
-    operation,
-    1m,
-    () => run_command(arguments),
-    _ => as_another_program(() => meanwhile()),
-  )
-  if interruption is none { return none }
-  expect operation < max_file_operations
-  ended
-}
-
-fn as_another_program(act: fn() fails io.Error) {
-  scenarios.main_host().run_function(() => act() catch e { panic("{e}") })
-}
-
 // The ways in which the name `audience` can pass from its store to the one in `other`. The first is
 // then in `last_term`, unless it was removed.
 type Handover = renamed | relinked | removed
@@ -901,8 +758,6 @@ fn Handover.other_folder(self) -> Text {
 fn Handover.what_remains_of(self, files: Map<Text, List<u8>>) -> Map<Text, List<u8>> {
   if self is :removed { Map() } else { files }
 }
-
-const other_log = "time,show,token\n2026-10-05T21:45:00Z,jazz,token-eve\n"
 
 test "an import lands whole in one store, whenever another takes its place" with scenarios {
   set_time_limit(120s)
@@ -1167,8 +1022,6 @@ fn run_behind(first: Str, operation: Int, later: [Text]) -> List<(CommandResult,
   })
 }
 
-const readers: List<Text> = ["count all", weekly_report, "ranking", "shows", "verify"]
-
 test "no reader overtakes an import, whatever is under way" with scenarios {
   set_time_limit(120s)
   (first, operation) = (each(readers), each(1..=max_file_operations))
@@ -1200,45 +1053,12 @@ test "readers never wait for each other, and write nothing" with scenarios {
 
 fn changes_to_disk() -> Int { scenarios.main_host().edit_disk(disk => disk.changes_tried) }
 
-// The first release wrote these files, from `first_broadcasts`. A station has no logs to rebuild
-// its store from, so never make them again: every later release has to read them as they are.
-const first_catalog: [u8] = embed "../test/first_store/catalog"
-const first_sketches = embed "../test/first_store/sketches/"
-
-// Each has an hour and a show, and the numbers of its first listener and of the one after its last.
-type Broadcast = (Text, Text, Int, Int)
-
-const first_broadcasts: List<Broadcast> = [
-  ("2026-12-31T20", "jazz", 0, 100),
-  ("2026-12-31T21", "jazz", 50, 200),
-  ("2027-01-01T08", "news", 150, 260),
-  ("2027-01-04T20", "jazz", 0, 40),
-  ("2027-01-04T23", "Café Hour", 30, 35),
-]
-
 // These add to an hour that's there, to a week that's there, and to a new week and show.
 const later_broadcasts: List<Broadcast> = [
   ("2027-01-01T08", "news", 255, 270),
   ("2027-01-02T20", "jazz", 190, 300),
   ("2027-01-11T09", "polka", 0, 3),
 ]
-
-fn broadcast_log(broadcasts: [Broadcast]) -> Text {
-  var log = "time,show,token\n"
-  for (hour, show, first, end) in broadcasts {
-    for number in first..end { log.add("{hour}:30:00Z,{show},listener-{number}\n") }
-  }
-
-  log
-}
-
-fn with_first_store(scene: fn()) {
-  with_machine(() => {
-    write_file("audience/catalog", first_catalog)
-    for (name, contents) in first_sketches { write_file("audience/sketches/{name}", contents) }
-    scene()
-  })
-}
 
 test "a store from the first release can still be counted" with scenarios {
   with_first_store(() => {
@@ -1617,13 +1437,6 @@ test "`all` in one period and a query in another match the model" (
   })
 }
 
-// The numbers of listeners in a count: an exact one, or an estimate and the ends of its range.
-fn numbers_in(output: Str) -> List<Int> {
-  numbers =
-    output.lines()[0].replace(",", "").replace(")", "").words().filter_map(word => word.to_int())
-  if output.contains("(exact)") { numbers } else { [numbers[0], numbers[2], numbers[3]] }
-}
-
 test "no count contradicts an exact count of its first operand" (
   drawn: List<Row>,
   first: Question,
@@ -1701,13 +1514,6 @@ table Stride    | periods: Str {
   weeks         | "2026-W52 2026-W53 2027-W01 2027-W02"
   months        | "2026-11 2026-12 2027-01 2027-02"
   western_month | "2026-12-04:00 2027-01-04:00"
-}
-
-// The count, low and high of what `count` printed, and its quality.
-fn columns_of(output: Str) -> (List<Int>, Text) {
-  numbers = numbers_in(output)
-  if output.contains("(exact)") { return (List.filled(3, numbers[0]), "exact") }
-  (numbers, if output.contains("unreliable") { "unreliable" } else { "estimate" })
 }
 
 fn lines_from_counts(asked: Str, previous: Str, period: Str) -> Text {
