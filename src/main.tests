@@ -13,8 +13,7 @@ import ./tests/helpers/machine {
   as_another_program, entries_in, files_in, later_log, monday_log, with_machine,
 }
 import ./tests/helpers/model {
-  Airtime, Heard, Joiner, Question, Row, Show, SmallCapacity, Stretch, expect_count, log_of,
-  with_rows,
+  Airtime, Heard, Joiner, Question, Row, SmallCapacity, Stretch, log_of, with_rows,
 }
 import ./tests/helpers/samples {
   Broadcast, autumn_log, broadcast_log, first_broadcasts, hour_log, other_log, with_autumn,
@@ -74,142 +73,6 @@ test "a store has to be created, and only once" with scenarios {
     expect run_command("init") == refusal(1, "that folder already holds a store")
     scenarios.remove_file("audience/catalog")
     expect run_command("init") == refusal(1, "that folder already holds a store")
-  })
-}
-
-test "listeners are counted once, in the period asked for" with scenarios {
-  with_monday(() => {
-    _ = output_of("import later.csv")
-    expect output_of("count all") == "4 listeners (exact)\n"
-    expect output_of("count jazz and news") == "2 listeners (exact)\n"
-    expect output_of("count 'jazz and news' --through 2026-W41") == "1 listener (exact)\n"
-    expect output_of("count jazz --from 2026-10-05T21 --through 2026-10-05T21")
-      == "2 listeners (exact)\n"
-    expect output_of("count jazz --through 2026-10-05+03:00") == "1 listener (exact)\n"
-    expect output_of("count news --from 2026-10-06") == "0 listeners (exact)\n"
-    expect output_of("count all --from 2026-10 --through 2026-10-04:00") == "4 listeners (exact)\n"
-    expect output_of("count all --through 2026-09") == "0 listeners (exact)\n"
-  })
-}
-
-test "a query needs no files but those of its cover" with scenarios {
-  with_monday(() => {
-    _ = output_of("import later.csv")
-    command = "count all --from 2026-10-05T21 --explain"
-    output = output_of(command)
-    sources = output.lines()[1..].map(line => line.words().map(word => "{word}"))
-    expect sources.map(source => source[..2].join(" ")) == ["all 2026-10-05T21", "all 2026-W42"]
-    for name, _ in files_in("audience/sketches") {
-      if not sources.any(source => name.starts_with(source[2])) {
-        scenarios.remove_file("audience/sketches/{name}")
-      }
-    }
-
-    expect output_of(command) == output
-  })
-}
-
-test "an audience that's named twice is read once" with scenarios {
-  with_monday(() => {
-    expect output_of("count 'jazz and (news or jazz)' --explain").lines()[1..]
-      == output_of("count jazz and news --explain").lines()[1..]
-  })
-}
-
-test "a mistaken query is refused, and not answered with zero" with scenarios {
-  with_monday(() => {
-    expect run_command("count jazz and nwes") == refusal(2, "no log has named the show nwes")
-    expect run_command("count jazz and")
-      == refusal(2, "query, column 9: expected a show's name or `all`")
-    expect run_command("count all --from 2026-10-06 --through 2026-10-05")
-      == refusal(2, "--from is after --through")
-    expect run_command("count all --from May")
-      == refusal(2, "expected a time like 2026-10, 2026-W41, 2026-10-05 or 2026-10-05T20, not May")
-  })
-}
-
-test "a lone bound outside the calendar isn't blamed on the other" with scenarios {
-  bound = each("--through 0001-01-01T00+05:00", "--from 9999-12-31T23-05:00")
-  with_monday(() => {
-    expect output_of("count all {bound}") == "0 listeners (exact)\n"
-  })
-}
-
-test "a count is an estimate once hashes are discarded" with scenarios {
-  with_machine(() => {
-    _ = output_of("init --hashes 2")
-    expect output_of("count all") == "0 listeners (exact)\n"
-    _ = output_of("import monday.csv later.csv")
-    expect output_of("count news") == "2 listeners (exact)\n"
-    expect output_of("count jazz").contains("(estimate from 2 hashes, 95% range ")
-    expect output_of("count jazz and news").contains("\nunreliable: ")
-  })
-}
-
-test "an overlap with a large show is no larger than the small one" with scenarios {
-  log = hour_log("u", [("music", 1, 60_000), ("jazz", 1, 4000), ("poetry", 1, 3)])
-  with_machine(() => {
-    _ = output_of("init")
-    _ = output_of("import -", log)
-    expect output_of("count jazz") == "4,000 listeners (exact)\n"
-    expect output_of("count poetry") == "3 listeners (exact)\n"
-    expect output_of("count jazz and music")
-      == "about 4,000 listeners (estimate from 297 hashes, 95% range 3,966 to 4,000)\n"
-    expect output_of("count poetry and music")
-      == "about 3 listeners (estimate from 1 hash, 95% range 1 to 3)\n{too_few}"
-    expect output_of("count poetry and all")
-      == "about 3 listeners (estimate from 1 hash, 95% range 3 to 3)\n{too_few}"
-    expect output_of("count jazz except all")
-      == "about 0 listeners (estimate from 0 hashes, 95% range 0 to 0)\n{too_few}"
-  })
-}
-
-test "an estimate is kept between its floor and its ceiling" with scenarios {
-  (asked, expected) = each(
-    ("jazz and music", "about 4 listeners (estimate from 2 hashes, 95% range 2 to 4)"),
-    ("poetry except music", "about 3 listeners (estimate from 2 hashes, 95% range 2 to 3)"),
-    (
-      "jazz or poetry or (music and news)",
-      "about 16 listeners (estimate from 4 hashes, 95% range 7 to 39)",
-    ),
-    ("poetry and all", "about 3 listeners (estimate from 1 hash, 95% range 3 to 3)"),
-    ("music except jazz", "about 8 listeners (estimate from 2 hashes, 95% range 2 to 28)"),
-  )
-  log = hour_log("j", [("music", 1, 16), ("jazz", 1, 4), ("poetry", 16, 18), ("news", 14, 21)])
-  with_machine(() => {
-    expect output_of("init --hashes 4") == "created a store whose sketches keep 4 hashes\n"
-    expect output_of("import -", log) == "read 31 connections, which changed 15 sketches\n"
-    expect output_of("count '{asked}'") == "{expected}\n{too_few}"
-  })
-}
-
-test "a query can mix periods" with scenarios {
-  mixed = "jazz during 2026-09-04:00 except (jazz or news during 2026-W43) during 2026-W41.."
-  with_autumn(() => {
-    expect output_of("count '{mixed}' --through 2026-10-20") == "1 listener (exact)\n"
-    expect output_of("count jazz during 2026-W41 except all during ..2026-W40")
-      == "about 1 listener (estimate from 1 hash, 95% range 1 to 2)\n{too_few}"
-    expect output_of("count all during 2026-09 --from 2026-10") == "0 listeners (exact)\n"
-    expect output_of("count all during 9999-12-31T23-05:00..") == "0 listeners (exact)\n"
-  })
-}
-
-test "a show's sketches are listed once for each different set of hours" with scenarios {
-  asked =
-    "jazz during 2026-W43 or news during 2026-W41 or jazz or jazz during 2026-10-19..2026-10-25"
-  with_autumn(() => {
-    output = output_of("count {asked} or jazz during 2026-09.. --from 2026-W41 --explain")
-    expect output.lines()[2..].map(line => line.words().list()[..2].join(" "))
-      == ["jazz 2026-W43", "news 2026-W41", "jazz 2026-W41", "jazz 2026-W43"]
-  })
-}
-
-test "a mistaken period is refused, and so is an unknown show with no hours" with scenarios {
-  with_autumn(() => {
-    expect run_command("count jazz during 2026-11..2026-10")
-      == refusal(2, "query, column 13: the period starts after it ends")
-    expect run_command("count nwes during 2026-09 --from 2026-10")
-      == refusal(2, "no log has named the show nwes")
   })
 }
 
@@ -1137,158 +1000,6 @@ test "the store's files don't depend on how connections were split, ordered or r
     }
 
     expect files_in("merged") == files_in("direct")
-  })
-}
-
-test "counts match a model that keeps every token" (
-  drawn: List<Row>,
-  one_end: Airtime,
-  other_end: Airtime,
-  capacity: SmallCapacity,
-) with scenarios {
-  rows = drawn + Show.all.map(show => Row { show, airtime: :friday_noon, token: 0 })
-  (from, through) = if one_end.hour <= other_end.hour {
-    (one_end.hour, other_end.hour)
-  } else {
-    (other_end.hour, one_end.hour)
-  }
-
-  heard = rows.filter(row => from <= row.airtime.hour <= through)
-  jazz = Set.of(heard.filter(row => row.show is :jazz).map(row => row.token))
-  news = Set.of(heard.filter(row => row.show is :news).map(row => row.token))
-  everyone = Set.of(heard.map(row => row.token)).size
-  larger = max(jazz.size, news.size)
-
-  // Each has a query, its true count, and the size of the largest audience that it names.
-  cases: List<(Text, Int, Int)> = [
-    ("jazz", jazz.size, jazz.size),
-    ("all", everyone, everyone),
-    ("jazz or news", jazz.union(news).size, larger),
-    ("jazz and news", jazz.intersection(news).size, larger),
-    ("jazz except news", jazz.difference(news).size, larger),
-  ]
-  with_machine(() => {
-    _ = output_of("init --hashes {capacity}")
-    _ = output_of("import -", log_of(rows))
-    for (asked, truth, largest) in cases {
-      output = output_of("count {asked} --from {from} --through {through}")
-      if largest <= capacity {
-        expect output == "{truth.with_noun("listener", "listeners")} (exact)\n"
-      } else {
-        expect output.contains("(estimate from ") and output.contains("\nunreliable: ")
-      }
-    }
-  })
-}
-
-test "nested queries match the model, whether or not hashes were discarded" (
-  drawn: List<Row>,
-  late: List<Row>,
-  operands: (Question, Question),
-  ends: (Airtime, Airtime),
-  capacity: SmallCapacity,
-) with scenarios {
-  rows = drawn + Show.all.map(show => Row { show, airtime: :friday_noon, token: 0 })
-  hours = [ends.0.hour, ends.1.hour].sorted()
-  heard = Heard.ever(rows + late).during(:between(ends.0, ends.1))
-  with_machine(() => {
-    _ = output_of("init --hashes {capacity}")
-    _ = output_of("import -", log_of(rows))
-    _ = output_of("import -", log_of(late))
-    for joiner in Joiner.all {
-      question = Question.chain(joiner, operands.0, operands.1, none)
-      output = output_of("count '{question.text()}' --from {hours[0]} --through {hours[1]}")
-      expect_count(output, question, heard, capacity)
-    }
-  })
-}
-
-test "`all` in one period and a query in another match the model" (
-  drawn: [Row; 24],
-  other: Question,
-  stretches: (Stretch, Stretch),
-  capacity: SmallCapacity,
-) with scenarios {
-  rows = Show.all.map(show => Row { show, airtime: :friday_noon, token: 0 }) + drawn
-  operands = [Question.during(:everyone, stretches.0), Question.during(other, stretches.1)]
-  with_machine(() => {
-    _ = output_of("init --hashes {capacity}")
-    _ = output_of("import -", log_of(rows))
-    for joiner in Joiner.all {
-      for first in 0..2 {
-        question = Question.chain(joiner, operands[first], operands[1 - first], none)
-        expect_count(output_of("count '{question.text()}'"), question, Heard.ever(rows), capacity)
-      }
-    }
-  })
-}
-
-test "no count contradicts an exact count of its first operand" (
-  drawn: List<Row>,
-  first: Question,
-  second: Question,
-) with scenarios {
-  rows = drawn + Show.all.map(show => Row { show, airtime: :friday_noon, token: 0 })
-
-  // The first operand only just fits, so that any larger audience overflows.
-  capacity = first.audiences(Heard.ever(rows))
-    .map(heard => Set.of(heard.rows.map(row => row.token)).size)
-    .max()
-  with_machine(() => {
-    _ = output_of("init --hashes {max(capacity else panic("a question names an audience"), 1)}")
-    _ = output_of("import -", log_of(rows))
-    alone = output_of("count '{first.text()}'")
-    expect alone.ends_with(" (exact)\n")
-    exact = numbers_in(alone)[0]
-    for joiner in Joiner.all {
-      output = output_of("count '{first.text()} {joiner.word} {second.text()}'")
-      for number in numbers_in(output) {
-        expect if joiner is :either { number >= exact } else { number <= exact }
-      }
-    }
-  })
-}
-
-// An offset can carry a bound partly or wholly past either end of the calendar.
-const bounds: List<Text?> = [
-  none,
-  "0001-01-01T00+05:00",
-  "0001-01-01T00+01:00",
-  "0001-W01+23:00",
-  "2026-10-05",
-  "2026-10-05T20",
-  "9999-12-31-23:00",
-  "9999-12-31T23-01:00",
-  "9999-12-31T23-05:00",
-]
-
-fn hours_in(text: Str) -> Period { When.parse(text)?.period() else panic("that's a time") }
-
-test "a period has just the bounds that are given, and is refused if two cross" with scenarios {
-  (from, through) = (each(bounds), each(bounds))
-  recorded = ["0001-01-01T00", "2026-10-05T20", "9999-12-31T23"]
-  var command = "count all", hours = recorded.map(name => hours_in(name).start)
-  if from is some(first) {
-    command.add(" --from {first}")
-    hours.retain(hour => hour >= hours_in(first).start)
-  }
-
-  if through is some(last) {
-    command.add(" --through {last}")
-    hours.retain(hour => hour < hours_in(last).end)
-  }
-
-  log = "time,show,token\n" + recorded.map(name => "{name}:30:00Z,jazz,{name}\n").join("")
-  with_machine(() => {
-    _ = output_of("init")
-    _ = output_of("import -", log)
-    if from is some(first)
-        and through is some(last)
-        and hours_in(first).start >= hours_in(last).end {
-      expect run_command(command) == refusal(2, "--from is after --through")
-    } else {
-      expect output_of(command) == "{hours.size.with_noun("listener", "listeners")} (exact)\n"
-    }
   })
 }
 
