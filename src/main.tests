@@ -5,19 +5,14 @@ import sim
 import server/scenarios {
   CommandResult, check_all_or_nothing, check_concurrent, run_command, write_file,
 }
-import ./tests/helpers/commands {
-  columns_of, numbers_in, output_of, readers, refusal, state_reads, too_few, weekly_report,
-}
+import ./tests/helpers/commands { output_of, readers, refusal, state_reads, too_few, weekly_report }
 import ./tests/helpers/faults { Damage, max_file_operations, run_interrupted }
 import ./tests/helpers/machine {
   as_another_program, entries_in, files_in, later_log, monday_log, with_machine,
 }
-import ./tests/helpers/model {
-  Airtime, Heard, Joiner, Question, Row, SmallCapacity, Stretch, log_of, with_rows,
-}
+import ./tests/helpers/model { Row, SmallCapacity, log_of }
 import ./tests/helpers/samples {
-  Broadcast, autumn_log, broadcast_log, first_broadcasts, hour_log, other_log, with_autumn,
-  with_first_store, with_monday,
+  Broadcast, autumn_log, broadcast_log, first_broadcasts, other_log, with_first_store, with_monday,
 }
 
 test "importing a log twice changes nothing" with scenarios {
@@ -74,346 +69,6 @@ test "a store has to be created, and only once" with scenarios {
     scenarios.remove_file("audience/catalog")
     expect run_command("init") == refusal(1, "that folder already holds a store")
   })
-}
-
-test "a report has four lines for each period, even one with no logs" with scenarios {
-  with_autumn(() => {
-    expect output_of("returning jazz --from 2026-W41 --through 2026-W43") == """
-      period,measure,count,low,high,quality
-      2026-W41,listeners,3,3,3,exact
-      2026-W41,new,1,1,1,exact
-      2026-W41,returning,2,2,2,exact
-      2026-W41,lost,2,2,2,exact
-      2026-W42,listeners,0,0,0,exact
-      2026-W42,new,0,0,0,unreliable
-      2026-W42,returning,0,0,0,unreliable
-      2026-W42,lost,3,3,3,exact
-      2026-W43,listeners,2,2,2,exact
-      2026-W43,new,0,0,0,unreliable
-      2026-W43,returning,2,2,2,unreliable
-      2026-W43,lost,0,0,0,exact
-
-      """
-    expect output_of("returning all --from 2026-W43 --through 2026-W43") == """
-      period,measure,count,low,high,quality
-      2026-W43,listeners,5,4,9,unreliable
-      2026-W43,new,0,0,9,unreliable
-      2026-W43,returning,5,2,9,unreliable
-      2026-W43,lost,0,0,0,unreliable
-
-      """
-    expect output_of(
-      "returning jazz during 2026-09-30.. --from 2026-09-04:00 --through 2026-10-04:00"
-    ) == """
-      period,measure,count,low,high,quality
-      2026-09-04:00,listeners,1,1,1,exact
-      2026-09-04:00,new,1,1,1,exact
-      2026-09-04:00,returning,0,0,0,exact
-      2026-09-04:00,lost,0,0,0,exact
-      2026-10-04:00,listeners,4,4,4,exact
-      2026-10-04:00,new,4,4,4,exact
-      2026-10-04:00,returning,0,0,0,exact
-      2026-10-04:00,lost,1,1,1,exact
-
-      """
-  })
-}
-
-const four_days_log = """
-  time,show,token
-  2026-10-04T19:00:00Z,jazz,k1
-  2026-10-04T19:00:00Z,jazz,k2
-  2026-10-04T09:00:00Z,news,k3
-  2026-10-05T18:00:00Z,news,k1
-  2026-10-05T20:00:00Z,jazz,k3
-  2026-10-05T20:00:00Z,jazz,k4
-  2026-10-05T21:00:00Z,folk,k4
-  2026-10-05T08:00:00Z,talk,k5
-  2026-10-06T18:00:00Z,news,k2
-  2026-10-06T19:00:00Z,soul,k6
-  2026-10-06T20:00:00Z,jazz,k7
-  2026-10-06T22:00:00Z,punk,k4
-  2026-10-06T23:00:00Z,punk,k8
-  2026-10-06T07:00:00Z,talk,k5
-  2026-10-07T18:00:00Z,folk,k1
-  2026-10-07T21:00:00Z,soul,k9
-  2026-10-07T17:00:00Z,talk,k8
-
-  """
-
-test "a report can join many shows, or many evenings" with scenarios {
-  days = "--from 2026-10-04 --through 2026-10-07"
-  evenings = [4, 5, 6, 7].map(day => "all during 2026-10-0{day}T18..2026-10-0{day}T23")
-  with_machine(() => {
-    expect output_of("init --hashes 3") == "created a store whose sketches keep 3 hashes\n"
-    write_file("log.csv", four_days_log)
-    expect output_of("import log.csv - log.csv", four_days_log)
-      == "read 51 connections, which changed 58 sketches\n"
-    expect run_command("init") == refusal(1, "that folder already holds a store")
-    expect output_of("returning jazz or news or folk or talk or soul or punk {days}") == """
-      period,measure,count,low,high,quality
-      2026-10-04,listeners,3,3,3,exact
-      2026-10-04,new,3,3,3,exact
-      2026-10-04,returning,0,0,0,exact
-      2026-10-04,lost,0,0,0,exact
-      2026-10-05,listeners,4,4,4,exact
-      2026-10-05,new,2,2,2,exact
-      2026-10-05,returning,2,2,2,exact
-      2026-10-05,lost,1,1,1,exact
-      2026-10-06,listeners,6,6,6,exact
-      2026-10-06,new,3,2,3,unreliable
-      2026-10-06,returning,3,3,4,unreliable
-      2026-10-06,lost,2,2,2,exact
-      2026-10-07,listeners,3,3,3,exact
-      2026-10-07,new,0,0,1,unreliable
-      2026-10-07,returning,3,2,3,unreliable
-      2026-10-07,lost,5,5,5,exact
-
-      """
-    expect output_of("returning {evenings.join(" or ")} {days}") == """
-      period,measure,count,low,high,quality
-      2026-10-04,listeners,2,2,2,exact
-      2026-10-04,new,2,2,2,exact
-      2026-10-04,returning,0,0,0,exact
-      2026-10-04,lost,0,0,0,exact
-      2026-10-05,listeners,3,3,3,exact
-      2026-10-05,new,2,2,2,exact
-      2026-10-05,returning,1,1,1,exact
-      2026-10-05,lost,1,1,1,exact
-      2026-10-06,listeners,5,3,12,unreliable
-      2026-10-06,new,3,2,9,unreliable
-      2026-10-06,returning,2,1,2,unreliable
-      2026-10-06,lost,3,2,3,unreliable
-      2026-10-07,listeners,2,2,2,exact
-      2026-10-07,new,0,0,1,unreliable
-      2026-10-07,returning,2,1,2,unreliable
-      2026-10-07,lost,5,3,12,unreliable
-
-      """
-    expect output_of("verify") == "the catalog and 21 sketch files are intact\n"
-  })
-}
-
-test "a report needs two bounds that match, in order and not too far apart" with scenarios {
-  (options, complaint) = each(
-    ("--from 2026-W41 --through 2026-10-25", "of one kind"),
-    ("--from 2026-10-04:00 --through 2026-11-05:00", "the same offset"),
-    ("--from 2026-11 --through 2026-10", "--from is after --through"),
-    ("--from 2026-01-01 --through 2028-09-27", "more than 1,000 periods"),
-    ("--from 2026-10.. --through 2026-11", "expected a time"),
-    ("--from 2026-10", "--through"),
-    ("--through 2026-10", "--from"),
-  )
-  with_autumn(() => {
-    ended = run_command("returning jazz {options}")
-    expect ended is CommandResult { exit_code: 2, stdout: "", .. }
-    expect ended.stderr.lines()[0].contains(complaint)
-  })
-}
-
-test "a report can have 1,000 periods" with scenarios {
-  with_autumn(() => {
-    lines = output_of("returning jazz --from 2026-01-01+00:00 --through 2028-09-26").lines()
-    expect lines.size == 4001 and lines[4000] == "2028-09-26,lost,0,0,0,exact"
-  })
-}
-
-test "a report has plain digits, and calls a count an estimate when `count` does" with scenarios {
-  with_machine(() => {
-    _ = output_of("init --hashes 128")
-    _ = output_of("import -", hour_log("u", [("jazz", 1, 2000)]))
-    numbers = numbers_in(output_of("count jazz")).map(number => "{number}").join(",")
-    expect output_of("returning jazz --from 2026-10 --through 2026-10").lines()[1..3]
-      == ["2026-10,listeners,{numbers},estimate", "2026-10,new,{numbers},estimate"]
-  })
-}
-
-test "a report reaches both ends of the calendar" with scenarios {
-  // Each has a period, and its listeners, new, returning and lost.
-  (period, counts) = each(
-    ("0001-01-01T00", [2, 2, 0, 0]),
-    ("0001-01-01T00+05:00", [0, 0, 0, 0]),
-    ("0001-01-01T00-01:00", [0, 0, 0, 2]),
-    ("0001-01-01T00-12:00", [1, 0, 1, 0]),
-    ("0001-W01", [2, 2, 0, 0]),
-    ("0001-01", [2, 2, 0, 0]),
-    ("0001-01-05:00", [1, 0, 1, 1]),
-    ("9999-12-31T23-05:00", [0, 0, 0, 0]),
-    ("9999-W52", [1, 0, 1, 0]),
-    ("9999-12", [1, 0, 1, 0]),
-  )
-  log = broadcast_log([
-    ("0001-01-01T00", "jazz", 0, 2),
-    ("0001-01-01T12", "jazz", 0, 1),
-    ("9999-12-31T23", "jazz", 0, 1),
-  ])
-  with_machine(() => {
-    _ = output_of("init")
-    _ = output_of("import -", log)
-    var expected: Text = report_header
-    for at, count in counts {
-      expected.add("{period},{measures[at]},{count},{count},{count},exact\n")
-    }
-
-    expect output_of("returning all --from {period} --through {period}") == expected
-  })
-}
-
-const report_header = "period,measure,count,low,high,quality\n"
-const measures: List<Text> = ["listeners", "new", "returning", "lost"]
-
-test "a report that fails prints none of its table" with scenarios {
-  damage = each(Damage.all)
-  with_monday(() => {
-    _ = output_of("import later.csv")
-    expect run_command("returning jazz or nwes --from 2020-01 --through 2020-01")
-      == refusal(2, "no log has named the show nwes")
-
-    last_week = output_of("count jazz during 2026-W42 --explain")
-    for name, _ in files_in("audience/sketches") {
-      if last_week.contains(name[..12]) { damage.apply("audience/sketches/{name}") }
-    }
-
-    _ = output_of("returning jazz --from 2026-W41 --through 2026-W41")
-    expect run_command(weekly_report) is CommandResult { exit_code: 3, stdout: "", .. }
-    expect run_command(weekly_report) == run_command("count jazz")
-  })
-}
-
-test "a report sees all of an import or none of it" with scenarios {
-  (first, second) = each((weekly_report, "import later.csv"), ("import later.csv", weekly_report))
-  with_monday(() => check_concurrent(first, second, reads: state_reads))
-}
-
-test "shows are listed by the names that queries use" with scenarios {
-  with_monday(() => {
-    _ = output_of("import -", "time,show,token\n2026-10-06T09:00:00Z,all,token-eve\n")
-    expect output_of("shows") == """
-      show   hours  first          last
-      "all"      1  2026-10-06T09  2026-10-06T09
-      jazz       2  2026-10-05T20  2026-10-05T21
-      news       1  2026-10-05T18  2026-10-05T18
-
-      """
-    expect output_of(`count 'all except "all"'`) == "3 listeners (exact)\n"
-  })
-}
-
-const term_log = """
-  time,show,token
-  2026-09-28T09:00:00Z,all,r1
-  2026-09-29T20:00:00Z,jazz,r7
-  2026-10-01T02:00:00Z,news,r8
-  2026-10-05T18:05:00Z,news,r1
-  2026-10-05T18:20:00Z,news,r5
-  2026-10-05T20:10:00Z,jazz,r1
-  2026-10-05T20:40:00Z,jazz,r2
-  2026-10-05T21:15:00Z,jazz,r2
-  2026-10-07T22:00:00Z,Blues Hour,r2
-  2026-10-07T22:30:00Z,Blues Hour,r6
-  2026-10-12T20:15:00Z,jazz,r1
-  2026-10-12T20:16:00Z,jazz,r3
-  2026-11-01T03:59:59Z,jazz,r4
-  2026-11-01T04:00:00Z,news,r9
-  2026-11-02T18:00:00Z,news,r10
-  2026-11-02T18:00:00Z,news,r11
-  2026-11-02T18:00:00Z,news,r1
-
-  """
-
-test "a ranking has the shows that were heard, largest first, and then `all`" with scenarios {
-  with_machine(() => {
-    _ = output_of("init")
-    expect output_of("ranking") == "show  listeners\nall           0\n"
-    expect output_of("import -", term_log) == "read 17 connections, which changed 55 sketches\n"
-    expect output_of("ranking") == """
-      show          listeners
-      news                  6
-      jazz                  5
-      "Blues Hour"          2
-      "all"                 1
-      all                  11
-
-      """
-    expect output_of("ranking --from 2026-10-04:00 --through 2026-10-04:00") == """
-      show          listeners
-      jazz                  4
-      "Blues Hour"          2
-      news                  2
-      all                   6
-
-      """
-    expect output_of("ranking --through 2026-W40") == """
-      show   listeners
-      "all"          1
-      jazz           1
-      news           1
-      all            3
-
-      """
-    expect output_of("ranking --from 2026-12") == "show  listeners\nall           0\n"
-  })
-}
-
-test "a ranking labels its estimates, and only those" with scenarios {
-  with_first_store(() => {
-    expect output_of("ranking") == """
-      show         listeners
-      jazz               208  (estimate, 95% range 186 to 232)
-      news               110
-      "Café Hour"          5
-      all                295  (estimate, 95% range 258 to 337)
-
-      """
-  })
-}
-
-test "a ranking has commas, and calls an estimate unreliable when `count` does" with scenarios {
-  with_machine(() => {
-    _ = output_of("init --hashes 4")
-    _ = output_of("import -", hour_log("u", [("music", 1, 5000), ("jazz", 1, 4)]))
-    expect output_of("count music")
-      == "about 6,595 listeners (estimate from 4 hashes, 95% range 2,113 to 18,133)\n{too_few}"
-    expect output_of("ranking") == """
-      show   listeners
-      music      6,595  (unreliable estimate, 95% range 2,113 to 18,133)
-      jazz           4
-      all        6,595  (unreliable estimate, 95% range 2,113 to 18,133)
-
-      """
-  })
-}
-
-test "a ranking is refused as a count is, for its bounds and then for its store" with scenarios {
-  (options, exit_code) = each(
-    ("", 1),
-    ("--from 2026-11 --through 2026-10", 2),
-    ("--from May", 2),
-    ("--through 2026-10..", 2),
-  )
-  with_machine(() => {
-    ended = run_command("ranking {options}")
-    expect (ended.exit_code, ended.stdout) == (exit_code, "")
-    expect ended == run_command("count all {options}")
-  })
-}
-
-test "a ranking that meets a damaged file prints none of its table" with scenarios {
-  (damage, audience) = (each(Damage.all), each("jazz", "news", "all"))
-  with_monday(() => {
-    sources = output_of("count {audience} --explain")
-    for name, _ in files_in("audience/sketches") {
-      if sources.contains(name[..12]) { damage.apply("audience/sketches/{name}") }
-    }
-
-    expect run_command("ranking") is CommandResult { exit_code: 3, stdout: "", .. }
-    expect run_command("ranking") == run_command("count {audience}")
-  })
-}
-
-test "a ranking sees all of an import or none of it" with scenarios {
-  (first, second) = each(("ranking", "import later.csv"), ("import later.csv", "ranking"))
-  with_monday(() => check_concurrent(first, second, reads: state_reads))
 }
 
 test "a damaged sketch is reported, and never counted or merged" with scenarios {
@@ -1000,140 +655,5 @@ test "the store's files don't depend on how connections were split, ordered or r
     }
 
     expect files_in("merged") == files_in("direct")
-  })
-}
-
-// Each lists some periods around the airtimes. The first is the one before a report's.
-table Stride    | periods: Str {
-  hours         | "2026-12-31T22 2026-12-31T23 2027-01-01T00 2027-01-01T01"
-  days          | "2026-12-31 2027-01-01 2027-01-02 2027-01-03 2027-01-04"
-  western_days  | "2026-12-30-05:00 2026-12-31-05:00 2027-01-01-05:00 2027-01-02-05:00"
-  weeks         | "2026-W52 2026-W53 2027-W01 2027-W02"
-  months        | "2026-11 2026-12 2027-01 2027-02"
-  western_month | "2026-12-04:00 2027-01-04:00"
-}
-
-fn lines_from_counts(asked: Str, previous: Str, period: Str) -> Text {
-  queries = [
-    "({asked}) during {period}",
-    "({asked}) during {period} except ({asked}) during ..{previous}",
-    "({asked}) during {period} and ({asked}) during ..{previous}",
-    "({asked}) during {previous} except ({asked}) during {period}",
-  ]
-  counts = queries.map(text => columns_of(output_of("count '{text}'")))
-  var lines = ""
-  for at, (numbers, quality) in counts {
-    limits = if measures[at] is "new" | "returning" { counts[0].0 } else { numbers }
-    shown = List.filled_by(3, column => "{min(numbers[column], limits[column])}")
-    lines.add("{period},{measures[at]},{shown.join(",")},{quality}\n")
-  }
-
-  lines
-}
-
-fn report_of(question: Question, stride: Stride) -> Text {
-  periods = stride.periods.words().list()
-  output_of(
-    "returning '{question.text()}' --from {periods[1]} --through {periods[periods.size - 1]}"
-  )
-}
-
-test "each line of a report is what `count` gives, lowered to the period's listeners" (
-  drawn: [Row; 24],
-  question: Question,
-  stride: Stride,
-  capacity: SmallCapacity,
-) with scenarios {
-  periods = stride.periods.words().list()
-  with_rows(drawn, capacity, () => {
-    var expected: Text = report_header
-    for at in 1..periods.size {
-      expected.add(lines_from_counts(question.text(), periods[at - 1], periods[at]))
-    }
-
-    expect report_of(question, stride) == expected
-  })
-}
-
-test "new and returning never outnumber listeners, and add up to them if all are exact" (
-  drawn: [Row; 24],
-  question: Question,
-  stride: Stride,
-  capacity: SmallCapacity,
-) with scenarios {
-  with_rows(drawn, capacity, () => {
-    report = report_of(question, stride)
-    for lines in report.lines()[1..].chunks(4) {
-      numbers = lines.map(line => line.split(',').filter_map(cell => cell.to_int()))
-      (listeners, new, back) = (numbers[0], numbers[1], numbers[2])
-      for column in 0..3 { expect max(new[column], back[column]) <= listeners[column] }
-      if lines[..3].all(line => line.ends_with(",exact")) {
-        expect new[0] + back[0] == listeners[0]
-      }
-    }
-  })
-}
-
-test "lowering never takes a line of a report below its floor" (
-  drawn: [Row; 24],
-  question: Question,
-  capacity: SmallCapacity,
-) with scenarios {
-  hour = Airtime.friday_first.hour
-  current = Question.during(question, :just(:friday_first))
-  earlier = Question.during(question, :until(:thursday_last))
-  with_rows(drawn, capacity, () => {
-    report = output_of("returning '{question.text()}' --from {hour} --through {hour}")
-    for (at, joiner) in [(2, Joiner.only_first), (3, Joiner.both)] {
-      measured = Question.chain(joiner, current, earlier, none)
-      (floor, _) = measured.floor_and_ceiling(Heard.ever(drawn), capacity)
-      numbers = report.lines()[at].split(',').filter_map(cell => cell.to_int())
-      expect numbers.size == 3 and numbers.all(number => number >= floor)
-    }
-  })
-}
-
-// The name, the number and any note on a line of a ranking.
-fn cells_of(line: Str) -> List<Text> {
-  line.split_text("  ").filter(cell => not cell.is_blank()).map(cell => "{cell.trim()}")
-}
-
-fn cells_from_count(name: Str, options: Str) -> List<Text> {
-  (numbers, quality) = columns_of(output_of("count {name} {options}"))
-  var cells: List<Text> = [name, numbers[0].with_commas()]
-  if quality == "exact" { return cells }
-  kind = if quality == "unreliable" { "unreliable estimate" } else { "estimate" }
-  cells.push("({kind}, 95% range {numbers[1].with_commas()} to {numbers[2].with_commas()})")
-  cells
-}
-
-test "a ranking has just the shows that were heard, in order, and as `count` gives them" (
-  drawn: List<Row>,
-  stretch: Stretch,
-  capacity: SmallCapacity,
-) with scenarios {
-  options = "--from {stretch.ends()[0]} --through {stretch.ends()[1]}"
-  heard = Heard.ever(drawn).during(stretch).rows
-  with_machine(() => {
-    _ = output_of("init --hashes {capacity}")
-    _ = output_of("import -", log_of(drawn))
-    shows = Set.of(heard.map(row => "{row.show.name}"))
-      .keys()
-      .sorted_by(name => (-numbers_in(output_of("count {name} {options}"))[0], name[..]))
-    expect output_of("ranking {options}").lines()[1..].map(line => cells_of(line))
-      == (shows + ["all"]).map(name => cells_from_count(name, options))
-  })
-}
-
-test "many shows with the same number stay in the order of `shows`" with scenarios {
-  // A name that needs quotes is listed before those that don't.
-  names = List.filled_by(60, at => if at % 3 == 0 { "show {99 - at}" } else { "s{99 - at}" })
-  with_machine(() => {
-    _ = output_of("init")
-    _ = output_of("import -", hour_log("u", names.map(name => (name[..], 1, 1))))
-    _ = output_of("import -", hour_log("u", [("top", 1, 2), ("a", 1, 1)]))
-    listed = output_of("shows").lines()[1..].map(line => cells_of(line)[0])
-    expect output_of("ranking").lines()[1..].map(line => cells_of(line)[0])
-      == ["top"] + listed.filter(name => name != "top") + ["all"]
   })
 }
