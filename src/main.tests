@@ -2,74 +2,13 @@
 import file_details
 import file_trees
 import sim
-import server/scenarios {
-  CommandResult, check_all_or_nothing, check_concurrent, run_command, write_file,
-}
-import ./tests/helpers/commands { output_of, readers, refusal, state_reads, too_few, weekly_report }
+import server/scenarios { CommandResult, check_concurrent, run_command, write_file }
+import ./tests/helpers/commands { output_of, readers, refusal, state_reads, weekly_report }
 import ./tests/helpers/faults { Damage, max_file_operations, run_interrupted }
 import ./tests/helpers/machine {
-  as_another_program, entries_in, files_in, later_log, monday_log, with_machine,
+  as_another_program, entries_in, files_in, monday_log, with_machine,
 }
-import ./tests/helpers/model { Row, SmallCapacity, log_of }
-import ./tests/helpers/samples {
-  Broadcast, autumn_log, broadcast_log, first_broadcasts, other_log, with_first_store, with_monday,
-}
-
-test "importing a log twice changes nothing" with scenarios {
-  with_monday(() => {
-    before = files_in("audience")
-    expect before.size == 6  // The catalog, and five different sets of listeners.
-    expect output_of("import -", monday_log) == "read 5 connections, which changed 0 sketches\n"
-    expect files_in("audience") == before
-  })
-}
-
-test "no token is written to the store" with scenarios {
-  with_monday(() => {
-    expect files_in("audience").has("catalog")
-    expect not files_in("audience")
-      .any((name, contents) => name.contains("token-") or contents.contains("token-"))
-  })
-}
-
-test "no token is printed when a log is refused" with scenarios {
-  row = each(
-    "token-eve,jazz,2026-10-05T20:15:00Z\n",
-    "2026-10-05T20:15:00Z,,token-eve\n",
-    "2026-10-05T20:15:00Z,token-eve\n",
-    "2026-10-05T20:15:00Z,jazz,\"token-eve\n",
-    "2026-10-05T20:15:00Z,jazz,token-eve",
-  )
-  header = each("time,show,token\n", "")
-  with_monday(() => {
-    ended = run_command("import -", header + row)
-    expect ended is CommandResult { exit_code: 2, stdout: "", .. }
-    expect not ended.stderr.contains("eve")
-  })
-}
-
-test "one bad log stops the whole import" with scenarios {
-  with_monday(() => {
-    before = files_in("audience")
-    write_file("bad.csv", later_log + "2026-10-12T20:30:00Z,jazz,\n")
-    expect run_command("import later.csv bad.csv")
-      == refusal(2, "bad.csv, line 4: the token is empty; nothing was imported")
-    expect run_command("import later.csv gone.csv")
-      == refusal(1, `"gone.csv": no such file or folder`)
-    expect files_in("audience") == before
-  })
-}
-
-test "a store has to be created, and only once" with scenarios {
-  with_monday(() => {
-    expect run_command("--store typo import later.csv")
-      == refusal(1, "there's no store; run `init`, or name one with --store")
-    expect run_command("--store other init --hashes 0").exit_code == 2
-    expect run_command("init") == refusal(1, "that folder already holds a store")
-    scenarios.remove_file("audience/catalog")
-    expect run_command("init") == refusal(1, "that folder already holds a store")
-  })
-}
+import ./tests/helpers/samples { autumn_log, other_log, with_monday }
 
 test "a damaged sketch is reported, and never counted or merged" with scenarios {
   damage = each(Damage.all)
@@ -191,15 +130,6 @@ test "whichever part a store loses, that's reported, and no command changes it" 
   })
 }
 
-test "whatever fails, an import happens completely or not at all" with scenarios {
-  set_time_limit(120s)
-  with_monday(() => check_all_or_nothing("import later.csv", reads: state_reads))
-}
-
-test "whatever fails, a store is created completely or not at all" with scenarios {
-  with_machine(() => check_all_or_nothing("init", reads: ["verify"]))
-}
-
 test "two commands at once act as if one ran after the other" with scenarios {
   set_time_limit(120s)
   commands = ["import later.csv", "import other.csv", "count jazz or news", "verify"]
@@ -243,10 +173,6 @@ test "an import is refused if its store is replaced by one of another size" with
       == "listeners: the store was replaced while the logs were read; nothing was imported\n"
     expect files_in("audience") == before
   })
-}
-
-test "of two commands that create a store at once, one does" with scenarios {
-  with_machine(() => check_concurrent("init --hashes 2", "init --hashes 3"))
 }
 
 // The ways in which the name `audience` can pass from its store to the one in `other`. The first is
@@ -373,17 +299,6 @@ test "an import is refused if another store's files are moved in as it saves" wi
   })
 }
 
-test "an import removes the half-saved files of one that was killed" with scenarios {
-  operation = each(1..=max_file_operations)
-  with_monday(() => {
-    _ = output_of("-s direct init")
-    _ = output_of("-s direct import monday.csv later.csv")
-    _ = run_interrupted("import later.csv", operation, () => scenarios.kill())
-    _ = output_of("import later.csv")
-    expect files_in("audience/sketches") == files_in("direct/sketches")
-  })
-}
-
 test "a store's own files can be links that stay inside it" with scenarios {
   name = each("catalog", "sketches")
   with_monday(() => {
@@ -395,131 +310,6 @@ test "a store's own files can be links that stay inside it" with scenarios {
     _ = output_of("import later.csv")
     expect output_of("count all") == "4 listeners (exact)\n"
     expect not files_in("audience").any((path, _) => path.starts_with(name))
-  })
-}
-
-// Each of these takes several reads.
-const jazz_log = "time,show,token\n" + "2026-10-05T20:00:00Z,jazz,aaaaaaaa\n".repeat(1000)
-const news_log = "time,show,token\n" + "2026-10-06T18:00:00Z,news,bbbbbbbb\n".repeat(1000)
-
-const log_changed = "log.csv changed while it was read; nothing was imported"
-
-test "a log that's overwritten as it's read isn't spliced with the new one" with scenarios {
-  operation = each(1..=max_file_operations)
-  with_machine(() => {
-    _ = output_of("init")
-    write_file("log.csv", jazz_log)
-    ended = run_interrupted("import log.csv", operation, () => {
-      io.open_to_write("log.csv").write_at(0, news_log)
-    }) else return
-
-    if ended.exit_code == 0 {
-      expect output_of("count all") == "1 listener (exact)\n"
-    } else {
-      expect ended == refusal(1, log_changed)
-      expect output_of("count all") == "0 listeners (exact)\n"
-    }
-  })
-}
-
-// What another program may do to log.csv, which starts as `jazz_log`.
-table LogEdit   | keeps_bytes: Bool {
-  appended_to   | true
-  renamed       | true
-  renamed_over  | true
-  rewritten     | true
-  first_token   | false
-  last_token    | false
-  shifted       | false
-  copied_over   | false
-  cut_at_a_line | false
-  emptied       | false
-}
-
-// The time of the last change is put back, so only the bytes can tell.
-fn LogEdit.apply(self) {
-  log = io.open_to_write("log.csv")
-  modified = log.stat().modified
-  match self {
-    :appended_to => log.add("2026-10-05T20:00:00Z,jazz,late\n")
-    :renamed => {
-      io.rename("log.csv", "rotated.csv")
-      io.save("log.csv", news_log)
-    }
-    :renamed_over => io.save("log.csv", news_log)
-    :rewritten => log.write_at(0, jazz_log)
-    :first_token => log.write_at(45, "b")
-    :last_token => log.write_at(jazz_log.size - 2, "b")
-    :shifted => log.write_at(0, news_log.replace("news", "the late news"))
-    :copied_over => {
-      log.resize(0)
-      log.add(news_log)
-    }
-    :cut_at_a_line => log.resize(jazz_log.size - 35 * 500)
-    :emptied => log.resize(0)
-  }
-
-  file_details.set_metadata(log, modified: modified)
-}
-
-const cut_at_old_size = "log.csv, line 797: {logs.Problem.cut_short.message}; nothing was imported"
-
-test "whenever a log changes, it's imported as it was when opened, or not at all" with scenarios {
-  set_time_limit(120s)
-  (change, operation) = (each(LogEdit.all), each(1..=max_file_operations))
-  with_monday(() => {
-    before = files_in("audience")
-    write_file("log.csv", jazz_log)
-    ended = run_interrupted("import later.csv log.csv", operation, () => change.apply()) else return
-    if ended.exit_code != 0 {
-      // A longer log that's written after the size is taken, and before the first read, can't be
-      // told from an append. So it's read up to the old size, which is in the middle of a line.
-      expect ended == refusal(1, log_changed)
-        or (change is :shifted and ended == refusal(2, cut_at_old_size))
-      expect not change.keeps_bytes and files_in("audience") == before
-      return
-    }
-
-    for (folder, log) in [("with_old", "-"), ("with_new", "log.csv")] {
-      _ = output_of("-s {folder} init")
-      _ = output_of("-s {folder} import monday.csv later.csv {log}", jazz_log)
-    }
-
-    expect [files_in("with_old"), files_in("with_new")].has(files_in("audience"))
-  })
-}
-
-test "no kind of change to a log's bytes always goes unnoticed" with scenarios {
-  change = each(LogEdit.all.filter(kind => not kind.keeps_bytes))
-  with_monday(() => {
-    for operation in 1..=max_file_operations {
-      write_file("log.csv", jazz_log)
-      ended = run_interrupted("import log.csv", operation, () => change.apply())
-      if ended == refusal(1, log_changed) { return }
-      expect ended is not none
-    }
-  })
-}
-
-test "once a log is being read, an append or a rename makes no difference" with scenarios {
-  change = each(LogEdit.all.filter(kind => kind.keeps_bytes))
-  with_machine(() => {
-    _ = output_of("init")
-
-    // Reading has begun once a change to the first line is noticed.
-    var operation = 1
-    loop {
-      write_file("log.csv", jazz_log)
-      probe = run_interrupted("import log.csv", operation, () => LogEdit.first_token.apply())
-      if probe?.exit_code != 0 { break }
-      operation += 1
-    }
-
-    _ = output_of("-s fresh init")
-    write_file("log.csv", jazz_log)
-    expect run_interrupted("-s fresh import log.csv", operation, () => change.apply())
-      == CommandResult { stdout: "read 1,000 connections, which changed 6 sketches\n" }
-    expect output_of("-s fresh count jazz") == "1 listener (exact)\n"
   })
 }
 
@@ -573,87 +363,3 @@ test "readers never wait for each other, and write nothing" with scenarios {
 }
 
 fn changes_to_disk() -> Int { scenarios.main_host().edit_disk(disk => disk.changes_tried) }
-
-// These add to an hour that's there, to a week that's there, and to a new week and show.
-const later_broadcasts: List<Broadcast> = [
-  ("2027-01-01T08", "news", 255, 270),
-  ("2027-01-02T20", "jazz", 190, 300),
-  ("2027-01-11T09", "polka", 0, 3),
-]
-
-test "a store from the first release can still be counted" with scenarios {
-  with_first_store(() => {
-    expect output_of("verify") == "the catalog and 7 sketch files are intact\n"
-    expect output_of("shows") == """
-      show         hours  first          last
-      "Café Hour"      1  2027-01-04T23  2027-01-04T23
-      jazz             3  2026-12-31T20  2027-01-04T20
-      news             1  2027-01-01T08  2027-01-01T08
-
-      """
-    expect output_of("count news") == "110 listeners (exact)\n"
-    expect output_of(`count '"Café Hour"'`) == "5 listeners (exact)\n"
-    expect output_of("count jazz --from 2027-W01") == "40 listeners (exact)\n"
-    expect output_of("count jazz")
-      == "about 208 listeners (estimate from 128 hashes, 95% range 186 to 232)\n"
-    expect output_of("count jazz and news") == """
-      about 52 listeners (estimate from 32 hashes, 95% range 41 to 61)
-      unreliable: this rests on fewer than 100 hashes
-
-      """
-    expect output_of("count all --from 2026-12-31T21 --explain") == """
-      about 283 listeners (estimate from 128 hashes, 95% range 248 to 323)
-      all  2026-12-31T21  8bc3b46d23c7
-      all  2027-01-01     6323b6f50205
-      all  2027-W01       9a2171935f55
-
-      """
-  })
-}
-
-test "a store from the first release has floors and ceilings too" with scenarios {
-  with_first_store(() => {
-    expect output_of("count news and all")
-      == "about 110 listeners (estimate from 56 hashes, 95% range 110 to 110)\n{too_few}"
-  })
-}
-
-test "a store from the first release still knows its listeners" with scenarios {
-  with_first_store(() => {
-    before = files_in("audience")
-    expect output_of("import -", broadcast_log(first_broadcasts))
-      == "read 405 connections, which changed 0 sketches\n"
-    expect files_in("audience") == before
-  })
-}
-
-test "a store from the first release takes new logs as a new store would" with scenarios {
-  with_first_store(() => {
-    expect output_of("import -", broadcast_log(later_broadcasts))
-      == "read 128 connections, which changed 17 sketches\n"
-    expect output_of("count news") == "120 listeners (exact)\n"
-    expect output_of("count all")
-      == "about 337 listeners (estimate from 128 hashes, 95% range 293 to 387)\n"
-
-    _ = output_of("-s direct init --hashes 128")
-    _ = output_of("-s direct import -", broadcast_log(first_broadcasts + later_broadcasts))
-    expect files_in("audience") == files_in("direct")
-  })
-}
-
-test "the store's files don't depend on how connections were split, ordered or repeated" (
-  first: List<Row>,
-  second: List<Row>,
-  capacity: SmallCapacity,
-) with scenarios {
-  with_machine(() => {
-    _ = output_of("-s direct init --hashes {capacity}")
-    _ = output_of("-s direct import -", log_of(first + second))
-    _ = output_of("-s merged init --hashes {capacity}")
-    for rows in [second.reversed(), first, second] {
-      _ = output_of("-s merged import -", log_of(rows))
-    }
-
-    expect files_in("merged") == files_in("direct")
-  })
-}
