@@ -3,7 +3,7 @@ import server/scenarios
 import ./helpers/commands { numbers_in, output_of, too_few }
 import ./helpers/machine { with_machine }
 import ./helpers/model { Heard, Joiner, Question, Row, Show, log_of }
-import ./helpers/samples { hour_log }
+import ./helpers/samples { Broadcast, broadcast_log }
 
 test "a count is an estimate once hashes are discarded" with scenarios {
   with_machine(() => {
@@ -17,7 +17,11 @@ test "a count is an estimate once hashes are discarded" with scenarios {
 }
 
 test "an overlap with a large show is no larger than the small one" with scenarios {
-  log = hour_log("u", [("music", 1, 60_000), ("jazz", 1, 4000), ("poetry", 1, 3)])
+  log = broadcast_log("u", [
+    Broadcast { show: "music", last: 60_000 },
+    Broadcast { show: "jazz", last: 4000 },
+    Broadcast { show: "poetry", last: 3 },
+  ])
   with_machine(() => {
     _ = output_of("init")
     _ = output_of("import -", log)
@@ -45,7 +49,12 @@ test "an estimate is kept between its floor and its ceiling" with scenarios {
     ("poetry and all", "about 3 listeners (estimate from 1 hash, 95% range 3 to 3)"),
     ("music except jazz", "about 8 listeners (estimate from 2 hashes, 95% range 2 to 28)"),
   )
-  log = hour_log("j", [("music", 1, 16), ("jazz", 1, 4), ("poetry", 16, 18), ("news", 14, 21)])
+  log = broadcast_log("j", [
+    Broadcast { show: "music", last: 16 },
+    Broadcast { show: "jazz", last: 4 },
+    Broadcast { show: "poetry", first: 16, last: 18 },
+    Broadcast { show: "news", first: 14, last: 21 },
+  ])
   with_machine(() => {
     expect output_of("init --hashes 4") == "created a store whose sketches keep 4 hashes\n"
     expect output_of("import -", log) == "read 31 connections, which changed 15 sketches\n"

@@ -6,9 +6,9 @@ import ./helpers/samples { Broadcast, broadcast_log, first_broadcasts, with_firs
 
 // These add to an hour that's there, to a week that's there, and to a new week and show.
 const later_broadcasts: List<Broadcast> = [
-  ("2027-01-01T08", "news", 255, 270),
-  ("2027-01-02T20", "jazz", 190, 300),
-  ("2027-01-11T09", "polka", 0, 3),
+  Broadcast { hour: "2027-01-01T08", show: "news", first: 255, last: 269 },
+  Broadcast { hour: "2027-01-02T20", show: "jazz", first: 190, last: 299 },
+  Broadcast { hour: "2027-01-11T09", show: "polka", first: 0, last: 2 },
 ]
 
 test "a store from the first release can still be counted" with scenarios {
@@ -51,7 +51,7 @@ test "a store from the first release has floors and ceilings too" with scenarios
 test "a store from the first release still knows its listeners" with scenarios {
   with_first_store(() => {
     before = files_in("audience")
-    expect output_of("import -", broadcast_log(first_broadcasts))
+    expect output_of("import -", broadcast_log("listener-", first_broadcasts))
       == "read 405 connections, which changed 0 sketches\n"
     expect files_in("audience") == before
   })
@@ -59,14 +59,17 @@ test "a store from the first release still knows its listeners" with scenarios {
 
 test "a store from the first release takes new logs as a new store would" with scenarios {
   with_first_store(() => {
-    expect output_of("import -", broadcast_log(later_broadcasts))
+    expect output_of("import -", broadcast_log("listener-", later_broadcasts))
       == "read 128 connections, which changed 17 sketches\n"
     expect output_of("count news") == "120 listeners (exact)\n"
     expect output_of("count all")
       == "about 337 listeners (estimate from 128 hashes, 95% range 293 to 387)\n"
 
     _ = output_of("-s direct init --hashes 128")
-    _ = output_of("-s direct import -", broadcast_log(first_broadcasts + later_broadcasts))
+    _ = output_of(
+      "-s direct import -",
+      broadcast_log("listener-", first_broadcasts + later_broadcasts),
+    )
     expect files_in("audience") == files_in("direct")
   })
 }

@@ -4,7 +4,7 @@ import ./helpers/commands { columns_of, numbers_in, output_of, state_reads, too_
 import ./helpers/faults { Damage }
 import ./helpers/machine { files_in, with_machine }
 import ./helpers/model { Heard, Row, SmallCapacity, Stretch, log_of }
-import ./helpers/samples { hour_log, with_first_store, with_monday }
+import ./helpers/samples { Broadcast, broadcast_log, with_first_store, with_monday }
 
 const term_log = """
   time,show,token
@@ -92,7 +92,10 @@ test "a ranking labels its estimates, and only those" with scenarios {
 test "a ranking has commas, and calls an estimate unreliable when `count` does" with scenarios {
   with_machine(() => {
     _ = output_of("init --hashes 4")
-    _ = output_of("import -", hour_log("u", [("music", 1, 5000), ("jazz", 1, 4)]))
+    _ = output_of("import -", broadcast_log("u", [
+      Broadcast { show: "music", last: 5000 },
+      Broadcast { show: "jazz", last: 4 },
+    ]))
     expect output_of("count music")
       == "about 6,595 listeners (estimate from 4 hashes, 95% range 2,113 to 18,133)\n{too_few}"
     expect output_of("ranking") == """
@@ -110,8 +113,15 @@ test "many shows with the same number stay in the order of `shows`" with scenari
   names = List.filled_by(60, at => if at % 3 == 0 { "show {99 - at}" } else { "s{99 - at}" })
   with_machine(() => {
     _ = output_of("init")
-    _ = output_of("import -", hour_log("u", names.map(name => (name[..], 1, 1))))
-    _ = output_of("import -", hour_log("u", [("top", 1, 2), ("a", 1, 1)]))
+    _ = output_of("import -", broadcast_log("u", names.map(name => Broadcast {
+      show: name,
+      last: 1,
+    })))
+
+    _ = output_of("import -", broadcast_log("u", [
+      Broadcast { show: "top", last: 2 },
+      Broadcast { show: "a", last: 1 },
+    ]))
     listed = output_of("shows").lines()[1..].map(line => cells_of(line)[0])
     expect output_of("ranking").lines()[1..].map(line => cells_of(line)[0])
       == ["top"] + listed.filter(name => name != "top") + ["all"]

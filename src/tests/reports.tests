@@ -4,7 +4,7 @@ import ./helpers/commands { columns_of, numbers_in, output_of, refusal, state_re
 import ./helpers/faults { Damage }
 import ./helpers/machine { files_in, with_machine }
 import ./helpers/model { Airtime, Heard, Joiner, Question, Row, SmallCapacity, with_rows }
-import ./helpers/samples { broadcast_log, hour_log, with_autumn, with_monday }
+import ./helpers/samples { Broadcast, broadcast_log, with_autumn, with_monday }
 
 const report_header = "period,measure,count,low,high,quality\n"
 const measures: List<Text> = ["listeners", "new", "returning", "lost"]
@@ -189,7 +189,7 @@ test "a report can have 1,000 periods" with scenarios {
 test "a report has plain digits, and calls a count an estimate when `count` does" with scenarios {
   with_machine(() => {
     _ = output_of("init --hashes 128")
-    _ = output_of("import -", hour_log("u", [("jazz", 1, 2000)]))
+    _ = output_of("import -", broadcast_log("u", [Broadcast { show: "jazz", last: 2000 }]))
     numbers = numbers_in(output_of("count jazz")).map(number => "{number}").join(",")
     expect output_of("returning jazz --from 2026-10 --through 2026-10").lines()[1..3]
       == ["2026-10,listeners,{numbers},estimate", "2026-10,new,{numbers},estimate"]
@@ -210,10 +210,10 @@ test "a report reaches both ends of the calendar" with scenarios {
     ("9999-W52", [1, 0, 1, 0]),
     ("9999-12", [1, 0, 1, 0]),
   )
-  log = broadcast_log([
-    ("0001-01-01T00", "jazz", 0, 2),
-    ("0001-01-01T12", "jazz", 0, 1),
-    ("9999-12-31T23", "jazz", 0, 1),
+  log = broadcast_log("listener-", [
+    Broadcast { hour: "0001-01-01T00", show: "jazz", first: 0, last: 1 },
+    Broadcast { hour: "0001-01-01T12", show: "jazz", first: 0, last: 0 },
+    Broadcast { hour: "9999-12-31T23", show: "jazz", first: 0, last: 0 },
   ])
   with_machine(() => {
     _ = output_of("init")

@@ -51,23 +51,14 @@ pub fn with_autumn(scene: fn()) {
   })
 }
 
-// Each has a show, and the numbers of its first and last listeners, who all connect in one hour.
-pub fn hour_log(prefix: Str, audiences: [(Str, Int, Int)]) -> Text {
+// An hour of a show, and the numbers of its listeners, which include both `first` and `last`.
+pub data Broadcast { hour: Text = "2026-10-05T20", show: Text, first: Int = 1, last: Int }
+
+// A listener's token is the prefix, followed by their number.
+pub fn broadcast_log(prefix: Str, broadcasts: [Broadcast]) -> Text {
   var log = "time,show,token\n"
-  for (show, first, last) in audiences {
-    for number in first..=last { log.add("2026-10-05T20:00:00Z,{show},{prefix}{number}\n") }
-  }
-
-  log
-}
-
-// Each has an hour and a show, and the numbers of its first listener and of the one after its last.
-pub type Broadcast = (Text, Text, Int, Int)
-
-pub fn broadcast_log(broadcasts: [Broadcast]) -> Text {
-  var log = "time,show,token\n"
-  for (hour, show, first, end) in broadcasts {
-    for number in first..end { log.add("{hour}:30:00Z,{show},listener-{number}\n") }
+  for Broadcast { hour, show, first, last } in broadcasts {
+    for number in first..=last { log.add("{hour}:30:00Z,{show},{prefix}{number}\n") }
   }
 
   log
@@ -79,11 +70,11 @@ const first_catalog: [u8] = embed "../../../test/first_store/catalog"
 const first_sketches = embed "../../../test/first_store/sketches/"
 
 pub const first_broadcasts: List<Broadcast> = [
-  ("2026-12-31T20", "jazz", 0, 100),
-  ("2026-12-31T21", "jazz", 50, 200),
-  ("2027-01-01T08", "news", 150, 260),
-  ("2027-01-04T20", "jazz", 0, 40),
-  ("2027-01-04T23", "Café Hour", 30, 35),
+  Broadcast { hour: "2026-12-31T20", show: "jazz", first: 0, last: 99 },
+  Broadcast { hour: "2026-12-31T21", show: "jazz", first: 50, last: 199 },
+  Broadcast { hour: "2027-01-01T08", show: "news", first: 150, last: 259 },
+  Broadcast { hour: "2027-01-04T20", show: "jazz", first: 0, last: 39 },
+  Broadcast { hour: "2027-01-04T23", show: "Café Hour", first: 30, last: 34 },
 ]
 
 pub fn with_first_store(scene: fn()) {
