@@ -4,7 +4,8 @@ import /src/calendar { Period, When }
 import ./helpers/commands { output_of, refusal, too_few }
 import ./helpers/machine { files_in, with_machine }
 import ./helpers/model {
-  Airtime, Heard, Joiner, Question, Row, Show, SmallCapacity, Stretch, expect_count, log_of,
+  Airtime, Heard, Joiner, Question, Row, SmallCapacity, Stretch, expect_count, log_of,
+  plus_every_show, with_rows,
 }
 import ./helpers/samples { with_autumn, with_monday }
 
@@ -145,7 +146,7 @@ test "counts match a model that keeps every token" (
   other_end: Airtime,
   capacity: SmallCapacity,
 ) with scenarios {
-  rows = drawn + Show.all.map(show => Row { show, airtime: :friday_noon, token: 0 })
+  rows = plus_every_show(drawn)
   (from, through) = if one_end.hour <= other_end.hour {
     (one_end.hour, other_end.hour)
   } else {
@@ -166,9 +167,7 @@ test "counts match a model that keeps every token" (
     ("jazz and news", jazz.intersection(news).size, larger),
     ("jazz except news", jazz.difference(news).size, larger),
   ]
-  with_machine(() => {
-    _ = output_of("init --hashes {capacity}")
-    _ = output_of("import -", log_of(rows))
+  with_rows(rows, capacity, () => {
     for (asked, truth, largest) in cases {
       output = output_of("count {asked} --from {from} --through {through}")
       if largest <= capacity {
@@ -187,12 +186,10 @@ test "nested queries match the model, whether or not hashes were discarded" (
   ends: (Airtime, Airtime),
   capacity: SmallCapacity,
 ) with scenarios {
-  rows = drawn + Show.all.map(show => Row { show, airtime: :friday_noon, token: 0 })
+  rows = plus_every_show(drawn)
   hours = [ends.0.hour, ends.1.hour].sorted()
   heard = Heard.ever(rows + late).during(:between(ends.0, ends.1))
-  with_machine(() => {
-    _ = output_of("init --hashes {capacity}")
-    _ = output_of("import -", log_of(rows))
+  with_rows(rows, capacity, () => {
     _ = output_of("import -", log_of(late))
     for joiner in Joiner.all {
       question = Question.chain(joiner, operands.0, operands.1, none)
@@ -208,11 +205,9 @@ test "`all` in one period and a query in another match the model" (
   stretches: (Stretch, Stretch),
   capacity: SmallCapacity,
 ) with scenarios {
-  rows = Show.all.map(show => Row { show, airtime: :friday_noon, token: 0 }) + drawn
+  rows = plus_every_show(drawn)
   operands = [Question.during(:everyone, stretches.0), Question.during(other, stretches.1)]
-  with_machine(() => {
-    _ = output_of("init --hashes {capacity}")
-    _ = output_of("import -", log_of(rows))
+  with_rows(rows, capacity, () => {
     for joiner in Joiner.all {
       for first in 0..2 {
         question = Question.chain(joiner, operands[first], operands[1 - first], none)

@@ -2,7 +2,7 @@
 import server/scenarios
 import ./helpers/commands { numbers_in, output_of, too_few }
 import ./helpers/machine { with_machine }
-import ./helpers/model { Heard, Joiner, Question, Row, Show, log_of }
+import ./helpers/model { Heard, Joiner, Question, Row, plus_every_show, with_rows }
 import ./helpers/samples { Broadcast, broadcast_log }
 
 test "a count is an estimate once hashes are discarded" with scenarios {
@@ -67,15 +67,13 @@ test "no count contradicts an exact count of its first operand" (
   first: Question,
   second: Question,
 ) with scenarios {
-  rows = drawn + Show.all.map(show => Row { show, airtime: :friday_noon, token: 0 })
+  rows = plus_every_show(drawn)
 
   // The first operand only just fits, so that any larger audience overflows.
-  capacity = first.audiences(Heard.ever(rows))
-    .map(heard => Set.of(heard.rows.map(row => row.token)).size)
-    .max()
-  with_machine(() => {
-    _ = output_of("init --hashes {max(capacity else panic("a question names an audience"), 1)}")
-    _ = output_of("import -", log_of(rows))
+  sizes =
+    first.audiences(Heard.ever(rows)).map(heard => Set.of(heard.rows.map(row => row.token)).size)
+  largest = sizes.max() else panic("a question names an audience")
+  with_rows(rows, max(largest, 1), () => {
     alone = output_of("count '{first.text()}'")
     expect alone.ends_with(" (exact)\n")
     exact = numbers_in(alone)[0]

@@ -3,7 +3,7 @@ import server/scenarios { CommandResult, check_concurrent, run_command }
 import ./helpers/commands { columns_of, numbers_in, output_of, state_reads, too_few }
 import ./helpers/faults { Damage }
 import ./helpers/machine { files_in, with_machine }
-import ./helpers/model { Heard, Row, SmallCapacity, Stretch, log_of }
+import ./helpers/model { Heard, Row, SmallCapacity, Stretch, with_rows }
 import ./helpers/samples { Broadcast, broadcast_log, with_first_store, with_monday }
 
 const term_log = """
@@ -90,12 +90,10 @@ test "a ranking labels its estimates, and only those" with scenarios {
 }
 
 test "a ranking has commas, and calls an estimate unreliable when `count` does" with scenarios {
+  broadcasts = [Broadcast { show: "music", last: 5000 }, Broadcast { show: "jazz", last: 4 }]
   with_machine(() => {
     _ = output_of("init --hashes 4")
-    _ = output_of("import -", broadcast_log("u", [
-      Broadcast { show: "music", last: 5000 },
-      Broadcast { show: "jazz", last: 4 },
-    ]))
+    _ = output_of("import -", broadcast_log("u", broadcasts))
     expect output_of("count music")
       == "about 6,595 listeners (estimate from 4 hashes, 95% range 2,113 to 18,133)\n{too_few}"
     expect output_of("ranking") == """
@@ -111,17 +109,12 @@ test "a ranking has commas, and calls an estimate unreliable when `count` does" 
 test "many shows with the same number stay in the order of `shows`" with scenarios {
   // A name that needs quotes is listed before those that don't.
   names = List.filled_by(60, at => if at % 3 == 0 { "show {99 - at}" } else { "s{99 - at}" })
+  tied = names.map(show => Broadcast { show, last: 1 })
+  later = [Broadcast { show: "top", last: 2 }, Broadcast { show: "a", last: 1 }]
   with_machine(() => {
     _ = output_of("init")
-    _ = output_of("import -", broadcast_log("u", names.map(name => Broadcast {
-      show: name,
-      last: 1,
-    })))
-
-    _ = output_of("import -", broadcast_log("u", [
-      Broadcast { show: "top", last: 2 },
-      Broadcast { show: "a", last: 1 },
-    ]))
+    _ = output_of("import -", broadcast_log("u", tied))
+    _ = output_of("import -", broadcast_log("u", later))
     listed = output_of("shows").lines()[1..].map(line => cells_of(line)[0])
     expect output_of("ranking").lines()[1..].map(line => cells_of(line)[0])
       == ["top"] + listed.filter(name => name != "top") + ["all"]
@@ -167,9 +160,7 @@ test "a ranking has just the shows that were heard, in order, and as `count` giv
 ) with scenarios {
   options = "--from {stretch.ends()[0]} --through {stretch.ends()[1]}"
   heard = Heard.ever(drawn).during(stretch).rows
-  with_machine(() => {
-    _ = output_of("init --hashes {capacity}")
-    _ = output_of("import -", log_of(drawn))
+  with_rows(drawn, capacity, () => {
     shows = Set.of(heard.map(row => "{row.show.name}"))
       .keys()
       .sorted_by(name => (-numbers_in(output_of("count {name} {options}"))[0], name[..]))

@@ -3,7 +3,9 @@ import server/scenarios { CommandResult, check_concurrent, run_command, write_fi
 import ./helpers/commands { columns_of, numbers_in, output_of, refusal, state_reads, weekly_report }
 import ./helpers/faults { Damage }
 import ./helpers/machine { files_in, with_machine }
-import ./helpers/model { Airtime, Heard, Joiner, Question, Row, SmallCapacity, with_rows }
+import ./helpers/model {
+  Airtime, Heard, Joiner, Question, Row, SmallCapacity, plus_every_show, with_rows,
+}
 import ./helpers/samples { Broadcast, broadcast_log, with_autumn, with_monday }
 
 const report_header = "period,measure,count,low,high,quality\n"
@@ -257,7 +259,7 @@ test "each line of a report is what `count` gives, lowered to the period's liste
   capacity: SmallCapacity,
 ) with scenarios {
   periods = stride.periods.words().list()
-  with_rows(drawn, capacity, () => {
+  with_rows(plus_every_show(drawn), capacity, () => {
     var expected: Text = report_header
     for at in 1..periods.size {
       expected.add(lines_from_counts(question.text(), periods[at - 1], periods[at]))
@@ -273,7 +275,7 @@ test "new and returning never outnumber listeners, and add up to them if all are
   stride: Stride,
   capacity: SmallCapacity,
 ) with scenarios {
-  with_rows(drawn, capacity, () => {
+  with_rows(plus_every_show(drawn), capacity, () => {
     report = report_of(question, stride)
     for lines in report.lines()[1..].chunks(4) {
       numbers = lines.map(line => line.split(',').filter_map(cell => cell.to_int()))
@@ -294,7 +296,7 @@ test "lowering never takes a line of a report below its floor" (
   hour = Airtime.friday_first.hour
   current = Question.during(question, :just(:friday_first))
   earlier = Question.during(question, :until(:thursday_last))
-  with_rows(drawn, capacity, () => {
+  with_rows(plus_every_show(drawn), capacity, () => {
     report = output_of("returning '{question.text()}' --from {hour} --through {hour}")
     for (at, joiner) in [(2, Joiner.only_first), (3, Joiner.both)] {
       measured = Question.chain(joiner, current, earlier, none)

@@ -23,8 +23,13 @@ pub fn log_of(rows: [Row]) -> Text {
     + rows.map(row => "{row.airtime.hour}:30:00Z,{row.show.name},{row.token}\n").join("")
 }
 
-pub fn with_rows(drawn: [Row], capacity: Int, scene: fn()) {
-  rows = Show.all.map(show => Row { show, airtime: :friday_noon, token: 0 }) + drawn
+// Adds a row for each show, since a query can't name one that no log has.
+pub fn plus_every_show(drawn: [Row]) -> List<Row> {
+  Show.all.map(show => Row { show, airtime: :friday_noon, token: 0 }) + drawn
+}
+
+// Runs a scene on a store that has imported these rows.
+pub fn with_rows(rows: [Row], capacity: Int, scene: fn()) {
   with_machine(() => {
     _ = output_of("init --hashes {capacity}")
     _ = output_of("import -", log_of(rows))
