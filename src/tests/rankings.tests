@@ -2,7 +2,7 @@
 import server/scenarios { CommandResult, check_concurrent, run_command }
 import ./helpers/commands { columns_of, numbers_in, output_of, state_reads, too_few }
 import ./helpers/faults { Damage }
-import ./helpers/machine { files_in, with_machine }
+import ./helpers/machine { with_machine }
 import ./helpers/model { Heard, Row, SmallCapacity, Stretch, with_rows }
 import ./helpers/samples { Broadcast, broadcast_log, with_first_store, with_monday }
 
@@ -138,11 +138,7 @@ test "a ranking is refused as a count is, for its bounds and then for its store"
 test "a ranking that meets a damaged file prints none of its table" with scenarios {
   (damage, audience) = (each(Damage.all), each("jazz", "news", "all"))
   with_monday(() => {
-    sources = output_of("count {audience} --explain")
-    for name, _ in files_in("audience/sketches") {
-      if sources.contains(name[..12]) { damage.apply("audience/sketches/{name}") }
-    }
-
+    damage.apply_to_sources(audience)
     expect run_command("ranking") is CommandResult { exit_code: 3, stdout: "", .. }
     expect run_command("ranking") == run_command("count {audience}")
   })

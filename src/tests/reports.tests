@@ -2,7 +2,7 @@
 import server/scenarios { CommandResult, check_concurrent, run_command, write_file }
 import ./helpers/commands { columns_of, numbers_in, output_of, refusal, state_reads, weekly_report }
 import ./helpers/faults { Damage }
-import ./helpers/machine { files_in, with_machine }
+import ./helpers/machine { with_machine }
 import ./helpers/model {
   Airtime, Heard, Joiner, Question, Row, SmallCapacity, plus_every_show, with_rows,
 }
@@ -236,11 +236,7 @@ test "a report that fails prints none of its table" with scenarios {
     expect run_command("returning jazz or nwes --from 2020-01 --through 2020-01")
       == refusal(2, "no log has named the show nwes")
 
-    last_week = output_of("count jazz during 2026-W42 --explain")
-    for name, _ in files_in("audience/sketches") {
-      if last_week.contains(name[..12]) { damage.apply("audience/sketches/{name}") }
-    }
-
+    damage.apply_to_sources("jazz during 2026-W42")
     _ = output_of("returning jazz --from 2026-W41 --through 2026-W41")
     expect run_command(weekly_report) is CommandResult { exit_code: 3, stdout: "", .. }
     expect run_command(weekly_report) == run_command("count jazz")

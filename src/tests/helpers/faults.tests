@@ -3,7 +3,8 @@ import io
 import sim
 import server/scenarios { CommandResult, run_command, write_file }
 import /src/sketch
-import ./machine { as_another_program }
+import ./commands { output_of }
+import ./machine { as_another_program, files_in }
 
 pub type Damage = removed | emptied | flipped | swapped
 
@@ -15,6 +16,14 @@ pub fn Damage.apply(self, path: Str) {
     :emptied => write_file(path, "")
     :flipped => write_file(path, contents)
     :swapped => write_file(path, sketch.Sketch.empty().encode())
+  }
+}
+
+// Damages each file that `--explain` lists for a count of this query.
+pub fn Damage.apply_to_sources(self, asked: Str) {
+  sources = output_of("count {asked} --explain")
+  for name, _ in files_in("audience/sketches") {
+    if sources.contains(name[..12]) { @apply("audience/sketches/{name}") }
   }
 }
 
