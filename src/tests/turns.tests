@@ -5,9 +5,12 @@ import ./helpers/commands { output_of, readers, refusal, state_reads, weekly_rep
 import ./helpers/faults { max_file_operations }
 import ./helpers/samples { other_log, with_monday }
 
+// How a later command ended. It was prompt if it did so while the first was still paused.
+data Follower { ended: CommandResult, was_prompt: Bool }
+
 // Starts each of the later commands in turn, while the first is paused before one of its calls on
-// files. Returns how they all ended, and whether each had ended before the first went on.
-fn run_behind(first: Str, operation: Int, later: [Text]) -> List<(CommandResult, Bool)>? {
+// files. Returns none if the first ended before that call.
+fn run_behind(first: Str, operation: Int, later: [Text]) -> List<Follower>? {
   (_, started) = sim.pause_at_file_operation(
     operation,
     1m,
@@ -21,7 +24,8 @@ fn run_behind(first: Str, operation: Int, later: [Text]) -> List<(CommandResult,
   expect operation < max_file_operations
   processes.map(((process, was_prompt)) => {
     exit_code = process.wait_for_exit(5s) else panic("a command never got its turn")
-    (CommandResult { exit_code, stdout: process.stdout(), stderr: process.stderr() }, was_prompt)
+    ended = CommandResult { exit_code, stdout: process.stdout(), stderr: process.stderr() }
+    Follower { ended, was_prompt }
   })
 }
 
@@ -57,18 +61,20 @@ test "no reader overtakes an import, whatever is under way" with scenarios {
   set_time_limit(120s)
   (first, operation) = (each(readers), each(1..=max_file_operations))
   with_monday(() => {
-    ended = run_behind(first, operation, ["import later.csv"] + readers) else return
-    expect ended[0].0.exit_code == 0
-    for at, reader in readers { expect ended[at + 1].0 == run_command(reader) }
+    followers = run_behind(first, operation, ["import later.csv"] + readers) else return
+    (importer, later_readers) = (followers[0], followers[1..])
+    expect importer.ended.exit_code == 0
+    for at, reader in readers { expect later_readers[at].ended == run_command(reader) }
   })
 }
 
 test "no reader overtakes an `init` that's waiting to be refused" with scenarios {
   operation = each(1..=max_file_operations)
   with_monday(() => {
-    ended = run_behind(weekly_report, operation, ["init", "shows"]) else return
-    expect ended[0].0 == refusal(1, "that folder already holds a store")
-    expect ended[0].1 or not ended[1].1
+    followers = run_behind(weekly_report, operation, ["init", "shows"]) else return
+    (init, shows) = (followers[0], followers[1])
+    expect init.ended == refusal(1, "that folder already holds a store")
+    expect init.was_prompt or not shows.was_prompt
   })
 }
 
@@ -76,8 +82,8 @@ test "readers never wait for each other, and write nothing" with scenarios {
   (first, operation) = (each(readers), each(1..=max_file_operations))
   with_monday(() => {
     before = changes_to_disk()
-    ended = run_behind(first, operation, readers) else return
-    expect ended.all(((result, was_prompt)) => result.exit_code == 0 and was_prompt)
+    followers = run_behind(first, operation, readers) else return
+    expect followers.all(reader => reader.ended.exit_code == 0 and reader.was_prompt)
     expect changes_to_disk() == before
   })
 }
