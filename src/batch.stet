@@ -5,7 +5,7 @@ import ./history {
   Listen, Slot, is_counted, is_right_for, an_untouched_slot_stays_right, merging_keeps_a_slot_right,
 }
 import ./logs { Connection }
-import ./query { Audience }
+import ./query { Scope }
 import ./sketch { Capacity, Hash, Sketch }
 
 pub type Batch {
@@ -202,8 +202,8 @@ fn SealedHour.slots(self) -> List<Slot> {
   claim result.all_distinct(slot => slot)
 
   var slots = List<Slot>()
-  for audience in [Audience.show(@show), Audience.station] {
-    for level in Level.all { slots.push((audience, Span.around(@hour, level))) }
+  for scope in [Scope.show(@show), Scope.station] {
+    for level in Level.all { slots.push((scope, Span.around(@hour, level))) }
   }
 
   slots

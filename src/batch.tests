@@ -15,7 +15,7 @@ test "every rolled-up sketch is identical to one built directly" (
   log: List<(Show, Airtime, Listener)>,
   capacity: SmallCapacity,
 ) {
-  var batch = Batch.new(capacity), heard = Map<(Audience, Span), List<Hash>>()
+  var batch = Batch.new(capacity), heard = Map<(Scope, Span), List<Hash>>()
   for (show, airtime, listener) in log {
     batch.add(Connection { show: show.name, hour: airtime.hour, listener })
     for level in Level.all {

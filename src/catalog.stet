@@ -1,10 +1,10 @@
-// The catalog says which file holds the sketch of each audience and span.
+// The catalog says which file holds the sketch of each scope and span.
 import bytes { Bytes }
 import sha256
 import ./calendar { Hour, Period, Span }
 import ./cover
 import ./history { Slot }
-import ./query { Audience }
+import ./query { Scope }
 import ./sketch { Capacity }
 import ./truth { Facts }
 
@@ -15,9 +15,9 @@ pub type Digest = [u8; digest_size]
 
 pub type Catalog {
   pub readonly capacity: Capacity,
-  pub readonly files: Map<Audience, Map<Span, Digest>>,
+  pub readonly files: Map<Scope, Map<Span, Digest>>,
 }
-  // Each hour has its day and its week, and each audience has an hour. A saved catalog is tested
+  // Each hour has its day and its week, and each scope has an hour. A saved catalog is tested
   // against these as it's read.
   claim every _, spans in @files { has_days_and_weeks(spans) and has_an_hour(spans) }
 
@@ -37,27 +37,25 @@ Catalog is Bytes { is_saved = true }
 
 pub fn Catalog.new(capacity: Capacity) -> Catalog { Catalog { capacity, files: Map() } }
 
-pub fn Catalog.get(self, audience: Audience, span: Span) -> Digest? {
-  (try @files.get(audience)).get(span)
-}
+pub fn Catalog.get(self, scope: Scope, span: Span) -> Digest? { (try @files.get(scope)).get(span) }
 
 // Whether every hour, day and week, of every show and of the station, has the file that it should.
 pub spec fn Catalog.is_true_to(self, facts: Facts) -> Bool {
   every slot: Slot { facts.agree_with(slot, @get(slot.0, slot.1), @capacity) }
 }
 
-// Whether each hour comes with its day and week, and each audience with an hour.
+// Whether each hour comes with its day and week, and each scope with an hour.
 pub spec fn is_whole(entries: Map<Slot, Digest>) -> Bool {
   every slot, _ in entries { is_supported(slot, entries) }
 }
 
 pub spec fn is_supported(slot: Slot, entries: Map<Slot, Digest>) -> Bool {
-  (audience, span) = slot
+  (scope, span) = slot
   if span.level is :hour {
-    entries.has((audience, Span.around(span.start, :day)))
-      and entries.has((audience, Span.around(span.start, :week)))
+    entries.has((scope, Span.around(span.start, :day)))
+      and entries.has((scope, Span.around(span.start, :week)))
   } else {
-    any other, _ in entries { other.0 == audience and other.1.level is :hour }
+    any other, _ in entries { other.0 == scope and other.1.level is :hour }
   }
 }
 
@@ -69,7 +67,7 @@ pub fn Catalog.put_all(edit self, entries: Map<Slot, Digest>) {
   }
 
   spec before = @files
-  for (audience, span), digest in entries {
+  for (scope, span), digest in entries {
     invariant every slot: Slot {
       lookup(@files, slot)
         == if entries.has(slot) and not _rest.has(slot) {
@@ -83,14 +81,14 @@ pub fn Catalog.put_all(edit self, entries: Map<Slot, Digest>) {
       before.has(known) or any slot, _ in entries { slot.0 == known }
     }
 
-    @files.get_or_insert(audience, Map())[span] = digest
+    @files.get_or_insert(scope, Map())[span] = digest
   }
 
-  prove every audience, spans in @files { has_days_and_weeks(spans) and has_an_hour(spans) } by {
-    prove every span: Span { spans.get(span) == lookup(@files, (audience, span)) }
+  prove every scope, spans in @files { has_days_and_weeks(spans) and has_an_hour(spans) } by {
+    prove every span: Span { spans.get(span) == lookup(@files, (scope, span)) }
     prove every span: Span {
       spans.has(span)
-        == (entries.has((audience, span)) or (before.get(audience) is some(had) and had.has(span)))
+        == (entries.has((scope, span)) or (before.get(scope) is some(had) and had.has(span)))
     }
 
     prove every span, _ in spans {
@@ -98,22 +96,22 @@ pub fn Catalog.put_all(edit self, entries: Map<Slot, Digest>) {
         spans.has(Span.around(span.start, :day)) and spans.has(Span.around(span.start, :week))
       }
     } by {
-      if entries.has((audience, span)) {
-        prove is_supported((audience, span), entries)
+      if entries.has((scope, span)) {
+        prove is_supported((scope, span), entries)
       } else {
-        prove has_days_and_weeks(before[audience])
+        prove has_days_and_weeks(before[scope])
       }
     }
 
-    if before.has(audience) {
-      prove has_an_hour(before[audience])
+    if before.has(scope) {
+      prove has_an_hour(before[scope])
     } else {
-      prove any slot, _ in entries { slot.0 == audience and slot.1.level is :hour }
+      prove any slot, _ in entries { slot.0 == scope and slot.1.level is :hour }
     }
   }
 }
 
-spec fn lookup(files: Map<Audience, Map<Span, Digest>>, slot: Slot) -> Digest? {
+spec fn lookup(files: Map<Scope, Map<Span, Digest>>, slot: Slot) -> Digest? {
   (try files.get(slot.0)).get(slot.1)
 }
 
@@ -128,43 +126,41 @@ pub fn Catalog.digests(self) -> Set<Digest> {
 }
 
 // A catalog that was read from its file has them in the order of their labels.
-pub fn Catalog.shows(self) -> List<Audience> {
-  @files.keys().filter(audience => audience is :show(_))
-}
+pub fn Catalog.shows(self) -> List<Scope> { @files.keys().filter(scope => scope is :show(_)) }
 
-pub fn Catalog.recorded_hours(self, audience: Audience) -> List<Hour> {
-  claim result.is_empty() == not @files.has(audience)
+pub fn Catalog.recorded_hours(self, scope: Scope) -> List<Hour> {
+  claim result.is_empty() == not @files.has(scope)
   claim every hour: Hour {
-    result.has(hour) == (@get(audience, Span.around(hour, :hour)) is not none)
+    result.has(hour) == (@get(scope, Span.around(hour, :hour)) is not none)
   }
 
-  spans = @files.get(audience) else return []
+  spans = @files.get(scope) else return []
   spans.keys().filter(span => span.level is :hour).map(span => span.start)
 }
 
-// Whether the files' spans hold every hour of the period that the audience has, and no other.
+// Whether the files' spans hold every hour of the period that the scope has, and no other.
 pub spec fn Catalog.is_covered_by(
   self,
   files: [(Span, Digest)],
-  audience: Audience,
+  scope: Scope,
   period: Period,
 ) -> Bool {
   every hour: Hour {
-    if @get(audience, Span.around(hour, :hour)) is not none {
+    if @get(scope, Span.around(hour, :hour)) is not none {
       period.contains(hour) == any file in files { file.0.contains(hour) }
     }
   }
 }
 
-// Returns the fewest files that hold just this audience's hours in the period.
-pub fn Catalog.cover(self, audience: Audience, period: Period) -> List<(Span, Digest)> {
+// Returns the fewest files that hold just this scope's hours in the period.
+pub fn Catalog.cover(self, scope: Scope, period: Period) -> List<(Span, Digest)> {
   claim never panics
-  claim @is_covered_by(result, audience, period)
-  claim every file in result { @get(audience, file.0) == file.1 }
-  claim result.map(file => file.0) == cover.fewest_spans(@recorded_hours(audience), period)
+  claim @is_covered_by(result, scope, period)
+  claim every file in result { @get(scope, file.0) == file.1 }
+  claim result.map(file => file.0) == cover.fewest_spans(@recorded_hours(scope), period)
 
-  cover.fewest_spans(@recorded_hours(audience), period).map(span => {
-    (span, @get(audience, span) else panic("an hour is always saved with its day and week"))
+  cover.fewest_spans(@recorded_hours(scope), period).map(span => {
+    (span, @get(scope, span) else panic("an hour is always saved with its day and week"))
   })
 }
 
@@ -186,15 +182,15 @@ fn Catalog.sorted(self) -> Catalog {
   claim result.capacity == @capacity
   claim every slot: Slot { result.get(slot.0, slot.1) == @get(slot.0, slot.1) }
 
-  var files = Map<Audience, Map<Span, Digest>>()
-  audiences = @files.keys().sorted_by(audience => audience.label())
-  for at, audience in audiences {
-    invariant every done in audiences[..at] { files.has(done) }
+  var files = Map<Scope, Map<Span, Digest>>()
+  scopes = @files.keys().sorted_by(scope => scope.label())
+  for at, scope in scopes {
+    invariant every done in scopes[..at] { files.has(done) }
     invariant every done, spans in files {
       @files.get(done) is some(had) and has_same_files(spans, had)
     }
 
-    files[audience] = sorted_by_time(@files[audience])
+    files[scope] = sorted_by_time(@files[scope])
   }
 
   Catalog { capacity: @capacity, files }

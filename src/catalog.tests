@@ -1,14 +1,14 @@
-fn catalog_of(entries: [(Audience, Hour)]) -> Catalog {
+fn catalog_of(entries: [(Scope, Hour)]) -> Catalog {
   var catalog = Catalog.new(8)
-  for (audience, hour) in entries {
+  for (scope, hour) in entries {
     spans = calendar.Level.all.map(level => Span.around(hour, level))
-    catalog.put_all(Map.of(spans, span => ((audience, span), sha256.sha256(span.label()))))
+    catalog.put_all(Map.of(spans, span => ((scope, span), sha256.sha256(span.label()))))
   }
 
   catalog
 }
 
-test "each audience is covered by its own hours" {
+test "each scope is covered by its own hours" {
   catalog = catalog_of([(:show("jazz"), 5), (:station, 5), (:station, 30)])
   monday = Period { start: 0, end: 24 }
   expect catalog.cover(:show("jazz"), monday)
@@ -18,7 +18,7 @@ test "each audience is covered by its own hours" {
 }
 
 test "a catalog reads back, and its bytes don't depend on its history" (
-  entries: List<(Audience, Hour)>,
+  entries: List<(Scope, Hour)>,
 ) {
   catalog = catalog_of(entries)
   expect Catalog.decode(catalog.encode()) == catalog
@@ -36,13 +36,13 @@ test "a catalog that's cut short or has a changed byte is refused" {
 }
 
 // This is saved as a Catalog is, but nothing stops it from lacking an entry.
-data UncheckedCatalog { capacity: Capacity, files: Map<Audience, Map<Span, Digest>> }
+data UncheckedCatalog { capacity: Capacity, files: Map<Scope, Map<Span, Digest>> }
 
 UncheckedCatalog is Bytes
 
 fn read_with_only(levels: [calendar.Level]) -> Catalog? {
   spans = Map.of(levels, level => (Span.around(30, level), sha256.sha256("")))
-  files = Map.of_pairs([(Audience.station, spans)])
+  files = Map.of_pairs([(Scope.station, spans)])
   body = bytes.encode(UncheckedCatalog { capacity: 8, files })
   Catalog.decode(concat([sha256.sha256(body), body]))
 }

@@ -5,7 +5,7 @@ fn sample_of(kept: Size, one_in: Int) -> Sketch {
   Sketch.of(hashes, kept)
 }
 
-fn audience(trial: Int, from: Int, to: Int) -> Sketch {
+fn sketch_of(trial: Int, from: Int, to: Int) -> Sketch {
   Sketch.of(List.filled_by(to - from, index => sketch.hash_token("{trial}/{from + index}")), 128)
 }
 
@@ -40,7 +40,7 @@ test "estimates are unbiased, and about 95% of ranges hold the true count" {
   var hits = 0, total = 0
   for trial in 0..trials {
     estimate =
-      scale_up(sketch.combine(operation, audience(trial, 0, 1000), audience(trial, 900, 1900)))
+      scale_up(sketch.combine(operation, sketch_of(trial, 0, 1000), sketch_of(trial, 900, 1900)))
     if estimate.low <= truth <= estimate.high { hits += 1 }
     total += estimate.listeners
   }

@@ -2,7 +2,7 @@
 // never keeps one, and the claims say how its sketches stand for it.
 import ./calendar { Hour, Period, Span }
 import ./logs { Connection }
-import ./query { Audience }
+import ./query { Scope }
 import ./sketch { Capacity, Hash, Sketch }
 
 // One connection, as a history has it.
@@ -12,30 +12,30 @@ pub fn Listen.of(connection: Connection) -> Listen {
   Listen { show: connection.show, hour: connection.hour, listener: connection.listener }
 }
 
-// Whether this show's hour counts toward an audience during a period.
-pub spec fn is_counted(show: Text, hour: Hour, audience: Audience, period: Period) -> Bool {
-  period.contains(hour) and match audience {
+// Whether this show's hour counts toward a scope during a period.
+pub spec fn is_counted(show: Text, hour: Hour, scope: Scope, period: Period) -> Bool {
+  period.contains(hour) and match scope {
     :station => true
     :show(name) => name == show
   }
 }
 
-// Everyone who was in the audience during the period, once for each time that they connected.
-pub spec fn listeners(past: [Listen], audience: Audience, period: Period) -> [Hash] {
+// Everyone who heard the show, or the station, during the period, once for each connection.
+pub spec fn listeners(past: [Listen], scope: Scope, period: Period) -> [Hash] {
   opaque
 
   claim every listen in past {
-    if is_counted(listen.show, listen.hour, audience, period) { result.has(listen.listener) }
+    if is_counted(listen.show, listen.hour, scope, period) { result.has(listen.listener) }
   }
 
   claim every hash in result {
     any listen in past {
-      listen.listener == hash and is_counted(listen.show, listen.hour, audience, period)
+      listen.listener == hash and is_counted(listen.show, listen.hour, scope, period)
     }
   }
 
   past
-    .filter(listen => is_counted(listen.show, listen.hour, audience, period))
+    .filter(listen => is_counted(listen.show, listen.hour, scope, period))
     .map(listen => listen.listener)
 }
 
@@ -45,7 +45,7 @@ pub spec fn during(past: [Listen], period: Period) -> [Listen] {
 }
 
 // What one sketch counts.
-pub type Slot = (Audience, Span)
+pub type Slot = (Scope, Span)
 
 pub spec fn listeners_in(past: [Listen], slot: Slot) -> [Hash] {
   listeners(past, slot.0, slot.1.period())

@@ -108,7 +108,7 @@ fn hashes_known_to(asked: Query, sketches: Map<Segment, Sketch>) -> List<Int> {
   claim every hash: Int { result.has(hash) == is_known_to(asked, hash, sketches) }
 
   named = asked.segments()
-  stations = named.keys().filter(segment => segment.audience is :station)
+  stations = named.keys().filter(segment => segment.scope is :station)
   var held = List<Int>()
   for segment, sample in sketches {
     invariant every hash: Int {
@@ -143,7 +143,7 @@ fn judge(
   }
 
   match asked {
-    :segment(station) if station.audience is :station =>
+    :segment(station) if station.scope is :station =>
       judge_station(station, hashes, needed, sketches)
     :segment(show) => judge_show(sketches[show], hashes, needed)
     :combined(operation, first, rest) => {
@@ -335,7 +335,7 @@ spec fn Limits.are_counted_from(
 // What the sketches say of one hash.
 spec fn verdict_on(asked: Query, hash: Int, sketches: Map<Segment, Sketch>) -> Verdict {
   match asked {
-    :segment(Segment { audience: :station, hours }) if has_heard(hash, hours, sketches) => :yes
+    :segment(Segment { scope: :station, hours }) if has_heard(hash, hours, sketches) => :yes
     :segment(show) => shows_verdict(sketches.get(show) else Sketch.empty(), hash)
     :combined(operation, first, rest) => chain_verdict(
       operation,
@@ -406,9 +406,7 @@ spec fn is_known_to(asked: Query, hash: Int, sketches: Map<Segment, Sketch>) -> 
 
 spec fn draws_on(asked: Query, segment: Segment) -> Bool {
   asked.names(segment) or any station: Segment {
-    asked.names(station)
-      and station.audience is :station
-      and segment.hours.lies_within(station.hours)
+    asked.names(station) and station.scope is :station and segment.hours.lies_within(station.hours)
   }
 }
 

@@ -7,11 +7,11 @@ import ./truth { Facts }
 
 // Whose listeners a sketch counts. The whole station has sketches of its own, so that counting
 // everyone takes no more files than counting one show.
-pub type Audience = station | show(Text)
+pub type Scope = station | show(Text)
 
 // A show, or the station, with its own hours. A query can name several segments of one show.
 // README.md and NOTES.md call each of them an audience.
-pub data Segment { audience: Audience, hours: Period = calendar.all_time }
+pub data Segment { scope: Scope, hours: Period = calendar.all_time }
 
 pub type Query = segment(Segment) | combined(operation: Operation, first: Query, rest: List<Query>)
 
@@ -29,11 +29,11 @@ table operation_named(word: Str) -> Operation? {
 }
 
 pub spec fn Segment.listeners(self, past: [Listen]) -> [Hash] {
-  history.listeners(past, @audience, @hours)
+  history.listeners(past, @scope, @hours)
 }
 
 pub fn Segment.during(self, period: Period) -> Segment {
-  Segment { audience: @audience, hours: @hours.overlap(period) }
+  Segment { scope: @scope, hours: @hours.overlap(period) }
 }
 
 // What a query means: whether it asks for this listener, given all the connections.
@@ -273,7 +273,7 @@ fn parse_operand(edit input: scan.Scanner) -> Query {
     input.expect_token(")")
     inner
   } else {
-    :segment(Segment { audience: parse_audience(edit input) })
+    :segment(Segment { scope: parse_scope(edit input) })
   }
 
   if not eat_during(edit input) { return operand }
@@ -308,7 +308,7 @@ fn parse_ends(word: Str) -> (When?, When?)? {
   }
 }
 
-fn parse_audience(edit input: scan.Scanner) -> Audience {
+fn parse_scope(edit input: scan.Scanner) -> Scope {
   if input.eat_token(`"`) { return :show(parse_quoted(edit input)) }
   start = input.offset()
   word = input.eat_chars_while(is_word_char)
@@ -340,8 +340,8 @@ fn needs_quotes(name: Str) -> Bool {
     or not name.chars.all(is_word_char)
 }
 
-// Returns the audience as a query would name it.
-pub fn Audience.label(self) -> Text {
+// Returns the scope as a query would name it.
+pub fn Scope.label(self) -> Text {
   :show(name) = self else return station_word
   if needs_quotes(name) { `"` + name.replace(`"`, `""`) + `"` } else { name }
 }

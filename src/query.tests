@@ -1,9 +1,9 @@
 fn answer(text: Str) -> List<sketch.Hash> {
   sketches = Map<Segment, Sketch>.of_pairs([
-    (Segment { audience: :station }, Sketch.of([1, 2, 3, 4, 5], 9)),
-    (Segment { audience: :show("jazz") }, Sketch.of([1, 2, 3], 9)),
-    (Segment { audience: :show("news") }, Sketch.of([2, 3, 4], 9)),
-    (Segment { audience: :show("Blues Hour") }, Sketch.of([3, 5], 9)),
+    (Segment { scope: :station }, Sketch.of([1, 2, 3, 4, 5], 9)),
+    (Segment { scope: :show("jazz") }, Sketch.of([1, 2, 3], 9)),
+    (Segment { scope: :show("news") }, Sketch.of([2, 3, 4], 9)),
+    (Segment { scope: :show("Blues Hour") }, Sketch.of([3, 5], 9)),
   ])
   parse(text).evaluate(sketches).hashes
 }
@@ -29,20 +29,20 @@ test "no query overflows the stack" {
 test "a first operand can have more listeners than are kept as candidates" {
   size = max_candidates + each(0, 1)
   sketches = Map<Segment, Sketch>.of_pairs([
-    (Segment { audience: :show("jazz") }, Sketch.of(List.filled_by(size, at => Hash(at)), size)),
-    (Segment { audience: :show("news") }, Sketch.of([1, 2, size], size)),
+    (Segment { scope: :show("jazz") }, Sketch.of(List.filled_by(size, at => Hash(at)), size)),
+    (Segment { scope: :show("news") }, Sketch.of([1, 2, size], size)),
   ])
   expect parse("jazz and news").evaluate(sketches).hashes[..] == [1, 2]
   expect parse("jazz except news").evaluate(sketches).hashes.size == size - 2
 }
 
 test "any show can be named" (name: Text) {
-  expect parse(Audience.show(name).label()) == :segment(Segment { audience: :show(name) })
+  expect parse(Scope.show(name).label()) == :segment(Segment { scope: :show(name) })
 }
 
-expect Audience.show("all").label() == `"all"`
-expect Audience.show(`12" Mix`).label() == `"12"" Mix"`
-expect Audience.show("late-café").label() == "late-café"
+expect Scope.show("all").label() == `"all"`
+expect Scope.show(`12" Mix`).label() == `"12"" Mix"`
+expect Scope.show("late-café").label() == "late-café"
 
 fn hours_of(text: Str) -> List<Period> { parse(text).segments().map(segment => segment.hours) }
 
@@ -64,7 +64,7 @@ test "`during` binds tightest, and narrows everything inside it" {
 }
 
 test "a show called during needs no quotes" {
-  expect Audience.show("during").label() == "during"
+  expect Scope.show("during").label() == "during"
   expect parse("during during 2026-10 or during") == parse(`"during" during 2026-10 or "during"`)
 }
 

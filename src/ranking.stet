@@ -3,45 +3,43 @@ import unicode
 import ./calendar { Period, Span }
 import ./estimate { Count }
 import ./history { Listen }
-import ./query { Audience, Query, Segment }
+import ./query { Scope, Query, Segment }
 import ./reports
 import ./sketch { Hash }
 import ./store { Store }
 import ./truth { Facts }
 
-data Line { audience: Audience, counted: Count }
+data Line { scope: Scope, counted: Count }
 
 // Whether the line has the true count, if it's called exact.
 spec fn Line.is_true(self, period: Period, past: [Listen]) -> Bool {
   :exact(total) = @counted else return true
   any people: List<Hash> {
     people.size == total and people.all_distinct(hash => hash) and every hash: Hash {
-      people.has(hash) == history.listeners(past, @audience, period).has(hash)
+      people.has(hash) == history.listeners(past, @scope, period).has(hash)
     }
   }
 }
 
-spec fn was_heard(audience: Audience, period: Period, past: [Listen]) -> Bool {
-  any listen in past {
-    history.is_counted(listen.show, listen.hour, audience, period)
-  }
+spec fn was_heard(scope: Scope, period: Period, past: [Listen]) -> Bool {
+  any listen in past { history.is_counted(listen.show, listen.hour, scope, period) }
 }
 
-fn Line.of(opened: Store, audience: Audience, period: Period) -> Line {
-  claim if succeeds { result.audience == audience }
+fn Line.of(opened: Store, scope: Scope, period: Period) -> Line {
+  claim if succeeds { result.scope == scope }
   claim every facts: Facts {
     if succeeds and store.files_match(facts) and opened.catalog.is_true_to(facts) {
       result.is_true(period, facts.past)
-        and (result.counted is not :exact(0)) == was_heard(audience, period, facts.past)
+        and (result.counted is not :exact(0)) == was_heard(scope, period, facts.past)
     }
   }
 
-  asked = Query.segment(Segment { audience }).during(period)
+  asked = Query.segment(Segment { scope }).during(period)
   counted = reports.count(opened, asked, Map())
-  spec segment = Segment { audience }.during(period)
+  spec segment = Segment { scope }.during(period)
   prove every facts: Facts {
     if store.files_match(facts) and opened.catalog.is_true_to(facts) and counted is not :exact(0) {
-      was_heard(audience, period, facts.past)
+      was_heard(scope, period, facts.past)
     }
   } by {
     prove not segment.listeners(facts.past).is_empty()
@@ -58,18 +56,18 @@ fn Line.of(opened: Store, audience: Audience, period: Period) -> Line {
 
   prove every facts: Facts {
     every hash: Hash {
-      asked.selects(hash, facts.past) == history.listeners(facts.past, audience, period).has(hash)
+      asked.selects(hash, facts.past) == history.listeners(facts.past, scope, period).has(hash)
     }
   }
 
-  Line { audience, counted }
+  Line { scope, counted }
 }
 
 // The sort is stable, so shows with the same number stay in the catalog's order.
 fn ranked_shows(opened: Store, period: Period) -> List<Line> {
   // No show is listed twice, or above one with a larger number.
   claim if succeeds {
-    result.all_distinct(line => line.audience) and every below in 0..result.size {
+    result.all_distinct(line => line.scope) and every below in 0..result.size {
       every above in 0..below {
         result[above].counted.listeners() >= result[below].counted.listeners()
       }
@@ -81,12 +79,12 @@ fn ranked_shows(opened: Store, period: Period) -> List<Line> {
     if succeeds and store.files_match(facts) and opened.catalog.is_true_to(facts) {
       (every listen in facts.past {
         if period.contains(listen.hour) {
-          any line in result { line.audience == :show(listen.show) }
+          any line in result { line.scope == :show(listen.show) }
         }
       })
         and every line in result {
-          line.audience is :show(_)
-            and was_heard(line.audience, period, facts.past)
+          line.scope is :show(_)
+            and was_heard(line.scope, period, facts.past)
             and line.is_true(period, facts.past)
         }
     }
@@ -96,17 +94,17 @@ fn ranked_shows(opened: Store, period: Period) -> List<Line> {
   var lines = List<Line>()
   for at, show in shows {
     // Each line is for a different show, among those that are done.
-    invariant lines.all_distinct(line => line.audience)
-    invariant every line in lines { shows[..at].has(line.audience) }
+    invariant lines.all_distinct(line => line.scope)
+    invariant every line in lines { shows[..at].has(line.scope) }
     invariant every facts: Facts {
       if store.files_match(facts) and opened.catalog.is_true_to(facts) {
         (every done in shows[..at] {
           if was_heard(done, period, facts.past) {
-            any line in lines { line.audience == done }
+            any line in lines { line.scope == done }
           }
         })
           and every line in lines {
-            was_heard(line.audience, period, facts.past) and line.is_true(period, facts.past)
+            was_heard(line.scope, period, facts.past) and line.is_true(period, facts.past)
           }
       }
     }
@@ -128,7 +126,7 @@ fn ranked_shows(opened: Store, period: Period) -> List<Line> {
   ranked = lines.sorted_by(line => -line.counted.listeners())
 
   // Sorting moves the lines, but repeats none.
-  prove ranked.all_distinct(line => line.audience)
+  prove ranked.all_distinct(line => line.scope)
   ranked
 }
 
@@ -136,7 +134,7 @@ fn ranked_shows(opened: Store, period: Period) -> List<Line> {
 fn Line.cells(self) -> List<Text> {
   claim result.size == if @counted is :exact(_) { 2 } else { 3 }
 
-  var cells: List<Text> = [@audience.label(), @counted.listeners().with_commas()]
+  var cells: List<Text> = [@scope.label(), @counted.listeners().with_commas()]
   if @counted.caveat() is some(caveat) { cells.push(caveat) }
   cells
 }

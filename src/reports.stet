@@ -111,11 +111,11 @@ pub fn sketches_for(
   var sketches = Map<Segment, Sketch>()
   for segment in segments {
     // A misspelled name mustn't pass for a show that nobody heard.
-    if segment.audience is :show(_) and not opened.catalog.files.has(segment.audience) {
-      fail UnknownShow { label: segment.audience.label() }
+    if segment.scope is :show(_) and not opened.catalog.files.has(segment.scope) {
+      fail UnknownShow { label: segment.scope.label() }
     }
 
-    sketches[segment] = known.get(segment) else opened.merged(segment.audience, segment.hours)
+    sketches[segment] = known.get(segment) else opened.merged(segment.scope, segment.hours)
   }
 
   sketches
@@ -194,18 +194,18 @@ pub spec fn are_sketches(sketches: Map<Segment, Sketch>, past: [Listen], capacit
 }
 
 fn list_sources(saved: Catalog, segment: Segment) -> List<List<Text>> {
-  saved.cover(segment.audience, segment.hours)
-    .map(((span, digest)) => [segment.audience.label(), span.label(), codec.hex(digest[..6])])
+  saved.cover(segment.scope, segment.hours)
+    .map(((span, digest)) => [segment.scope.label(), span.label(), codec.hex(digest[..6])])
 }
 
 pub fn list_shows(saved: Catalog) -> Text {
   var rows: List<List<Text>> = [["show", "hours", "first", "last"]]
-  for audience in saved.shows() {
-    hours = saved.recorded_hours(audience)
+  for scope in saved.shows() {
+    hours = saved.recorded_hours(scope)
     (some(first), some(last)) =
       (hours.min(), hours.max()) else panic("a show is only entered with an hour")
     rows.push([
-      audience.label(),
+      scope.label(),
       hours.size.with_commas(),
       Span.around(first, :hour).label(),
       Span.around(last, :hour).label(),

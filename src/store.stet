@@ -10,7 +10,7 @@ import ./batch { Batch, SealedHour }
 import ./calendar { Period, Span }
 import ./catalog { Catalog, Digest }
 import ./history { Listen, Slot }
-import ./query { Audience }
+import ./query { Scope }
 import ./sketch { Capacity, Sketch }
 import ./store_folder { StoreFolder }
 import ./truth { Facts }
@@ -114,30 +114,27 @@ fn Store.load(self, digest: Digest) -> Sketch {
   Sketch.decode(contents) else fail damaged
 }
 
-// Returns the sketch of an audience during a period, reading each file of its cover once.
-pub fn Store.merged(self, audience: Audience, period: Period) -> Sketch {
+// Returns the sketch of a scope during a period, reading each file of its cover once.
+pub fn Store.merged(self, scope: Scope, period: Period) -> Sketch {
   claim every facts: Facts {
     if succeeds and files_match(facts) and @catalog.is_true_to(facts) {
-      result.is_sketch_of(history.listeners(facts.past, audience, period), @catalog.capacity)
+      result.is_sketch_of(history.listeners(facts.past, scope, period), @catalog.capacity)
     }
   }
 
   claim before Store.load(_, digest) {
-    any file in @catalog.cover(audience, period) { file.1 == digest }
+    any file in @catalog.cover(scope, period) { file.1 == digest }
   }
 
-  claim Store.load.calls.size <= @catalog.cover(audience, period).size
+  claim Store.load.calls.size <= @catalog.cover(scope, period).size
 
-  files = @catalog.cover(audience, period)
+  files = @catalog.cover(scope, period)
   digests = Set.of(files.map(file => file.1)).keys()
   var merged = Sketch.empty()
   for at, digest in digests {
     invariant every facts: Facts {
       if files_match(facts) and @catalog.is_true_to(facts) {
-        merged.is_sketch_of(
-          facts.listeners_behind(audience, files, digests[..at]),
-          @catalog.capacity,
-        )
+        merged.is_sketch_of(facts.listeners_behind(scope, files, digests[..at]), @catalog.capacity)
       }
     }
 
@@ -147,21 +144,21 @@ pub fn Store.merged(self, audience: Audience, period: Period) -> Sketch {
     prove every facts: Facts {
       if files_match(facts) and @catalog.is_true_to(facts) {
         merged.is_sketch_of(
-          facts.listeners_behind(audience, files, digests[..at + 1]),
+          facts.listeners_behind(scope, files, digests[..at + 1]),
           @catalog.capacity,
         )
       }
     } by {
-      truth.merging_adds_a_file(@catalog, facts, audience, files, digests, at, so_far, loaded)
+      truth.merging_adds_a_file(@catalog, facts, scope, files, digests, at, so_far, loaded)
     }
   }
 
   prove every facts: Facts {
     if files_match(facts) and @catalog.is_true_to(facts) {
-      merged.is_sketch_of(history.listeners(facts.past, audience, period), @catalog.capacity)
+      merged.is_sketch_of(history.listeners(facts.past, scope, period), @catalog.capacity)
     }
   } by {
-    truth.a_cover_has_the_periods_listeners(@catalog, facts, audience, period, files, digests)
+    truth.a_cover_has_the_periods_listeners(@catalog, facts, scope, period, files, digests)
   }
 
   merged

@@ -3,7 +3,7 @@ import ./batch
 import ./calendar { Hour, Period, Span }
 import ./catalog { Catalog, Digest }
 import ./history { Listen, Slot, is_counted }
-import ./query { Audience }
+import ./query { Scope }
 import ./sketch { Capacity, Hash, Sketch }
 
 // What no catalog can tell by itself: every connection that was imported, and what each file holds.
@@ -139,7 +139,7 @@ pub proof fn a_roll_up_is_whole(
 // The listeners of the spans whose files are among `digests`.
 pub spec fn Facts.listeners_behind(
   self,
-  audience: Audience,
+  scope: Scope,
   files: [(Span, Digest)],
   digests: [Digest],
 ) -> [Hash] {
@@ -147,42 +147,42 @@ pub spec fn Facts.listeners_behind(
 
   claim every hash: Hash {
     result.has(hash) == any file in files {
-      digests.has(file.1) and history.listeners_in(@past, (audience, file.0)).has(hash)
+      digests.has(file.1) and history.listeners_in(@past, (scope, file.0)).has(hash)
     }
   }
 
   files
     .filter(file => digests.has(file.1))
-    .flat_map(file => history.listeners_in(@past, (audience, file.0)))
+    .flat_map(file => history.listeners_in(@past, (scope, file.0)))
 }
 
 pub proof fn merging_adds_a_file(
   saved: Catalog,
   facts: Facts,
-  audience: Audience,
+  scope: Scope,
   files: [(Span, Digest)],
   digests: [Digest],
   at: Size,
   merged: Sketch,
   loaded: Sketch,
 ) {
-  require saved.is_true_to(facts), every file in files { saved.get(audience, file.0) == file.1 }
+  require saved.is_true_to(facts), every file in files { saved.get(scope, file.0) == file.1 }
   require at < digests.size,
     facts.files.get(digests[at]) == loaded,
     any file in files { file.1 == digests[at] }
 
-  spec before = facts.listeners_behind(audience, files, digests[..at])
-  spec after = facts.listeners_behind(audience, files, digests[..at + 1])
+  spec before = facts.listeners_behind(scope, files, digests[..at])
+  spec after = facts.listeners_behind(scope, files, digests[..at + 1])
 
   require merged.is_sketch_of(before, saved.capacity)
 
   claim sketch.merge(merged, loaded, saved.capacity).is_sketch_of(after, saved.capacity)
 
   // Spans with different listeners share a file if they differ only in what was discarded.
-  fresh = facts.listeners_behind(audience, files, [digests[at]])
+  fresh = facts.listeners_behind(scope, files, [digests[at]])
   prove every file in files {
     if file.1 == digests[at] {
-      loaded.is_sketch_of(history.listeners_in(facts.past, (audience, file.0)), saved.capacity)
+      loaded.is_sketch_of(history.listeners_in(facts.past, (scope, file.0)), saved.capacity)
     }
   }
 
@@ -192,23 +192,22 @@ pub proof fn merging_adds_a_file(
 pub proof fn a_cover_has_the_periods_listeners(
   saved: Catalog,
   facts: Facts,
-  audience: Audience,
+  scope: Scope,
   period: Period,
   files: [(Span, Digest)],
   digests: [Digest],
 ) {
   require saved.is_true_to(facts),
-    saved.is_covered_by(files, audience, period),
+    saved.is_covered_by(files, scope, period),
     every file in files { digests.has(file.1) }
   claim every hash: Hash {
-    facts.listeners_behind(audience, files, digests).has(hash)
-      == history.listeners(facts.past, audience, period).has(hash)
+    facts.listeners_behind(scope, files, digests).has(hash)
+      == history.listeners(facts.past, scope, period).has(hash)
   }
 
   // Each connection's hour is in the catalog, so the cover has decided it rightly.
   prove every listen in facts.past {
-    is_counted(listen.show, listen.hour, audience, period) == any file in files {
-      is_counted(listen.show, listen.hour, audience, file.0.period())
-    }
+    is_counted(listen.show, listen.hour, scope, period)
+      == any file in files { is_counted(listen.show, listen.hour, scope, file.0.period()) }
   }
 }

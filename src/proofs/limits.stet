@@ -162,7 +162,7 @@ proof fn the_ceiling_is_true(
 pub spec fn is_complete(asked: Query, sketches: Map<Segment, Sketch>) -> Bool {
   every segment: Segment {
     if asked.names(segment) {
-      (segment.audience is :show(_) or not all_lie_within(sketches, segment.hours))
+      (segment.scope is :show(_) or not all_lie_within(sketches, segment.hours))
         and sketches.get(segment) is some(sample)
         and sample.cutoff == hash_space
     }

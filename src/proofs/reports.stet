@@ -49,7 +49,7 @@ proof fn an_estimate_agrees(
   // If the station fitted in a sketch, so would any segment within its hours. They aren't all
   // within them, or the count would be exact.
   prove every segment: Segment {
-    if first.names(segment) and segment.audience is :station {
+    if first.names(segment) and segment.scope is :station {
       not limits.all_lie_within(sketches, segment.hours)
     }
   }
