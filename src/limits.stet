@@ -4,7 +4,7 @@ part proofs/limits
 
 import ./calendar { Period }
 import ./history { Listen }
-import ./query { Query, Segment }
+import ./query { Query, Audience }
 import ./sketch { Hash, Operation, Sketch, hash_space }
 import ./truth { Facts }
 
@@ -22,8 +22,8 @@ const stranger = hash_space
 // judged at a time, or a deep query of many shows would take gigabytes.
 const block_size = 4096
 
-// `sketches` has each segment that the query names, and no other.
-pub fn Limits.of(asked: Query, sketches: Map<Segment, Sketch>) -> Limits {
+// `sketches` has each audience that the query names, and no other.
+pub fn Limits.of(asked: Query, sketches: Map<Audience, Sketch>) -> Limits {
   proved require has_operands(sketches, asked)
   claim result.come_from(asked, sketches)
   claim every facts: Facts {
@@ -72,7 +72,7 @@ pub fn Limits.nearest(self, listeners: Int) -> Int {
   if @ceiling is some(most) { min(raised, most) } else { raised }
 }
 
-fn rules_out_strangers(asked: Query, sketches: Map<Segment, Sketch>) -> Bool {
+fn rules_out_strangers(asked: Query, sketches: Map<Audience, Sketch>) -> Bool {
   proved require has_operands(sketches, asked)
   claim result == (verdict_on(asked, stranger, sketches) is :no)
 
@@ -81,7 +81,7 @@ fn rules_out_strangers(asked: Query, sketches: Map<Segment, Sketch>) -> Bool {
 
 // The hashes that may count toward the floor or the ceiling. For `and` and `except`, those of the
 // first operand will usually do. In a report, that's one period's and not all of the past's.
-fn candidates(asked: Query, has_ceiling: Bool, sketches: Map<Segment, Sketch>) -> List<Int> {
+fn candidates(asked: Query, has_ceiling: Bool, sketches: Map<Audience, Sketch>) -> List<Int> {
   proved require has_operands(sketches, asked)
   proved require has_ceiling == (verdict_on(asked, stranger, sketches) is :no)
   claim lists_candidates(result, asked, sketches)
@@ -102,15 +102,15 @@ fn candidates(asked: Query, has_ceiling: Bool, sketches: Map<Segment, Sketch>) -
   hashes_known_to(asked, sketches)
 }
 
-// The hashes of the segments that a query names, and of those within the hours of an `all` in it.
-fn hashes_known_to(asked: Query, sketches: Map<Segment, Sketch>) -> List<Int> {
+// The hashes of the audiences that a query names, and of those within the hours of an `all` in it.
+fn hashes_known_to(asked: Query, sketches: Map<Audience, Sketch>) -> List<Int> {
   claim is_increasing(result)
   claim every hash: Int { result.has(hash) == is_known_to(asked, hash, sketches) }
 
-  named = asked.segments()
-  stations = named.keys().filter(segment => segment.scope is :station)
+  named = asked.audiences()
+  stations = named.keys().filter(audience => audience.scope is :station)
   var held = List<Int>()
-  for segment, sample in sketches {
+  for audience, sample in sketches {
     invariant every hash: Int {
       held.has(hash) == any done, kept in sketches {
         not _rest.has(done) and draws_on(asked, done) and holds(kept, hash)
@@ -118,8 +118,8 @@ fn hashes_known_to(asked: Query, sketches: Map<Segment, Sketch>) -> List<Int> {
     }
 
     is_drawn_on =
-      named.has(segment) or stations.any(station => segment.hours.lies_within(station.hours))
-    prove is_drawn_on == draws_on(asked, segment)
+      named.has(audience) or stations.any(station => audience.hours.lies_within(station.hours))
+    prove is_drawn_on == draws_on(asked, audience)
     if is_drawn_on { held.extend(sample.hashes) }
   }
 
@@ -134,7 +134,7 @@ fn judge(
   asked: Query,
   hashes: [Int],
   needed: [Bool],
-  sketches: Map<Segment, Sketch>,
+  sketches: Map<Audience, Sketch>,
 ) -> List<Verdict> {
   proved require has_operands(sketches, asked), is_increasing(hashes), needed.size == hashes.size
   claim result.size == hashes.size
@@ -143,9 +143,9 @@ fn judge(
   }
 
   match asked {
-    :segment(station) if station.scope is :station =>
+    :audience(station) if station.scope is :station =>
       judge_station(station, hashes, needed, sketches)
-    :segment(show) => judge_show(sketches[show], hashes, needed)
+    :audience(show) => judge_show(sketches[show], hashes, needed)
     :combined(operation, first, rest) => {
       var verdicts = judge(first, hashes, needed, sketches)
       for done, operand in rest {
@@ -190,10 +190,10 @@ simd fn still_needed(operation: Operation, so_far: [Verdict], needed: [Bool]) ->
 
 // Whoever heard a show also heard the station, but only in the same hours.
 fn judge_station(
-  station: Segment,
+  station: Audience,
   hashes: [Int],
   needed: [Bool],
-  sketches: Map<Segment, Sketch>,
+  sketches: Map<Audience, Sketch>,
 ) -> List<Verdict> {
   proved require sketches.has(station), is_increasing(hashes), needed.size == hashes.size
   claim result.size == hashes.size
@@ -207,12 +207,12 @@ fn judge_station(
         }
   }
 
-  if sketches.all((segment, _) => segment.hours.lies_within(station.hours)) {
+  if sketches.all((audience, _) => audience.hours.lies_within(station.hours)) {
     return List.filled(hashes.size, Verdict.yes)
   }
 
   var verdicts = judge_show(sketches[station], hashes, needed)
-  for segment, sample in sketches {
+  for audience, sample in sketches {
     invariant every at, hash in hashes {
       not needed[at]
         or verdicts[at]
@@ -225,9 +225,9 @@ fn judge_station(
           }
     }
 
-    if segment.hours.lies_within(station.hours)
+    if audience.hours.lies_within(station.hours)
         and not sample.hashes.is_empty()
-        and segment != station {
+        and audience != station {
       confirm_held(edit verdicts, sample, hashes, still_needed(:union, verdicts, needed))
     }
   }
@@ -311,7 +311,7 @@ table joined(operation: Operation, left: Verdict, right: Verdict) -> Verdict {
 }
 
 // Whether these are the floor and the ceiling that the sketches give the query.
-pub spec fn Limits.come_from(self, asked: Query, sketches: Map<Segment, Sketch>) -> Bool {
+pub spec fn Limits.come_from(self, asked: Query, sketches: Map<Audience, Sketch>) -> Bool {
   opaque
 
   any held: List<Int> {
@@ -323,7 +323,7 @@ spec fn Limits.are_counted_from(
   self,
   held: [Int],
   asked: Query,
-  sketches: Map<Segment, Sketch>,
+  sketches: Map<Audience, Sketch>,
 ) -> Bool {
   @floor == held.count(hash => verdict_on(asked, hash, sketches) is :yes)
     and (@ceiling is none) == (verdict_on(asked, stranger, sketches) is not :no)
@@ -333,10 +333,10 @@ spec fn Limits.are_counted_from(
 }
 
 // What the sketches say of one hash.
-spec fn verdict_on(asked: Query, hash: Int, sketches: Map<Segment, Sketch>) -> Verdict {
+spec fn verdict_on(asked: Query, hash: Int, sketches: Map<Audience, Sketch>) -> Verdict {
   match asked {
-    :segment(Segment { scope: :station, hours }) if has_heard(hash, hours, sketches) => :yes
-    :segment(show) => shows_verdict(sketches.get(show) else Sketch.empty(), hash)
+    :audience(Audience { scope: :station, hours }) if has_heard(hash, hours, sketches) => :yes
+    :audience(show) => shows_verdict(sketches.get(show) else Sketch.empty(), hash)
     :combined(operation, first, rest) => chain_verdict(
       operation,
       verdict_on(first, hash, sketches),
@@ -347,14 +347,15 @@ spec fn verdict_on(asked: Query, hash: Int, sketches: Map<Segment, Sketch>) -> V
   }
 }
 
-// Whether someone who's in one of the segments has certainly heard the station in these hours.
-spec fn has_heard(hash: Int, hours: Period, sketches: Map<Segment, Sketch>) -> Bool {
-  all_lie_within(sketches, hours)
-    or any segment, sample in sketches { segment.hours.lies_within(hours) and holds(sample, hash) }
+// Whether someone who's in one of the audiences has certainly heard the station in these hours.
+spec fn has_heard(hash: Int, hours: Period, sketches: Map<Audience, Sketch>) -> Bool {
+  all_lie_within(sketches, hours) or any audience, sample in sketches {
+    audience.hours.lies_within(hours) and holds(sample, hash)
+  }
 }
 
-pub spec fn all_lie_within(sketches: Map<Segment, Sketch>, hours: Period) -> Bool {
-  every segment, _ in sketches { segment.hours.lies_within(hours) }
+pub spec fn all_lie_within(sketches: Map<Audience, Sketch>, hours: Period) -> Bool {
+  every audience, _ in sketches { audience.hours.lies_within(hours) }
 }
 
 spec fn shows_verdict(show: Sketch, hash: Int) -> Verdict {
@@ -379,9 +380,9 @@ spec fn chain_verdict(
   if is_yes { :yes } else if is_no { :no } else { :unknown }
 }
 
-pub spec fn has_operands(sketches: Map<Segment, Sketch>, asked: Query) -> Bool {
-  every segment: Segment {
-    if asked.names(segment) { sketches.has(segment) }
+pub spec fn has_operands(sketches: Map<Audience, Sketch>, asked: Query) -> Bool {
+  every audience: Audience {
+    if asked.names(audience) { sketches.has(audience) }
   }
 }
 
@@ -389,7 +390,7 @@ spec fn holds(sample: Sketch, hash: Int) -> Bool {
   any held in sample.hashes { held == hash }
 }
 
-spec fn is_held(hash: Int, sketches: Map<Segment, Sketch>) -> Bool {
+spec fn is_held(hash: Int, sketches: Map<Audience, Sketch>) -> Bool {
   any _, sample in sketches { holds(sample, hash) }
 }
 
@@ -400,24 +401,24 @@ spec fn is_increasing(hashes: [Int]) -> Bool {
 }
 
 // Whether the hash is held by a sketch that the query's verdicts draw on.
-spec fn is_known_to(asked: Query, hash: Int, sketches: Map<Segment, Sketch>) -> Bool {
-  any segment, sample in sketches { draws_on(asked, segment) and holds(sample, hash) }
+spec fn is_known_to(asked: Query, hash: Int, sketches: Map<Audience, Sketch>) -> Bool {
+  any audience, sample in sketches { draws_on(asked, audience) and holds(sample, hash) }
 }
 
-spec fn draws_on(asked: Query, segment: Segment) -> Bool {
-  asked.names(segment) or any station: Segment {
-    asked.names(station) and station.scope is :station and segment.hours.lies_within(station.hours)
+spec fn draws_on(asked: Query, audience: Audience) -> Bool {
+  asked.names(audience) or any station: Audience {
+    asked.names(station) and station.scope is :station and audience.hours.lies_within(station.hours)
   }
 }
 
 // Whether these are held hashes, once each, and any that's left out would count toward no limit.
-spec fn lists_candidates(held: [Int], asked: Query, sketches: Map<Segment, Sketch>) -> Bool {
+spec fn lists_candidates(held: [Int], asked: Query, sketches: Map<Audience, Sketch>) -> Bool {
   is_increasing(held) and (every hash in held { is_held(hash, sketches) }) and every hash: Int {
     if is_held(hash, sketches) and counts_toward_a_limit(asked, hash, sketches) { held.has(hash) }
   }
 }
 
-spec fn counts_toward_a_limit(asked: Query, hash: Int, sketches: Map<Segment, Sketch>) -> Bool {
+spec fn counts_toward_a_limit(asked: Query, hash: Int, sketches: Map<Audience, Sketch>) -> Bool {
   verdict_on(asked, hash, sketches) is :yes
     or (verdict_on(asked, hash, sketches) is :unknown
       and verdict_on(asked, stranger, sketches) is :no)

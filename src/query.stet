@@ -9,11 +9,12 @@ import ./truth { Facts }
 // everyone takes no more files than counting one show.
 pub type Scope = station | show(Text)
 
-// A show, or the station, with its own hours. A query can name several segments of one show.
-// README.md and NOTES.md call each of them an audience.
-pub data Segment { scope: Scope, hours: Period = calendar.all_time }
+// A show, or the station, with its own hours. A query can name several audiences of one show.
+pub data Audience { scope: Scope, hours: Period = calendar.all_time }
 
-pub type Query = segment(Segment) | combined(operation: Operation, first: Query, rest: List<Query>)
+pub type Query =
+  | audience(Audience)
+  | combined(operation: Operation, first: Query, rest: List<Query>)
 
 const station_word = "all"
 const period_word = "during"
@@ -28,18 +29,18 @@ table operation_named(word: Str) -> Operation? {
   else     => none
 }
 
-pub spec fn Segment.listeners(self, past: [Listen]) -> [Hash] {
+pub spec fn Audience.listeners(self, past: [Listen]) -> [Hash] {
   history.listeners(past, @scope, @hours)
 }
 
-pub fn Segment.during(self, period: Period) -> Segment {
-  Segment { scope: @scope, hours: @hours.overlap(period) }
+pub fn Audience.during(self, period: Period) -> Audience {
+  Audience { scope: @scope, hours: @hours.overlap(period) }
 }
 
 // What a query means: whether it asks for this listener, given all the connections.
 pub spec fn Query.selects(self, listener: Hash, past: [Listen]) -> Bool {
   match self {
-    :segment(segment) => segment.listeners(past).has(listener)
+    :audience(audience) => audience.listeners(past).has(listener)
     :combined(operation, first, rest) => {
       matching = rest.count(operand => operand.selects(listener, past))
       chain_selects(operation, first.selects(listener, past), matching, rest.size)
@@ -62,23 +63,23 @@ pub spec fn Query.is_answered_by(self, people: [Hash], past: [Listen]) -> Bool {
     and every hash: Hash { people.has(hash) == @selects(hash, past) }
 }
 
-pub spec fn Query.names(self, segment: Segment) -> Bool {
+pub spec fn Query.names(self, audience: Audience) -> Bool {
   match self {
-    :segment(named) => named == segment
-    :combined(_, first, rest) => first.names(segment)
-      or any operand in rest { operand.names(segment) }
+    :audience(named) => named == audience
+    :combined(_, first, rest) => first.names(audience)
+      or any operand in rest { operand.names(audience) }
   }
 }
 
-// Returns the segments in the order that they're first named.
-pub fn Query.segments(self) -> Set<Segment> {
-  claim every segment: Segment { result.has(segment) == @names(segment) }
+// Returns the audiences in the order that they're first named.
+pub fn Query.audiences(self) -> Set<Audience> {
+  claim every audience: Audience { result.has(audience) == @names(audience) }
 
   match self {
-    :segment(segment) => Set.of([segment])
+    :audience(audience) => Set.of([audience])
     :combined(_, first, rest) => {
-      var named = first.segments()
-      for operand in rest { named.add_all(operand.segments()) }
+      var named = first.audiences()
+      for operand in rest { named.add_all(operand.audiences()) }
 
       named
     }
@@ -93,23 +94,23 @@ pub fn Query.during(self, period: Period) -> Query {
     }
   }
 
-  claim every segment: Segment {
-    result.names(segment)
-      == any named: Segment { @names(named) and segment == named.during(period) }
+  claim every audience: Audience {
+    result.names(audience)
+      == any named: Audience { @names(named) and audience == named.during(period) }
   }
 
   match self {
-    :segment(segment) => :segment(segment.during(period))
+    :audience(audience) => :audience(audience.during(period))
     :combined(operation, first, rest) =>
       :combined(operation, first.during(period), rest.map(operand => operand.during(period)))
   }
 }
 
-// Whether each sketch holds just its segment's listeners, up to its cutoff.
-pub spec fn are_samples(sketches: Map<Segment, Sketch>, past: [Listen]) -> Bool {
-  every segment, sample in sketches {
+// Whether each sketch holds just its audience's listeners, up to its cutoff.
+pub spec fn are_samples(sketches: Map<Audience, Sketch>, past: [Listen]) -> Bool {
+  every audience, sample in sketches {
     every hash: Hash {
-      sample.hashes.has(hash) == (hash < sample.cutoff and segment.listeners(past).has(hash))
+      sample.hashes.has(hash) == (hash < sample.cutoff and audience.listeners(past).has(hash))
     }
   }
 }
@@ -121,24 +122,24 @@ pub spec fn Query.is_sampled_by(self, sample: Sketch, past: [Listen]) -> Bool {
   }
 }
 
-pub fn Query.evaluate(self, sketches: Map<Segment, Sketch>) -> Sketch {
-  proved require every segment: Segment {
-    if @names(segment) { sketches.has(segment) }
+pub fn Query.evaluate(self, sketches: Map<Audience, Sketch>) -> Sketch {
+  proved require every audience: Audience {
+    if @names(audience) { sketches.has(audience) }
   }
 
   claim every facts: Facts {
     if are_samples(sketches, facts.past) { @is_sampled_by(result, facts.past) }
   }
 
-  // It's cut off at the first hash that any of its segments discarded.
-  claim every segment, sample in sketches {
-    if @names(segment) { result.cutoff <= sample.cutoff }
+  // It's cut off at the first hash that any of its audiences discarded.
+  claim every audience, sample in sketches {
+    if @names(audience) { result.cutoff <= sample.cutoff }
   }
 
-  claim any segment, sample in sketches { @names(segment) and result.cutoff == sample.cutoff }
+  claim any audience, sample in sketches { @names(audience) and result.cutoff == sample.cutoff }
 
   match self {
-    :segment(segment) => sketches[segment]
+    :audience(audience) => sketches[audience]
     :combined(operation, first, rest) => {
       var combined = first.evaluate(sketches)
       for at, operand in rest {
@@ -174,9 +175,9 @@ pub fn Query.evaluate(self, sketches: Map<Segment, Sketch>) -> Sketch {
 
 // Returns the candidates whom the query asks for. Each operand is only asked about those that are
 // still undecided, and in a long chain they soon become few.
-fn Query.among(self, candidates: Sketch, sketches: Map<Segment, Sketch>) -> Sketch {
-  proved require every segment: Segment {
-    if @names(segment) { sketches.has(segment) }
+fn Query.among(self, candidates: Sketch, sketches: Map<Audience, Sketch>) -> Sketch {
+  proved require every audience: Audience {
+    if @names(audience) { sketches.has(audience) }
   }
 
   claim every facts: Facts {
@@ -188,15 +189,15 @@ fn Query.among(self, candidates: Sketch, sketches: Map<Segment, Sketch>) -> Sket
     }
   }
 
-  claim result.cutoff <= candidates.cutoff and every segment, sample in sketches {
-    if @names(segment) { result.cutoff <= sample.cutoff }
+  claim result.cutoff <= candidates.cutoff and every audience, sample in sketches {
+    if @names(audience) { result.cutoff <= sample.cutoff }
   }
 
   claim result.cutoff == candidates.cutoff
-    or any segment, sample in sketches { @names(segment) and result.cutoff == sample.cutoff }
+    or any audience, sample in sketches { @names(audience) and result.cutoff == sample.cutoff }
 
   match self {
-    :segment(segment) => sketch.combine(:intersection, candidates, sketches[segment])
+    :audience(audience) => sketch.combine(:intersection, candidates, sketches[audience])
     :combined(operation, first, rest) => {
       // `a or b` is everyone but `candidates except a except b`.
       is_union = operation is :union
@@ -273,7 +274,7 @@ fn parse_operand(edit input: scan.Scanner) -> Query {
     input.expect_token(")")
     inner
   } else {
-    :segment(Segment { scope: parse_scope(edit input) })
+    :audience(Audience { scope: parse_scope(edit input) })
   }
 
   if not eat_during(edit input) { return operand }

@@ -1,9 +1,9 @@
 fn answer(text: Str) -> List<sketch.Hash> {
-  sketches = Map<Segment, Sketch>.of_pairs([
-    (Segment { scope: :station }, Sketch.of([1, 2, 3, 4, 5], 9)),
-    (Segment { scope: :show("jazz") }, Sketch.of([1, 2, 3], 9)),
-    (Segment { scope: :show("news") }, Sketch.of([2, 3, 4], 9)),
-    (Segment { scope: :show("Blues Hour") }, Sketch.of([3, 5], 9)),
+  sketches = Map<Audience, Sketch>.of_pairs([
+    (Audience { scope: :station }, Sketch.of([1, 2, 3, 4, 5], 9)),
+    (Audience { scope: :show("jazz") }, Sketch.of([1, 2, 3], 9)),
+    (Audience { scope: :show("news") }, Sketch.of([2, 3, 4], 9)),
+    (Audience { scope: :show("Blues Hour") }, Sketch.of([3, 5], 9)),
   ])
   parse(text).evaluate(sketches).hashes
 }
@@ -28,23 +28,23 @@ test "no query overflows the stack" {
 
 test "a first operand can have more listeners than are kept as candidates" {
   size = max_candidates + each(0, 1)
-  sketches = Map<Segment, Sketch>.of_pairs([
-    (Segment { scope: :show("jazz") }, Sketch.of(List.filled_by(size, at => Hash(at)), size)),
-    (Segment { scope: :show("news") }, Sketch.of([1, 2, size], size)),
+  sketches = Map<Audience, Sketch>.of_pairs([
+    (Audience { scope: :show("jazz") }, Sketch.of(List.filled_by(size, at => Hash(at)), size)),
+    (Audience { scope: :show("news") }, Sketch.of([1, 2, size], size)),
   ])
   expect parse("jazz and news").evaluate(sketches).hashes[..] == [1, 2]
   expect parse("jazz except news").evaluate(sketches).hashes.size == size - 2
 }
 
 test "any show can be named" (name: Text) {
-  expect parse(Scope.show(name).label()) == :segment(Segment { scope: :show(name) })
+  expect parse(Scope.show(name).label()) == :audience(Audience { scope: :show(name) })
 }
 
 expect Scope.show("all").label() == `"all"`
 expect Scope.show(`12" Mix`).label() == `"12"" Mix"`
 expect Scope.show("late-café").label() == "late-café"
 
-fn hours_of(text: Str) -> List<Period> { parse(text).segments().map(segment => segment.hours) }
+fn hours_of(text: Str) -> List<Period> { parse(text).audiences().map(audience => audience.hours) }
 
 fn named(text: Str) -> Period { When.parse(text)?.period() else panic("that's a time") }
 

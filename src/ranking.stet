@@ -3,7 +3,7 @@ import unicode
 import ./calendar { Period, Span }
 import ./estimate { Count }
 import ./history { Listen }
-import ./query { Scope, Query, Segment }
+import ./query { Scope, Query, Audience }
 import ./reports
 import ./sketch { Hash }
 import ./store { Store }
@@ -34,16 +34,16 @@ fn Line.of(opened: Store, scope: Scope, period: Period) -> Line {
     }
   }
 
-  asked = Query.segment(Segment { scope }).during(period)
+  asked = Query.audience(Audience { scope }).during(period)
   counted = reports.count(opened, asked, Map())
-  spec segment = Segment { scope }.during(period)
+  spec audience = Audience { scope }.during(period)
   prove every facts: Facts {
     if store.files_match(facts) and opened.catalog.is_true_to(facts) and counted is not :exact(0) {
       was_heard(scope, period, facts.past)
     }
   } by {
-    prove not segment.listeners(facts.past).is_empty()
-    prove segment.listeners(facts.past).has(segment.listeners(facts.past)[0])
+    prove not audience.listeners(facts.past).is_empty()
+    prove audience.listeners(facts.past).has(audience.listeners(facts.past)[0])
   }
 
   prove every facts: Facts {

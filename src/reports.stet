@@ -8,7 +8,7 @@ import ./catalog { Catalog }
 import ./estimate { Count }
 import ./history { Listen }
 import ./limits { Limits }
-import ./query { Query, Segment }
+import ./query { Query, Audience }
 import ./sketch { Hash, Sketch }
 import ./store { Store }
 import ./truth { Facts }
@@ -21,12 +21,12 @@ pub fn answer(opened: Store, asked: Query, explain: Bool) -> Text {
 
   report = count(opened, asked, Map()).report()
   if not explain { return report }
-  sources = asked.segments().keys().flat_map(segment => list_sources(opened.catalog, segment))
+  sources = asked.audiences().keys().flat_map(audience => list_sources(opened.catalog, audience))
   report + unicode.format_table(sources, [])
 }
 
 // On a store that's true to its connections, the count is too.
-pub fn count(opened: Store, asked: Query, known: Map<Segment, Sketch>) -> Count {
+pub fn count(opened: Store, asked: Query, known: Map<Audience, Sketch>) -> Count {
   claim every facts: Facts {
     if succeeds and store.files_match(facts) and are_true(opened.catalog, known, facts) {
       is_true_count(result, asked, facts.past, opened.catalog.capacity)
@@ -57,10 +57,10 @@ pub fn count(opened: Store, asked: Query, known: Map<Segment, Sketch>) -> Count 
     }
   } by {
     prove query.are_samples(sketches, facts.past)
-    prove every segment, sample in sketches {
-      sample.is_exact() == sketch.fits(segment.listeners(facts.past), capacity)
+    prove every audience, sample in sketches {
+      sample.is_exact() == sketch.fits(audience.listeners(facts.past), capacity)
     } by {
-      sketch.exact_just_when_all_fit(sample, segment.listeners(facts.past), capacity)
+      sketch.exact_just_when_all_fit(sample, audience.listeners(facts.past), capacity)
     }
   }
 
@@ -78,7 +78,7 @@ pub fn count(opened: Store, asked: Query, known: Map<Segment, Sketch>) -> Count 
   }
 
   certain = Limits.of(asked, sketches)
-  prove every segment: Segment { sketches.has(segment) == asked.names(segment) }
+  prove every audience: Audience { sketches.has(audience) == asked.names(audience) }
   prove every number in counted.within(certain).numbers() { certain.allows(number) }
   prove every facts: Facts {
     if are_sketches(sketches, facts.past, capacity) {
@@ -91,14 +91,14 @@ pub fn count(opened: Store, asked: Query, known: Map<Segment, Sketch>) -> Count 
   counted.within(certain)
 }
 
-// Returns the sketch of each of the query's segments, and only reads those that aren't `known`.
+// Returns the sketch of each of the query's audiences, and only reads those that aren't `known`.
 pub fn sketches_for(
   opened: Store,
   asked: Query,
-  known: Map<Segment, Sketch>,
-) -> Map<Segment, Sketch> {
+  known: Map<Audience, Sketch>,
+) -> Map<Audience, Sketch> {
   claim if succeeds {
-    every segment: Segment { result.has(segment) == asked.names(segment) }
+    every audience: Audience { result.has(audience) == asked.names(audience) }
   }
 
   claim every facts: Facts {
@@ -107,27 +107,27 @@ pub fn sketches_for(
     }
   }
 
-  segments = asked.segments()
-  var sketches = Map<Segment, Sketch>()
-  for segment in segments {
+  audiences = asked.audiences()
+  var sketches = Map<Audience, Sketch>()
+  for audience in audiences {
     // A misspelled name mustn't pass for a show that nobody heard.
-    if segment.scope is :show(_) and not opened.catalog.files.has(segment.scope) {
-      fail UnknownShow { label: segment.scope.label() }
+    if audience.scope is :show(_) and not opened.catalog.files.has(audience.scope) {
+      fail UnknownShow { label: audience.scope.label() }
     }
 
-    sketches[segment] = known.get(segment) else opened.merged(segment.scope, segment.hours)
+    sketches[audience] = known.get(audience) else opened.merged(audience.scope, audience.hours)
   }
 
   sketches
 }
 
 // Whether the catalog is true to the connections, and so are the sketches that are kept in memory.
-pub spec fn are_true(saved: Catalog, known: Map<Segment, Sketch>, facts: Facts) -> Bool {
+pub spec fn are_true(saved: Catalog, known: Map<Audience, Sketch>, facts: Facts) -> Bool {
   saved.is_true_to(facts) and are_sketches(known, facts.past, saved.capacity)
 }
 
 // An exact count is the number of different listeners that the query asks for. An estimate rests on
-// all of those who are below the cutoff of a segment that it names, and on nobody else. It's
+// all of those who are below the cutoff of an audience that it names, and on nobody else. It's
 // scaled up from them, and then kept within its limits.
 spec fn is_true_count(counted: Count, asked: Query, past: [Listen], capacity: Int) -> Bool {
   any estimate.count(sample) returned scaled {
@@ -146,13 +146,13 @@ spec fn is_true_count(counted: Count, asked: Query, past: [Listen], capacity: In
   }
 }
 
-// The floor and the ceiling come from the direct sketches of just the segments that the query
+// The floor and the ceiling come from the direct sketches of just the audiences that the query
 // names. The true count lies between them, and so do the estimate and both ends of its range.
 spec fn is_within_limits(counted: Count, asked: Query, past: [Listen], capacity: Int) -> Bool {
   Limits.of.calls.size == 1
     and any Limits.of(_, sketches) returned certain {
       are_sketches(sketches, past, capacity)
-        and (every segment: Segment { sketches.has(segment) == asked.names(segment) })
+        and (every audience: Audience { sketches.has(audience) == asked.names(audience) })
         and certain.come_from(asked, sketches)
         and (every number in counted.numbers() { certain.allows(number) })
         and certain.are_true(asked, past)
@@ -173,29 +173,29 @@ spec fn agrees_with_first(counted: Count, asked: Query, past: [Listen], capacity
   }
 }
 
-// Whether the query names a segment whose sketch, if it's built directly, has this cutoff.
+// Whether the query names an audience whose sketch, if it's built directly, has this cutoff.
 spec fn has_cutoff(asked: Query, cutoff: Int, past: [Listen], capacity: Int) -> Bool {
-  any segment: Segment {
-    asked.names(segment) and any direct: Sketch {
-      direct.is_sketch_of(segment.listeners(past), capacity) and direct.cutoff == cutoff
+  any audience: Audience {
+    asked.names(audience) and any direct: Sketch {
+      direct.is_sketch_of(audience.listeners(past), capacity) and direct.cutoff == cutoff
     }
   }
 }
 
-// Whether no segment that the query names had more different listeners than a sketch keeps.
+// Whether no audience that the query names had more different listeners than a sketch keeps.
 pub spec fn all_fit(asked: Query, past: [Listen], capacity: Int) -> Bool {
-  every segment: Segment {
-    if asked.names(segment) { sketch.fits(segment.listeners(past), capacity) }
+  every audience: Audience {
+    if asked.names(audience) { sketch.fits(audience.listeners(past), capacity) }
   }
 }
 
-pub spec fn are_sketches(sketches: Map<Segment, Sketch>, past: [Listen], capacity: Int) -> Bool {
-  every segment, sample in sketches { sample.is_sketch_of(segment.listeners(past), capacity) }
+pub spec fn are_sketches(sketches: Map<Audience, Sketch>, past: [Listen], capacity: Int) -> Bool {
+  every audience, sample in sketches { sample.is_sketch_of(audience.listeners(past), capacity) }
 }
 
-fn list_sources(saved: Catalog, segment: Segment) -> List<List<Text>> {
-  saved.cover(segment.scope, segment.hours)
-    .map(((span, digest)) => [segment.scope.label(), span.label(), codec.hex(digest[..6])])
+fn list_sources(saved: Catalog, audience: Audience) -> List<List<Text>> {
+  saved.cover(audience.scope, audience.hours)
+    .map(((span, digest)) => [audience.scope.label(), span.label(), codec.hex(digest[..6])])
 }
 
 pub fn list_shows(saved: Catalog) -> Text {

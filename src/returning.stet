@@ -4,7 +4,7 @@ part proofs/returning
 import ./calendar { Period, When }
 import ./estimate { Count }
 import ./history { Listen }
-import ./query { Query, Segment }
+import ./query { Query, Audience }
 import ./reports
 import ./store { Store }
 import ./truth { Facts }
@@ -75,7 +75,7 @@ fn Turnover.of(
   opened: Store,
   asked: Query,
   when: When,
-  edit known: Map<Segment, Sketch>,
+  edit known: Map<Audience, Sketch>,
 ) -> Turnover {
   claim every facts: Facts {
     if succeeds
@@ -118,7 +118,7 @@ fn Turnover.of(
   turnover
 }
 
-fn measure(opened: Store, asked: Query, known: Map<Segment, Sketch>) -> Figures {
+fn measure(opened: Store, asked: Query, known: Map<Audience, Sketch>) -> Figures {
   claim every facts: Facts {
     if succeeds and store.files_match(facts) and reports.are_true(opened.catalog, known, facts) {
       result.is_exact() == reports.all_fit(asked, facts.past, opened.catalog.capacity)
@@ -136,7 +136,7 @@ fn measure(opened: Store, asked: Query, known: Map<Segment, Sketch>) -> Figures 
 // Merges a period's sketches with those of the time before it. Otherwise the next period would read
 // all of that time again.
 fn carry_forward(
-  edit known: Map<Segment, Sketch>,
+  edit known: Map<Audience, Sketch>,
   asked: Query,
   period: Period,
   capacity: Capacity,
@@ -148,12 +148,12 @@ fn carry_forward(
     }
   }
 
-  for segment in asked.segments() {
-    earlier = known[segment.during(Period.before(period.start))]
-    current = known[segment.during(period)]
+  for audience in asked.audiences() {
+    earlier = known[audience.during(Period.before(period.start))]
+    current = known[audience.during(period)]
     merged = sketch.merge(earlier, current, capacity)
-    proof merging_extends_a_segment(earlier, current, segment, period, capacity)
-    known[segment.during(Period.before(period.end))] = merged
+    proof merging_extends_an_audience(earlier, current, audience, period, capacity)
+    known[audience.during(Period.before(period.end))] = merged
   }
 }
 
@@ -165,7 +165,7 @@ fn turnovers(opened: Store, asked: Query, periods: [When]) -> List<Turnover> {
     }
   }
 
-  var found = List<Turnover>(), known = Map<Segment, Sketch>()
+  var found = List<Turnover>(), known = Map<Audience, Sketch>()
   for done, when in periods {
     invariant found.size == done
     invariant every facts: Facts {

@@ -2,15 +2,15 @@
 // operand bounds them.
 part of limits
 
-spec fn is_listener(hash: Hash, sketches: Map<Segment, Sketch>, past: [Listen]) -> Bool {
-  any segment, _ in sketches { segment.listeners(past).has(hash) }
+spec fn is_listener(hash: Hash, sketches: Map<Audience, Sketch>, past: [Listen]) -> Bool {
+  any audience, _ in sketches { audience.listeners(past).has(hash) }
 }
 
-// No verdict is ever wrong about someone who's in one of the segments.
+// No verdict is ever wrong about someone who's in one of the audiences.
 proof fn verdicts_are_right(
   asked: Query,
   hash: Hash,
-  sketches: Map<Segment, Sketch>,
+  sketches: Map<Audience, Sketch>,
   facts: Facts,
 ) {
   require has_operands(sketches, asked), query.are_samples(sketches, facts.past)
@@ -32,7 +32,7 @@ proof fn verdicts_are_right(
 }
 
 // What's certain of a stranger is certain of every hash that no sketch holds.
-proof fn a_stranger_stands_for_the_rest(asked: Query, hash: Hash, sketches: Map<Segment, Sketch>) {
+proof fn a_stranger_stands_for_the_rest(asked: Query, hash: Hash, sketches: Map<Audience, Sketch>) {
   require not is_held(hash, sketches)
   claim verdict_on(asked, stranger, sketches) is :unknown
     or verdict_on(asked, stranger, sketches) == verdict_on(asked, hash, sketches)
@@ -50,7 +50,7 @@ proof fn a_stranger_stands_for_the_rest(asked: Query, hash: Hash, sketches: Map<
 
 // A query never says yes of a hash that only other sketches hold, and is as sure of it as of a
 // stranger.
-proof fn an_outsider_is_like_a_stranger(asked: Query, hash: Int, sketches: Map<Segment, Sketch>) {
+proof fn an_outsider_is_like_a_stranger(asked: Query, hash: Int, sketches: Map<Audience, Sketch>) {
   spec is_outsider = is_held(hash, sketches) and not is_known_to(asked, hash, sketches)
   claim if is_outsider { is_judged_as_a_stranger(asked, hash, sketches) }
 
@@ -63,7 +63,7 @@ proof fn an_outsider_is_like_a_stranger(asked: Query, hash: Int, sketches: Map<S
   }
 }
 
-spec fn is_judged_as_a_stranger(asked: Query, hash: Int, sketches: Map<Segment, Sketch>) -> Bool {
+spec fn is_judged_as_a_stranger(asked: Query, hash: Int, sketches: Map<Audience, Sketch>) -> Bool {
   verdict = verdict_on(asked, hash, sketches)
   strangers = verdict_on(asked, stranger, sketches)
   verdict is not :yes and (strangers is :unknown or strangers == verdict)
@@ -72,7 +72,7 @@ spec fn is_judged_as_a_stranger(asked: Query, hash: Int, sketches: Map<Segment, 
 proof fn only_listeners_are_selected(
   asked: Query,
   hash: Hash,
-  sketches: Map<Segment, Sketch>,
+  sketches: Map<Audience, Sketch>,
   facts: Facts,
 ) {
   require has_operands(sketches, asked)
@@ -91,7 +91,7 @@ proof fn only_listeners_are_selected(
 proof fn the_limits_are_true(
   certain: Limits,
   asked: Query,
-  sketches: Map<Segment, Sketch>,
+  sketches: Map<Audience, Sketch>,
   facts: Facts,
 ) {
   require has_operands(sketches, asked), query.are_samples(sketches, facts.past)
@@ -119,7 +119,7 @@ proof fn the_floor_is_true(
   asked: Query,
   people: [Hash],
   held: [Int],
-  sketches: Map<Segment, Sketch>,
+  sketches: Map<Audience, Sketch>,
   facts: Facts,
 ) {
   require has_operands(sketches, asked), query.are_samples(sketches, facts.past)
@@ -139,7 +139,7 @@ proof fn the_ceiling_is_true(
   asked: Query,
   people: [Hash],
   held: [Int],
-  sketches: Map<Segment, Sketch>,
+  sketches: Map<Audience, Sketch>,
   facts: Facts,
 ) {
   require has_operands(sketches, asked), query.are_samples(sketches, facts.past)
@@ -158,18 +158,18 @@ proof fn the_ceiling_is_true(
   pigeonhole(people, hash => Int(hash), possible)
 }
 
-// Whether the query's sketches discarded nothing, and none of its segments says yes to everyone.
-pub spec fn is_complete(asked: Query, sketches: Map<Segment, Sketch>) -> Bool {
-  every segment: Segment {
-    if asked.names(segment) {
-      (segment.scope is :show(_) or not all_lie_within(sketches, segment.hours))
-        and sketches.get(segment) is some(sample)
+// Whether the query's sketches discarded nothing, and none of its audiences says yes to everyone.
+pub spec fn is_complete(asked: Query, sketches: Map<Audience, Sketch>) -> Bool {
+  every audience: Audience {
+    if asked.names(audience) {
+      (audience.scope is :show(_) or not all_lie_within(sketches, audience.hours))
+        and sketches.get(audience) is some(sample)
         and sample.cutoff == hash_space
     }
   }
 }
 
-proof fn complete_sketches_are_certain(asked: Query, hash: Int, sketches: Map<Segment, Sketch>) {
+proof fn complete_sketches_are_certain(asked: Query, hash: Int, sketches: Map<Audience, Sketch>) {
   require is_complete(asked, sketches)
   claim verdict_on(asked, hash, sketches) is not :unknown
   claim is_held(hash, sketches) or verdict_on(asked, hash, sketches) is :no
@@ -190,7 +190,7 @@ pub proof fn an_exact_operand_sets_a_limit(
   certain: Limits,
   asked: Query,
   people: [Hash],
-  sketches: Map<Segment, Sketch>,
+  sketches: Map<Audience, Sketch>,
   facts: Facts,
 ) {
   require has_operands(sketches, asked), query.are_samples(sketches, facts.past)

@@ -34,7 +34,7 @@ proof fn an_estimate_agrees(
   counted: Count,
   certain: Limits,
   asked: Query,
-  sketches: Map<Segment, Sketch>,
+  sketches: Map<Audience, Sketch>,
   facts: Facts,
   capacity: sketch.Capacity,
 ) {
@@ -46,18 +46,18 @@ proof fn an_estimate_agrees(
   :combined(operation, first, _) = asked else return
   if not all_fit(first, facts.past, capacity) { return }
 
-  // If the station fitted in a sketch, so would any segment within its hours. They aren't all
+  // If the station fitted in a sketch, so would any audience within its hours. They aren't all
   // within them, or the count would be exact.
-  prove every segment: Segment {
-    if first.names(segment) and segment.scope is :station {
-      not limits.all_lie_within(sketches, segment.hours)
+  prove every audience: Audience {
+    if first.names(audience) and audience.scope is :station {
+      not limits.all_lie_within(sketches, audience.hours)
     }
   }
 
-  prove every segment, sample in sketches {
-    if first.names(segment) { sample.is_exact() }
+  prove every audience, sample in sketches {
+    if first.names(audience) { sample.is_exact() }
   } by {
-    sketch.exact_just_when_all_fit(sample, segment.listeners(facts.past), capacity)
+    sketch.exact_just_when_all_fit(sample, audience.listeners(facts.past), capacity)
   }
 
   prove every people: List<Hash> {

@@ -89,18 +89,18 @@ proof fn exact_parts_add_up(
   }
 }
 
-proof fn merging_extends_a_segment(
+proof fn merging_extends_an_audience(
   earlier: Sketch,
   current: Sketch,
-  segment: Segment,
+  audience: Audience,
   period: Period,
   capacity: Capacity,
 ) {
   require period.start <= period.end
 
-  spec before = segment.during(Period.before(period.start))
-  spec inside = segment.during(period)
-  spec both = segment.during(Period.before(period.end))
+  spec before = audience.during(Period.before(period.start))
+  spec inside = audience.during(period)
+  spec both = audience.during(Period.before(period.end))
   claim every facts: Facts {
     if earlier.is_sketch_of(before.listeners(facts.past), capacity)
         and current.is_sketch_of(inside.listeners(facts.past), capacity) {
