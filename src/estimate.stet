@@ -54,7 +54,7 @@ fn nearest_possible(listeners: F64, hashes: Size) -> Int {
   listeners.round().to_int_clamped(hashes, hash_space)
 }
 
-// The numbers of listeners that a count reports.
+// The numbers of listeners that a count prints.
 pub spec fn Count.numbers(self) -> [Int] {
   match self {
     :exact(listeners) => [listeners]
@@ -96,7 +96,7 @@ pub fn Count.listeners(self) -> Int {
   }
 }
 
-// What has to be said beside the number, where there's no room for a whole report.
+// What has to be said beside the number, where there's no room for a whole sentence.
 pub fn Count.caveat(self) -> Text? {
   match self {
     :exact(_) => none
@@ -105,16 +105,16 @@ pub fn Count.caveat(self) -> Text? {
   }
 }
 
-pub fn Count.report(self) -> Text {
+pub fn Count.describe(self) -> Text {
   match self {
     :exact(listeners) => "{listeners.with_noun("listener", "listeners")} (exact)\n"
-    :estimated(estimate) => estimate.report()
+    :estimated(estimate) => estimate.describe()
     :unreliable(estimate) =>
-      estimate.report() + "unreliable: this rests on fewer than {min_reliable_hashes} hashes\n"
+      estimate.describe() + "unreliable: this rests on fewer than {min_reliable_hashes} hashes\n"
   }
 }
 
-fn Estimate.report(self) -> Text {
+fn Estimate.describe(self) -> Text {
   listeners = @listeners.with_noun("listener", "listeners")
   "about {listeners} (estimate from {@hashes.with_noun("hash", "hashes")}, {@range()})\n"
 }

@@ -9,14 +9,14 @@ fn sketch_of(trial: Int, from: Int, to: Int) -> Sketch {
   Sketch.of(List.filled_by(to - from, index => sketch.hash_token("{trial}/{from + index}")), 128)
 }
 
-expect count(Sketch.empty()).report() == "0 listeners (exact)\n"
-expect count(Sketch.of([4, 4], 1)).report() == "1 listener (exact)\n"
+expect count(Sketch.empty()).describe() == "0 listeners (exact)\n"
+expect count(Sketch.of([4, 4], 1)).describe() == "1 listener (exact)\n"
 
-expect count(sample_of(100, 16)).report()
+expect count(sample_of(100, 16)).describe()
   == "about 1,600 listeners (estimate from 100 hashes, 95% range 1,317 to 1,943)\n"
 
 expect count(sample_of(99, 16))
-  .report()
+  .describe()
   .ends_with(")\nunreliable: this rests on fewer than 100 hashes\n")
 
 test "an overlap with no hashes may still have listeners" {

@@ -8,10 +8,11 @@ import ./calendar { Period, When }
 import ./logs
 import ./query
 import ./ranking
-import ./reports
+import ./counts
 import ./returning
 import ./sketch { Capacity }
 import ./store
+import ./shows
 
 // Estimates distinct listeners, and the overlap between shows, from sketches of connection logs.
 data Options {
@@ -89,7 +90,7 @@ fn read_log(file: cli.FileOrDash, handle: fn(logs.Connection)) {
 fn count_listeners(folder: Path, words: Words, options: Count) -> Text {
   asked = query.parse(words.join(" "))
   period = parse_bounds(options.from, options.through)
-  store.with_reader(folder, opened => reports.answer(opened, asked.during(period), options.explain))
+  store.with_reader(folder, opened => counts.answer(opened, asked.during(period), options.explain))
 }
 
 fn report_returning(folder: Path, words: Words, options: Returning) -> Text {
@@ -100,7 +101,7 @@ fn report_returning(folder: Path, words: Words, options: Returning) -> Text {
 
 fn rank_shows(folder: Path, options: Ranking) -> Text {
   period = parse_bounds(options.from, options.through)
-  store.with_reader(folder, opened => ranking.report(opened, period))
+  store.with_reader(folder, opened => ranking.tabulate(opened, period))
 }
 
 fn parse_bounds(from: Text?, through: Text?) -> Period {
@@ -126,7 +127,7 @@ fn run(folder: Path, command: Command) -> Text {
     :count(words, options) => count_listeners(folder, words, options)
     :returning(words, options) => report_returning(folder, words, options)
     :ranking(options) => rank_shows(folder, options)
-    :shows => store.with_reader(folder, opened => reports.list_shows(opened.catalog))
+    :shows => store.with_reader(folder, opened => shows.tabulate(opened.catalog))
     :verify => {
       files = store.with_reader(folder, opened => opened.verify())
       "the catalog and {files.with_noun("sketch file", "sketch files")} are intact\n"
@@ -166,7 +167,7 @@ fn main() -> u8 {
       Failure(:bad_period(message)) => stop(:bad_input, message)
       returning.BadBounds(e) => stop(:bad_input, e.message)
       scan.ParseError(e) => stop(:bad_input, "query, column {e.column}: {e.message}")
-      reports.UnknownShow(e) => stop(:bad_input, "no log has named the show {e.label}")
+      counts.UnknownShow(e) => stop(:bad_input, "no log has named the show {e.label}")
       store.StoreError(:no_store) =>
         stop(:failed, "there's no store; run `init`, or name one with --store")
       store.StoreError(:exists) => stop(:failed, "that folder already holds a store")

@@ -4,7 +4,7 @@ import ./calendar { Period, Span }
 import ./estimate { Count }
 import ./history { Listen }
 import ./query { Scope, Query, Audience }
-import ./reports
+import ./counts
 import ./sketch { Hash }
 import ./store { Store }
 import ./truth { Facts }
@@ -35,7 +35,7 @@ fn Line.of(opened: Store, scope: Scope, period: Period) -> Line {
   }
 
   asked = Query.audience(Audience { scope }).during(period)
-  counted = reports.count(opened, asked, Map())
+  counted = counts.count(opened, asked, Map())
   spec audience = Audience { scope }.during(period)
   prove every facts: Facts {
     if store.files_match(facts) and opened.catalog.is_true_to(facts) and counted is not :exact(0) {
@@ -139,7 +139,7 @@ fn Line.cells(self) -> List<Text> {
   cells
 }
 
-pub fn report(opened: Store, period: Period) -> Text {
+pub fn tabulate(opened: Store, period: Period) -> Text {
   claim never uses files except [files.read]
 
   var rows: List<List<Text>> = [["show", "listeners"]]

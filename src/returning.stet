@@ -5,7 +5,7 @@ import ./calendar { Period, When }
 import ./estimate { Count }
 import ./history { Listen }
 import ./query { Query, Audience }
-import ./reports
+import ./counts
 import ./store { Store }
 import ./truth { Facts }
 import ./sketch { Capacity, Hash, Sketch }
@@ -78,17 +78,15 @@ fn Turnover.of(
   edit known: Map<Audience, Sketch>,
 ) -> Turnover {
   claim every facts: Facts {
-    if succeeds
-        and store.files_match(facts)
-        and reports.are_true(opened.catalog, old known, facts) {
-      reports.are_true(opened.catalog, known, facts) and result.is_true(asked, when, facts.past)
+    if succeeds and store.files_match(facts) and counts.are_true(opened.catalog, old known, facts) {
+      counts.are_true(opened.catalog, known, facts) and result.is_true(asked, when, facts.past)
     }
   }
 
   current = asked.during(when.period())
   earlier = asked.during(Period.before(when.period().start))
   previous = asked.during(when.period_before())
-  known = reports.sketches_for(opened, :combined(:union, current, [earlier, previous]), known)
+  known = counts.sketches_for(opened, :combined(:union, current, [earlier, previous]), known)
 
   listeners = measure(opened, current, known)
   new = measure(opened, :combined(:difference, current, [earlier]), known)
@@ -96,7 +94,7 @@ fn Turnover.of(
   lost = measure(opened, :combined(:difference, previous, [current]), known)
 
   prove every facts: Facts {
-    if store.files_match(facts) and reports.are_true(opened.catalog, old known, facts) {
+    if store.files_match(facts) and counts.are_true(opened.catalog, old known, facts) {
       listeners.counts(:listeners, asked, when, facts.past)
         and new.counts(:new, asked, when, facts.past)
         and returning.counts(:returning, asked, when, facts.past)
@@ -107,7 +105,7 @@ fn Turnover.of(
 
   turnover = Turnover.lowered(listeners, new, returning, lost)
   prove every facts: Facts {
-    if store.files_match(facts) and reports.are_true(opened.catalog, old known, facts) {
+    if store.files_match(facts) and counts.are_true(opened.catalog, old known, facts) {
       turnover.is_true(asked, when, facts.past)
     }
   } by {
@@ -120,8 +118,8 @@ fn Turnover.of(
 
 fn measure(opened: Store, asked: Query, known: Map<Audience, Sketch>) -> Figures {
   claim every facts: Facts {
-    if succeeds and store.files_match(facts) and reports.are_true(opened.catalog, known, facts) {
-      result.is_exact() == reports.all_fit(asked, facts.past, opened.catalog.capacity)
+    if succeeds and store.files_match(facts) and counts.are_true(opened.catalog, known, facts) {
+      result.is_exact() == counts.all_fit(asked, facts.past, opened.catalog.capacity)
         and if result.is_exact() {
           any people: List<Hash> {
             asked.is_answered_by(people, facts.past) and result.is_just(people.size)
@@ -130,7 +128,7 @@ fn measure(opened: Store, asked: Query, known: Map<Audience, Sketch>) -> Figures
     }
   }
 
-  Figures.of(reports.count(opened, asked, known))
+  Figures.of(counts.count(opened, asked, known))
 }
 
 // Merges a period's sketches with those of the time before it. Otherwise the next period would read
@@ -143,8 +141,8 @@ fn carry_forward(
 ) {
   require period.start <= period.end
   claim every facts: Facts {
-    if reports.are_sketches(old known, facts.past, capacity) {
-      reports.are_sketches(known, facts.past, capacity)
+    if counts.are_sketches(old known, facts.past, capacity) {
+      counts.are_sketches(known, facts.past, capacity)
     }
   }
 
@@ -170,7 +168,7 @@ fn turnovers(opened: Store, asked: Query, periods: [When]) -> List<Turnover> {
     invariant found.size == done
     invariant every facts: Facts {
       if store.files_match(facts) and opened.catalog.is_true_to(facts) {
-        reports.are_true(opened.catalog, known, facts)
+        counts.are_true(opened.catalog, known, facts)
           and every at, turnover in found { turnover.is_true(asked, periods[at], facts.past) }
       }
     }

@@ -32,8 +32,8 @@ test "a damaged sketch is reported, and never counted or merged" with scenarios 
       expect run_command(command) is CommandResult { exit_code: 3, stdout: "", .. }
     }
 
-    report = run_command("verify").stderr
-    expect names.all(name => report.contains(name))
+    complaint = run_command("verify").stderr
+    expect names.all(name => complaint.contains(name))
     expect files_in("audience") == before
   })
 }

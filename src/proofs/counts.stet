@@ -1,5 +1,5 @@
 // Why no count contradicts an exact count of its first operand.
-part of reports
+part of counts
 
 proof fn an_exact_count_agrees(
   counted: Count,

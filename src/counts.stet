@@ -1,9 +1,9 @@
-// What the commands that only read a store print.
-part proofs/reports
+// Counts a query's listeners in a store. That's what `count` prints, and each line of a report or a
+// ranking is a count too.
+part proofs/counts
 
 import codec
 import unicode
-import ./calendar { Span }
 import ./catalog { Catalog }
 import ./estimate { Count }
 import ./history { Listen }
@@ -19,10 +19,10 @@ pub data UnknownShow { label: Text }
 pub fn answer(opened: Store, asked: Query, explain: Bool) -> Text {
   claim never uses files except [files.read]
 
-  report = count(opened, asked, Map()).report()
-  if not explain { return report }
+  description = count(opened, asked, Map()).describe()
+  if not explain { return description }
   sources = asked.audiences().keys().flat_map(audience => list_sources(opened.catalog, audience))
-  report + unicode.format_table(sources, [])
+  description + unicode.format_table(sources, [])
 }
 
 // On a store that's true to its connections, the count is too.
@@ -159,7 +159,7 @@ spec fn is_within_limits(counted: Count, asked: Query, past: [Listen], capacity:
     }
 }
 
-// If `a` has an exact count, `a or b` reports no less, and `a and b` and `a except b` no more.
+// If `a` has an exact count, `a or b` prints no less, and `a and b` and `a except b` no more.
 spec fn agrees_with_first(counted: Count, asked: Query, past: [Listen], capacity: Int) -> Bool {
   opaque
 
@@ -196,21 +196,4 @@ pub spec fn are_sketches(sketches: Map<Audience, Sketch>, past: [Listen], capaci
 fn list_sources(saved: Catalog, audience: Audience) -> List<List<Text>> {
   saved.cover(audience.scope, audience.hours)
     .map(((span, digest)) => [audience.scope.label(), span.label(), codec.hex(digest[..6])])
-}
-
-pub fn list_shows(saved: Catalog) -> Text {
-  var rows: List<List<Text>> = [["show", "hours", "first", "last"]]
-  for scope in saved.shows() {
-    hours = saved.recorded_hours(scope)
-    (some(first), some(last)) =
-      (hours.min(), hours.max()) else panic("a show is only entered with an hour")
-    rows.push([
-      scope.label(),
-      hours.size.with_commas(),
-      Span.around(first, :hour).label(),
-      Span.around(last, :hour).label(),
-    ])
-  }
-
-  unicode.format_table(rows, [:left, :right])
 }
