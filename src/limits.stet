@@ -33,7 +33,7 @@ pub fn Limits.of(asked: Query, sketches: Map<Audience, Sketch>) -> Limits {
   }
 
   has_ceiling = rules_out_strangers(asked, sketches)
-  held = candidates(asked, has_ceiling, sketches)
+  held = relevant_hashes(asked, has_ceiling, sketches)
   var floor = 0, possible = 0, start = 0
   while start < held.size {
     invariant floor == held[..start].count(hash => verdict_on(asked, hash, sketches) is :yes)
@@ -81,10 +81,10 @@ fn rules_out_strangers(asked: Query, sketches: Map<Audience, Sketch>) -> Bool {
 
 // The hashes that may count toward the floor or the ceiling. For `and` and `except`, those of the
 // first operand will usually do. In a report, that's one period's and not all of the past's.
-fn candidates(asked: Query, has_ceiling: Bool, sketches: Map<Audience, Sketch>) -> List<Int> {
+fn relevant_hashes(asked: Query, has_ceiling: Bool, sketches: Map<Audience, Sketch>) -> List<Int> {
   proved require has_operands(sketches, asked)
   proved require has_ceiling == (verdict_on(asked, stranger, sketches) is :no)
-  claim lists_candidates(result, asked, sketches)
+  claim lists_relevant_hashes(result, asked, sketches)
 
   if asked is :combined(:intersection | :difference, first, _)
       and (not has_ceiling or rules_out_strangers(first, sketches)) {
@@ -315,7 +315,7 @@ pub spec fn Limits.come_from(self, asked: Query, sketches: Map<Audience, Sketch>
   opaque
 
   any held: List<Int> {
-    lists_candidates(held, asked, sketches) and @are_counted_from(held, asked, sketches)
+    lists_relevant_hashes(held, asked, sketches) and @are_counted_from(held, asked, sketches)
   }
 }
 
@@ -412,7 +412,7 @@ spec fn draws_on(asked: Query, audience: Audience) -> Bool {
 }
 
 // Whether these are held hashes, once each, and any that's left out would count toward no limit.
-spec fn lists_candidates(held: [Int], asked: Query, sketches: Map<Audience, Sketch>) -> Bool {
+spec fn lists_relevant_hashes(held: [Int], asked: Query, sketches: Map<Audience, Sketch>) -> Bool {
   is_increasing(held) and (every hash in held { is_held(hash, sketches) }) and every hash: Int {
     if is_held(hash, sketches) and counts_toward_a_limit(asked, hash, sketches) { held.has(hash) }
   }

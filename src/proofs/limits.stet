@@ -102,7 +102,7 @@ proof fn the_limits_are_true(
     if asked.is_answered_by(people, facts.past) { certain.allows(people.size) }
   } by {
     prove every held: List<Int> {
-      if lists_candidates(held, asked, sketches)
+      if lists_relevant_hashes(held, asked, sketches)
           and certain.are_counted_from(held, asked, sketches) {
         certain.allows(people.size)
       }
@@ -124,7 +124,7 @@ proof fn the_floor_is_true(
 ) {
   require has_operands(sketches, asked), query.are_samples(sketches, facts.past)
   require asked.is_answered_by(people, facts.past)
-  require lists_candidates(held, asked, sketches)
+  require lists_relevant_hashes(held, asked, sketches)
   claim held.count(hash => verdict_on(asked, hash, sketches) is :yes) <= people.size
 
   certain = held.filter(hash => verdict_on(asked, hash, sketches) is :yes)
@@ -145,7 +145,7 @@ proof fn the_ceiling_is_true(
   require has_operands(sketches, asked), query.are_samples(sketches, facts.past)
   require asked.is_answered_by(people, facts.past)
   require verdict_on(asked, stranger, sketches) is :no
-  require lists_candidates(held, asked, sketches)
+  require lists_relevant_hashes(held, asked, sketches)
   claim people.size <= held.count(hash => verdict_on(asked, hash, sketches) is not :no)
 
   possible = held.filter(hash => verdict_on(asked, hash, sketches) is not :no)
@@ -207,7 +207,8 @@ pub proof fn an_exact_operand_sets_a_limit(
   :combined(operation, first, _) = asked else return
   complete_sketches_are_certain(first, stranger, sketches)
   prove every held: List<Int> {
-    if lists_candidates(held, asked, sketches) and certain.are_counted_from(held, asked, sketches) {
+    if lists_relevant_hashes(held, asked, sketches)
+        and certain.are_counted_from(held, asked, sketches) {
       if operation is :union {
         people.size <= certain.floor
       } else {
