@@ -8,7 +8,7 @@ import ./catalog { Catalog }
 import ./estimate { Count }
 import ./history { Listen }
 import ./limits { Limits }
-import ./query { Query, Audience }
+import ./query { Audience, Query }
 import ./sketch { Hash, Sketch }
 import ./store { Store }
 import ./truth { Facts }

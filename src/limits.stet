@@ -4,7 +4,7 @@ part proofs/limits
 
 import ./calendar { Period }
 import ./history { Listen }
-import ./query { Query, Audience }
+import ./query { Audience, Query }
 import ./sketch { Hash, Operation, Sketch, hash_space }
 import ./truth { Facts }
 

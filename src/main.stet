@@ -5,14 +5,14 @@ import scan
 import system
 import ./batch { Batch }
 import ./calendar { Period, When }
+import ./counts
 import ./logs
 import ./query
 import ./ranking
-import ./counts
 import ./returning
+import ./shows
 import ./sketch { Capacity }
 import ./store
-import ./shows
 
 // Estimates distinct listeners, and the overlap between shows, from sketches of connection logs.
 data Options {

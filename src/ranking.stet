@@ -1,10 +1,10 @@
 // The table of shows, in order of their listeners.
 import unicode
 import ./calendar { Period, Span }
+import ./counts
 import ./estimate { Count }
 import ./history { Listen }
-import ./query { Scope, Query, Audience }
-import ./counts
+import ./query { Audience, Query, Scope }
 import ./sketch { Hash }
 import ./store { Store }
 import ./truth { Facts }

@@ -2,13 +2,13 @@
 part proofs/returning
 
 import ./calendar { Period, When }
+import ./counts
 import ./estimate { Count }
 import ./history { Listen }
-import ./query { Query, Audience }
-import ./counts
+import ./query { Audience, Query }
+import ./sketch { Capacity, Hash, Sketch }
 import ./store { Store }
 import ./truth { Facts }
-import ./sketch { Capacity, Hash, Sketch }
 
 const max_periods = 1000
 

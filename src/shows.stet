@@ -1,9 +1,9 @@
 // The table that `shows` prints, of each show and when it was recorded.
 import unicode
-import ./calendar
-import ./catalog
+import ./calendar { Span }
+import ./catalog { Catalog }
 
-pub fn tabulate(saved: catalog.Catalog) -> Text {
+pub fn tabulate(saved: Catalog) -> Text {
   var rows: List<List<Text>> = [["show", "hours", "first", "last"]]
   for scope in saved.shows() {
     hours = saved.recorded_hours(scope)
@@ -12,8 +12,8 @@ pub fn tabulate(saved: catalog.Catalog) -> Text {
     rows.push([
       scope.label(),
       hours.size.with_commas(),
-      calendar.Span.around(first, :hour).label(),
-      calendar.Span.around(last, :hour).label(),
+      Span.around(first, :hour).label(),
+      Span.around(last, :hour).label(),
     ])
   }
 
