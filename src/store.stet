@@ -12,7 +12,7 @@ import ./catalog { Catalog, Digest }
 import ./history { Listen, Slot }
 import ./query { Scope }
 import ./sketch { Capacity, Sketch }
-import ./store_folder { StoreFolder }
+import ./store_folder { Access, StoreFolder }
 import ./truth { Facts }
 
 pub type StoreError = no_store | exists | replaced
@@ -51,8 +51,8 @@ pub fn create(path: Path, capacity: Capacity) {
   ]
 
   io.make_folders(path)
-  folder = StoreFolder.open(path, to_edit: true)
-  _turn = folder.wait_for_turn(shared: false)
+  folder = StoreFolder.open(path, :writing)
+  _turn = folder.wait_for_turn(:writing)
   if holds_store(folder) { fail StoreError.exists }
   folder.make_sketches()
   folder.save_catalog(Catalog.new(capacity).encode())
@@ -66,19 +66,18 @@ fn has_files(sketches: io.Folder?) -> Bool {
 }
 
 pub fn with_reader<R: Owned, E>(path: Path, work: fn(Store) -> R fails E) -> R {
-  with_store(path, shared: true, store => work(store))
+  with_store(path, :reading, store => work(store))
 }
 
-// Readers share the lock, and an import has it alone.
-fn with_store<R: Owned, E>(path: Path, shared: Bool, work: fn(edit Store) -> R fails E) -> R {
+fn with_store<R: Owned, E>(path: Path, access: Access, work: fn(edit Store) -> R fails E) -> R {
   // Whoever holds the lock never waits for input, whose writer might be waiting for the lock.
   claim never uses Stdin
 
-  folder = StoreFolder.open(path, to_edit: not shared) catch io.Error { reason: :missing, .. } {
+  folder = StoreFolder.open(path, access) catch io.Error { reason: :missing, .. } {
     fail StoreError.no_store
   }
 
-  _turn = folder.wait_for_turn(shared)
+  _turn = folder.wait_for_turn(access)
   sketches = folder.sketches()
   contents = folder.read("catalog") catch io.Error { reason: :missing, .. } {
     folder.check_in_place()
@@ -233,7 +232,7 @@ pub fn import_batch(path: Path, take incoming: Batch) -> Imported {
   connections = incoming.connections
   added = incoming.added
   weeks = incoming.seal()
-  with_store(path, shared: false, store => {
+  with_store(path, :writing, store => {
     // The store may have been removed and created again since the batch was begun.
     if store.catalog.capacity != capacity { fail StoreError.replaced }
 

@@ -5,8 +5,15 @@ import io
 
 pub type StoreFolder { path: Path, root: io.Folder }
 
-pub fn StoreFolder.open(path: Path, to_edit: Bool) -> StoreFolder {
-  root = if to_edit { io.Folder.open_to_edit(path) } else { io.Folder.open_to_read(path) }
+// What a command has come to do. Readers go side by side, and a writer has the store to itself.
+pub type Access = reading | writing
+
+pub fn StoreFolder.open(path: Path, access: Access) -> StoreFolder {
+  root = match access {
+    :reading => io.Folder.open_to_read(path)
+    :writing => io.Folder.open_to_edit(path)
+  }
+
   StoreFolder { path, root }
 }
 
@@ -30,10 +37,18 @@ pub type Turn { _gate: io.Lock?, _store: io.Lock }
 // Shared locks that keep overlapping would keep a writer out for ever. So everyone first passes a
 // gate, which a writer keeps shut behind it. The gate is a lock on the folder of sketches, since
 // every release's stores have that, and a reader mustn't create a file.
-pub fn StoreFolder.wait_for_turn(self, shared: Bool) -> Turn {
-  var gate = @sketches()?.lock(shared: shared)
-  if shared { gate = none }
-  Turn { _gate: gate, _store: @root.lock(shared: shared) }
+pub fn StoreFolder.wait_for_turn(self, access: Access) -> Turn {
+  match access {
+    :reading => {
+      gate = @sketches()?.lock(shared: true)
+      drop(gate)  // This unlocks the gate, so that a writer can shut it while the reader works.
+      Turn { _gate: none, _store: @root.lock(shared: true) }
+    }
+    :writing => {
+      gate = @sketches()?.lock()
+      Turn { _gate: gate, _store: @root.lock() }
+    }
+  }
 }
 
 pub fn StoreFolder.has_catalog(self) -> Bool { @root.exists("catalog") }
