@@ -13,6 +13,7 @@ import ./returning
 import ./shows
 import ./sketch { Capacity }
 import ./store
+import ./store_folder
 
 // Estimates distinct listeners, and the overlap between shows, from sketches of connection logs.
 data Options {
@@ -145,7 +146,9 @@ fn stop(exit: Exit, message: Str) -> u8 {
   io.report(exit.code, "listeners: {system.unquoted_line(message)}")
 }
 
-fn describe_damage(files: [Text]) -> Text { "damaged or missing in the store: {files.join(", ")}" }
+fn describe_damage(entries: [store_folder.Entry]) -> Text {
+  "damaged or missing in the store: {entries.map(entry => entry.path()).join(", ")}"
+}
 
 fn stop_for_faults(faults: store.Faults) -> u8 {
   unreadable = faults.unreadable.map(e => "{e}")
@@ -168,12 +171,12 @@ fn main() -> u8 {
       returning.BadBounds(e) => stop(:bad_input, e.message)
       scan.ParseError(e) => stop(:bad_input, "query, column {e.column}: {e.message}")
       counts.UnknownShow(e) => stop(:bad_input, "no log has named the show {e.label}")
-      store.StoreError(:no_store) =>
+      store_folder.NoStore(_) =>
         stop(:failed, "there's no store; run `init`, or name one with --store")
       store.StoreError(:exists) => stop(:failed, "that folder already holds a store")
       store.StoreError(:replaced) =>
         stop(:failed, "the store was replaced while the logs were read; nothing was imported")
-      store.Damaged(e) => stop(:damaged, describe_damage([e.file]))
+      store_folder.Damaged(e) => stop(:damaged, describe_damage([e.entry]))
       store.Faults(faults) => stop_for_faults(faults)
       io.Error(e) => stop(:failed, "{e}")
     }

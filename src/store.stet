@@ -1,9 +1,8 @@
-// A store is a folder that holds a file `catalog` and a folder `sketches`. A sketch's file is named
-// by its digest, so it never changes, and equal sketches share one. An import saves new files
-// beside the old ones, and takes effect all at once when it replaces the catalog.
+// A store is a catalog and the sketches that it names. A sketch's file is named by its digest, so
+// it never changes, and equal sketches share one. An import saves new files beside the old ones,
+// and takes effect all at once when it replaces the catalog.
 import codec
-import file_changes { SaveBatch, SaveOptions }
-import file_trees
+import file_changes { SaveBatch }
 import io
 import sha256
 import ./batch { Batch, SealedHour }
@@ -12,13 +11,12 @@ import ./catalog { Catalog, Digest }
 import ./history { Listen, Slot }
 import ./query { Scope }
 import ./sketch { Capacity, Sketch }
-import ./store_folder { Access, StoreFolder }
+import ./store_folder { Access, Damaged, Entry, StoreFolder }
 import ./truth { Facts }
 
-pub type StoreError = no_store | exists | replaced
-pub data Damaged { file: Text }
+pub type StoreError = exists | replaced
 
-pub type Store { folder: StoreFolder, sketches: io.Folder?, pub readonly catalog: Catalog }
+pub type Store { folder: StoreFolder, pub readonly catalog: Catalog }
 
 // The claims suppose that a digest names one sketch: each file that's read or written is as the
 // facts have it.
@@ -39,8 +37,8 @@ spec fn has_imported(before: Catalog, after: Catalog, added: [Listen]) -> Bool {
 pub fn create(path: Path, capacity: Capacity) {
   // Nothing is put in a folder until it's known to hold no store.
   claim before io.make_folders(made, _) { identical(made, path) }
-  claim before io.Folder.make_folders(_, _, _, _) { holds_store returned false }
-  claim before io.Folder.save(_, _, _, _, _) { holds_store returned false }
+  claim before io.Folder.make_folders(_, _, _, _) { StoreFolder.holds_store returned false }
+  claim before io.Folder.save(_, _, _, _, _) { StoreFolder.holds_store returned false }
   claim never uses files except [
     files.read,
     io.make_folders,
@@ -50,19 +48,9 @@ pub fn create(path: Path, capacity: Capacity) {
     io.Folder.save,
   ]
 
-  io.make_folders(path)
-  folder = StoreFolder.open(path, :writing)
-  _turn = folder.wait_for_turn(:writing)
-  if holds_store(folder) { fail StoreError.exists }
-  folder.make_sketches()
-  folder.save_catalog(Catalog.new(capacity).encode())
-}
-
-// Sketches that have lost their catalog count too, since the next import would remove them.
-fn holds_store(folder: StoreFolder) -> Bool { folder.has_catalog() or has_files(folder.sketches()) }
-
-fn has_files(sketches: io.Folder?) -> Bool {
-  sketches is some(folder) and not folder.list_names().is_empty()
+  folder = StoreFolder.open_or_make(path)
+  if folder.holds_store() { fail StoreError.exists }
+  folder.create_store(Catalog.new(capacity).encode())
 }
 
 pub fn with_reader<R: Owned, E>(path: Path, work: fn(Store) -> R fails E) -> R {
@@ -73,24 +61,11 @@ fn with_store<R: Owned, E>(path: Path, access: Access, work: fn(edit Store) -> R
   // Whoever holds the lock never waits for input, whose writer might be waiting for the lock.
   claim never uses Stdin
 
-  folder = StoreFolder.open(path, access) catch io.Error { reason: :missing, .. } {
-    fail StoreError.no_store
-  }
-
-  _turn = folder.wait_for_turn(access)
-  sketches = folder.sketches()
-  contents = folder.read("catalog") catch io.Error { reason: :missing, .. } {
-    folder.check_in_place()
-    if has_files(sketches) { fail Damaged { file: "catalog" } }
-    fail StoreError.no_store
-  }
-
-  saved = Catalog.decode(contents) else fail Damaged { file: "catalog" }
-  var store = Store { folder, sketches, catalog: saved }
+  folder = StoreFolder.open(path, access)
+  saved = Catalog.decode(folder.read_catalog()) else fail Damaged { entry: :catalog }
+  var store = Store { folder, catalog: saved }
   work(edit store)
 }
-
-fn Store.sketch_folder(self) -> read io.Folder { @sketches else fail Damaged { file: "sketches" } }
 
 fn Store.load(self, digest: Digest) -> Sketch {
   // A damaged file is never counted.
@@ -100,15 +75,8 @@ fn Store.load(self, digest: Digest) -> Sketch {
     }
   }
 
-  name = codec.hex(digest)
-  damaged = Damaged { file: "sketches/{name}" }
-  contents = @folder.read("sketches/{name}") catch io.Error { reason: :missing | :not_folder, .. } {
-    // A store that's been taken away since it was opened isn't a damaged one.
-    @folder.check_in_place()
-    if @sketches is some(opened) { @folder.check_holds(opened) }
-    fail damaged
-  }
-
+  damaged = Damaged { entry: :sketch(digest) }
+  contents = @folder.read_sketch(digest)
   if sha256.sha256(contents) != digest { fail damaged }
   Sketch.decode(contents) else fail damaged
 }
@@ -164,7 +132,7 @@ pub fn Store.merged(self, scope: Scope, period: Period) -> Sketch {
 }
 
 // A file that can't be read isn't called damaged, since its bytes may be intact.
-pub data Faults { damaged: List<Text>, unreadable: List<io.Error> }
+pub data Faults { damaged: List<Entry>, unreadable: List<io.Error> }
 
 // Reads every sketch's file, and returns how many there are. It fails with all of their faults.
 pub fn Store.verify(self) -> Int {
@@ -174,15 +142,15 @@ pub fn Store.verify(self) -> Int {
     if @catalog.get(slot.0, slot.1) is some(file) { Store.load(digest: file) called }
   }
 
-  claim succeeds == (@sketches is not none and Store.load never failed)
+  claim succeeds == (@folder.sketches is not none and Store.load never failed)
 
   digests = @catalog.digests()
-  var damaged = List<Text>(), unreadable = List<io.Error>()
-  if @sketches is none { damaged.push("sketches") }
+  var damaged = List<Entry>(), unreadable = List<io.Error>()
+  if @folder.sketches is none { damaged.push(:sketches) }
   for digest in digests {
     _ = @load(digest) catch failure {
       match failure {
-        Damaged(e) => damaged.push(e.file)
+        Damaged(e) => damaged.push(e.entry)
         io.Error(e) => unreadable.push(e)
       }
     }
@@ -197,7 +165,7 @@ pub data Imported { connections: Int, changed_sketches: Int }
 // Returns an empty batch for this store. No lock is held while the caller fills it.
 pub fn new_batch(path: Path) -> Batch {
   with_reader(path, store => {
-    _ = store.sketch_folder()  // Without it, there's no use in reading the logs.
+    _ = store.folder.require_sketches()  // Without it, there's no use in reading the logs.
     Batch.new(store.catalog.capacity)
   })
 }
@@ -338,7 +306,7 @@ fn Store.merged_entries(
     every slot: Slot { result.has(slot) == sketches.has(slot) }
   }
 
-  folder = @sketch_folder()
+  _ = @folder.require_sketches()  // If it's lost, that's the damage to name, and not a file in it.
   var entries = Map<Slot, Digest>()
   for slot, added in sketches {
     invariant every other: Slot {
@@ -364,7 +332,7 @@ fn Store.merged_entries(
       truth.a_merged_slot_is_right(@catalog, facts, slot, added, fresh)
     }
 
-    entries[slot] = new_files.save(merged, current, folder, edit saves)
+    entries[slot] = new_files.save(merged, current, @folder, edit saves)
   }
 
   entries
@@ -377,7 +345,7 @@ fn NewFiles.save(
   edit self,
   merged: Sketch,
   current: Digest?,
-  folder: io.Folder,
+  folder: StoreFolder,
   edit saves: SaveBatch,
 ) -> Digest {
   claim if succeeds { result == sha256.sha256(merged.encode()) }
@@ -389,7 +357,7 @@ fn NewFiles.save(
   if current == digest { return digest }
   @changed_sketches += 1
   if not @written.has(digest) {
-    saves.stage(folder, codec.hex(digest), SaveOptions { mode: 0o666 }, add => add(contents))
+    folder.stage_sketch(digest, contents, edit saves)
     @written.add(digest)
   }
 
@@ -412,18 +380,6 @@ fn Store.commit(self) {
 
   claim never uses files except [files.read, io.Folder.save, io.Folder.remove, io.Folder.sync]
 
-  contents = @catalog.encode()
-  sketches = @sketch_folder()
-  @folder.check_holds(sketches)
-  @folder.save_catalog(contents)
-
-  in_use = Set.of(@catalog.digests().map(digest => codec.hex(digest)))
-  for name in sketches.list_names() {
-    is_ours = is_sketch_name(name) or file_trees.is_unfinished(name)
-    if is_ours and not in_use.has(name) { sketches.remove(name, durable: false) }
-  }
-
-  sketches.sync()
+  @folder.replace_catalog(@catalog.encode())
+  @folder.remove_sketches_except(@catalog.digests())
 }
-
-fn is_sketch_name(name: Str) -> Bool { name.size == 64 and codec.from_hex(name) is not none }

@@ -164,3 +164,15 @@ test "a store's own files can be links that stay inside it" with scenarios {
     expect not files_in("audience").any((path, _) => path.starts_with(name))
   })
 }
+
+test "a sketch's file can be a link to elsewhere in its store" with scenarios {
+  with_monday(() => {
+    name = files_in("audience/sketches").keys()[0]
+    as_another_program(() => {
+      io.rename("audience/sketches/{name}", "audience/moved")
+      file_details.make_symlink("../moved", "audience/sketches/{name}")
+    })
+
+    expect output_of("verify") == "the catalog and 5 sketch files are intact\n"
+  })
+}
