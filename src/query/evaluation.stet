@@ -72,8 +72,7 @@ pub fn Query.evaluate(self, sketches: Map<Audience, Sketch>) -> Sketch {
   }
 }
 
-// Returns the candidates whom the query asks for. Each operand is only asked about those that are
-// still undecided, and in a long chain they soon become few.
+// Returns the candidates whom the query asks for.
 fn Query.among(self, candidates: Sketch, sketches: Map<Audience, Sketch>) -> Sketch {
   proved require every audience: Audience {
     if @names(audience) { sketches.has(audience) }
@@ -97,33 +96,73 @@ fn Query.among(self, candidates: Sketch, sketches: Map<Audience, Sketch>) -> Ske
 
   match self {
     :audience(audience) => sketch.combine(:intersection, candidates, sketches[audience])
-    :combined(operation, first, rest) => {
-      // `a or b` is everyone but `candidates except a except b`.
-      is_union = operation is :union
-      narrowing = if is_union { Operation.difference } else { operation }
-      var left = first.among(candidates, sketches)
-      if is_union { left = sketch.combine(:difference, candidates, left) }
-      for at, operand in rest {
-        invariant every facts: Facts {
-          if are_samples(sketches, facts.past) {
-            every hash: Hash {
-              left.hashes.has(hash)
-                == (hash < left.cutoff
-                  and candidates.hashes.has(hash)
-                  and is_union != chain_selects(
-                    operation,
-                    first.selects(hash, facts.past),
-                    rest[..at].count(done => done.selects(hash, facts.past)),
-                    at,
-                  ))
-            }
-          }
-        }
+    :combined(:union, first, rest) => {
+      // `a or b` is every candidate but those in `candidates except a except b`.
+      not_in_first = sketch.combine(:difference, candidates, first.among(candidates, sketches))
+      in_no_operand = narrowed(not_in_first, :difference, rest, sketches)
+      sketch.combine(:difference, candidates, in_no_operand)
+    }
+    :combined(operation, first, rest) =>
+      narrowed(first.among(candidates, sketches), operation, rest, sketches)
+  }
+}
 
-        left = sketch.combine(narrowing, left, operand.among(left, sketches))
-      }
+// Returns `candidates and a and b`, or `candidates except a except b`. Each operand is only asked
+// about the candidates who are left, and in a long chain they soon become few.
+fn narrowed(
+  take candidates: Sketch,
+  operation: Operation,
+  operands: [Query],
+  sketches: Map<Audience, Sketch>,
+) -> Sketch {
+  proved require operation is not :union
+  proved require every audience: Audience {
+    if any_names(operands, audience) { sketches.has(audience) }
+  }
 
-      if is_union { sketch.combine(:difference, candidates, left) } else { left }
+  claim every facts: Facts {
+    if are_samples(sketches, facts.past) {
+      is_narrowed(result, old candidates, operation, operands, facts.past)
     }
   }
+
+  claim result.cutoff <= (old candidates).cutoff and every audience, sample in sketches {
+    if any_names(operands, audience) { result.cutoff <= sample.cutoff }
+  }
+
+  claim result.cutoff == (old candidates).cutoff or any audience, sample in sketches {
+    any_names(operands, audience) and result.cutoff == sample.cutoff
+  }
+
+  var left = candidates
+  for at, operand in operands {
+    invariant every facts: Facts {
+      if are_samples(sketches, facts.past) {
+        is_narrowed(left, old candidates, operation, operands[..at], facts.past)
+      }
+    }
+
+    left = sketch.combine(operation, left, operand.among(left, sketches))
+  }
+
+  left
+}
+
+// Whether `left` holds just the candidates that the operands leave, up to its cutoff.
+spec fn is_narrowed(
+  left: Sketch,
+  candidates: Sketch,
+  operation: Operation,
+  operands: [Query],
+  past: [Listen],
+) -> Bool {
+  every hash: Hash {
+    matching = operands.count(operand => operand.selects(hash, past))
+    is_left = chain_selects(operation, candidates.hashes.has(hash), matching, operands.size)
+    left.hashes.has(hash) == (hash < left.cutoff and is_left)
+  }
+}
+
+spec fn any_names(operands: [Query], audience: Audience) -> Bool {
+  any operand in operands { operand.names(audience) }
 }
