@@ -1,6 +1,10 @@
 // Gives many hashes at once the verdicts that `verdict_on` defines.
 part of limits
 
+// Counting this many `needed` flags is taken to cost as much as one search for a hash. It only
+// affects speed.
+const flags_per_search = 64
+
 // The hashes are judged together, since each show is likely to hold only a few of them. Only the
 // verdicts that are `needed` have to be right.
 fn judge(
@@ -80,6 +84,8 @@ fn judge_station(
         }
   }
 
+  // A query only ever counts someone who's in one of its audiences. So if those all lie within the
+  // station's hours, everyone who's judged has heard it, even a stranger whom no sketch holds.
   if sketches.all((audience, _) => audience.hours.lies_within(station.hours)) {
     return List.filled(hashes.size, Verdict.yes)
   }
@@ -98,6 +104,7 @@ fn judge_station(
           }
     }
 
+    // An empty sketch would confirm nobody, and the station's own has been searched already.
     if audience.hours.lies_within(station.hours)
         and not sample.hashes.is_empty()
         and audience != station {
@@ -133,31 +140,63 @@ fn confirm_held(edit verdicts: List<Verdict>, sample: Sketch, hashes: [Int], nee
   (some(first), some(last)) = (hashes.first(), hashes.last()) else return
   start = sample.hashes.partition_point(held => held < first)
   end = sample.hashes.partition_point(held => held <= last)
-
-  // Whichever side has fewer hashes is looked up in the other. But if the sketch has very few,
-  // looking them up is quicker than counting the other side.
+  held = sample.hashes[start..end]
   reach = hashes.partition_point(hash => hash < sample.cutoff)
-  if end - start > reach / 64 and needed[..reach].count(is_needed => is_needed) < end - start {
-    for at in 0..reach {
-      if needed[at] and sample.holds(hashes[at]) { verdicts[at] = :yes }
-    }
 
-    return
+  // Only `held` and `hashes[..reach]` can match. The side with fewer is looked up in the other.
+  if is_known_to_need_fewer(needed[..reach], held.size) {
+    confirm_by_searching_sketch(edit verdicts, sample, hashes[..reach], needed)
+  } else {
+    confirm_by_searching_hashes(edit verdicts, held, hashes, needed)
+  }
+}
+
+// The flags aren't counted if that would take longer than the searches that it might save.
+fn is_known_to_need_fewer(needed: [Bool], searches: Size) -> Bool {
+  searches > needed.size / flags_per_search and needed.count(is_needed => is_needed) < searches
+}
+
+// Makes one search for each needed hash. Any verdicts past the last hash are left alone.
+fn confirm_by_searching_sketch(
+  edit verdicts: List<Verdict>,
+  sample: Sketch,
+  hashes: [Int],
+  needed: [Bool],
+) {
+  proved require hashes.size <= verdicts.size, hashes.size <= needed.size
+  claim verdicts.size == (old verdicts).size
+  claim every at, before in old verdicts {
+    is_confirmed = at < hashes.size and needed[at] and holds(sample, hashes[at])
+    verdicts[at] == if is_confirmed { :yes } else { before }
   }
 
-  for next in start..end {
+  for at, hash in hashes {
+    if needed[at] and sample.holds(hash) { verdicts[at] = :yes }
+  }
+}
+
+// Makes one search for each hash that's held.
+fn confirm_by_searching_hashes(
+  edit verdicts: List<Verdict>,
+  held: [Hash],
+  hashes: [Int],
+  needed: [Bool],
+) {
+  proved require is_increasing(hashes), verdicts.size == hashes.size, needed.size == hashes.size
+  claim verdicts.size == hashes.size
+  claim every at, hash in hashes {
+    is_confirmed = needed[at] and any kept in held { kept == hash }
+    verdicts[at] == if is_confirmed { :yes } else { (old verdicts)[at] }
+  }
+
+  for done, sought in held {
     invariant every at, hash in hashes {
-      verdicts[at]
-        == if needed[at] and any i in start..next { sample.hashes[i] == hash } {
-          :yes
-        } else {
-          (old verdicts)[at]
-        }
+      is_confirmed = needed[at] and any i in 0..done { held[i] == hash }
+      verdicts[at] == if is_confirmed { :yes } else { (old verdicts)[at] }
     }
 
-    held = sample.hashes[next]
-    at = hashes.partition_point(hash => hash < held)
-    if hashes[at] == held and needed[at] { verdicts[at] = :yes }
+    at = hashes.partition_point(hash => hash < sought)
+    if at < hashes.size and hashes[at] == sought and needed[at] { verdicts[at] = :yes }
   }
 }
 
