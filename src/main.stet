@@ -3,8 +3,7 @@ import cli
 import io
 import scan
 import system
-import ./batch { Batch }
-import ./calendar { Period, When }
+import ./bounds
 import ./counts
 import ./logs
 import ./query
@@ -63,7 +62,7 @@ data Ranking {
 
 Ranking is cli.Cli { from as "--from WHEN", through as "--through WHEN" }
 
-type Failure = bad_log(name: Text, logs.InvalidLog) | bad_period(message: Text)
+data BadLog { name: Text, invalid: logs.InvalidLog }
 
 fn import_logs(folder: Path, files: Logs) -> Text {
   var incoming = store.new_batch(folder)
@@ -78,43 +77,31 @@ fn read_log(file: cli.FileOrDash, handle: fn(logs.Connection)) {
   if file.path() is some(path) {
     log = io.open(path)
     logs.each_connection_in(log, handle) catch logs.InvalidLog(invalid) {
-      fail Failure.bad_log(log.name, invalid)
+      fail BadLog { name: log.name, invalid }
     }
   } else {
     var input = io.stdin()
     logs.each_connection(() => input.next(), handle) catch logs.InvalidLog(invalid) {
-      fail Failure.bad_log(input.name, invalid)
+      fail BadLog { name: input.name, invalid }
     }
   }
 }
 
 fn count_listeners(folder: Path, words: Words, options: Count) -> Text {
   asked = query.parse(words.join(" "))
-  period = parse_bounds(options.from, options.through)
+  period = bounds.parse_period(options.from, options.through)
   store.with_reader(folder, opened => counts.answer(opened, asked.during(period), options.explain))
 }
 
 fn report_returning(folder: Path, words: Words, options: Returning) -> Text {
   asked = query.parse(words.join(" "))
-  periods = returning.periods_between(parse_when(options.from), parse_when(options.through))
+  periods = bounds.parse_report_periods(options.from, options.through)
   store.with_reader(folder, opened => returning.report(opened, asked, periods))
 }
 
 fn rank_shows(folder: Path, options: Ranking) -> Text {
-  period = parse_bounds(options.from, options.through)
+  period = bounds.parse_period(options.from, options.through)
   store.with_reader(folder, opened => ranking.tabulate(opened, period))
-}
-
-fn parse_bounds(from: Text?, through: Text?) -> Period {
-  first = from.map(text => parse_when(text))
-  last = through.map(text => parse_when(text))
-  Period.between(first, last) else fail Failure.bad_period("--from is after --through")
-}
-
-fn parse_when(text: Str) -> When {
-  When.parse(text) else fail Failure.bad_period(
-    "expected a time like 2026-10, 2026-W41, 2026-10-05 or 2026-10-05T20, not {text}"
-  )
 }
 
 // Returns what to print.
@@ -161,14 +148,13 @@ fn main() -> u8 {
   folder: Path = options.store?.path() else "audience"
   io.write_stdout(run(folder, options.command)) catch failure {
     return match failure {
-      Failure(:bad_log(name, invalid)) => stop(
+      BadLog { name, invalid } => stop(
         :bad_input,
         "{name}, line {invalid.line}: {invalid.problem.message}; nothing was imported",
       )
       logs.ChangedLog(e) =>
         stop(:failed, "{e.name} changed while it was read; nothing was imported")
-      Failure(:bad_period(message)) => stop(:bad_input, message)
-      returning.BadBounds(e) => stop(:bad_input, e.message)
+      bounds.BadBounds(e) => stop(:bad_input, e.message())
       scan.ParseError(e) => stop(:bad_input, "query, column {e.column}: {e.message}")
       counts.UnknownShow(e) => stop(:bad_input, "no log has named the show {e.label}")
       store_folder.NoStore(_) =>

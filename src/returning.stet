@@ -10,24 +10,6 @@ import ./sketch { Capacity, Hash, Sketch }
 import ./store { Store }
 import ./truth { Facts }
 
-const max_periods = 1000
-
-pub table BadBounds | message: Str {
-  mixed_units       | "--from and --through have to be of one kind: hours, days, weeks or months"
-  mixed_offsets     | "--from and --through have to have the same offset"
-  reversed          | "--from is after --through"
-  too_many          | "a report can't have more than 1,000 periods"
-}
-
-pub fn periods_between(first: When, last: When) -> List<When> {
-  if first.unit != last.unit { fail BadBounds.mixed_units }
-  if first.offset != last.offset { fail BadBounds.mixed_offsets }
-  if first.number > last.number { fail BadBounds.reversed }
-  periods = last.number - first.number + 1
-  if periods > max_periods { fail BadBounds.too_many }
-  List.filled_by(periods, index => first.plus(index))
-}
-
 type Quality = exact | estimate | unreliable
 
 // The columns of one line.
