@@ -19,14 +19,15 @@ pub data UnknownShow { label: Text }
 pub fn answer(opened: Store, asked: Query, explain: Bool) -> Text {
   claim never uses files except [files.read]
 
-  description = count(opened, asked, Map()).describe()
+  description = count(opened, asked).describe()
   if not explain { return description }
   sources = asked.audiences().keys().flat_map(audience => list_sources(opened.catalog, audience))
   description + unicode.format_table(sources, [])
 }
 
-// On a store that's true to its connections, the count is too.
-pub fn count(opened: Store, asked: Query, known: Map<Audience, Sketch>) -> Count {
+// On a store that's true to its connections, the count is too. A caller that has some of the
+// audiences' sketches already, as a report does, passes them in `known` to save reading them again.
+pub fn count(opened: Store, asked: Query, known: Map<Audience, Sketch> = Map()) -> Count {
   claim every facts: Facts {
     if succeeds and store.files_match(facts) and are_true(opened.catalog, known, facts) {
       is_true_count(result, asked, facts.past, opened.catalog.capacity)

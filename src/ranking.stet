@@ -35,7 +35,7 @@ fn Line.of(opened: Store, scope: Scope, period: Period) -> Line {
   }
 
   asked = Query.audience(Audience { scope }).during(period)
-  counted = counts.count(opened, asked, Map())
+  counted = counts.count(opened, asked)
   spec audience = Audience { scope }.during(period)
   prove every facts: Facts {
     if store.files_match(facts) and opened.catalog.is_true_to(facts) and counted is not :exact(0) {
