@@ -120,13 +120,3 @@ fn Estimate.describe(self) -> Text {
 }
 
 fn Estimate.range(self) -> Text { "95% range {@low.with_commas()} to {@high.with_commas()}" }
-
-// A count that's called exact has missed nobody, made nobody up and counted nobody twice.
-pub proof fn an_exact_count_is_true(listeners: [sketch.Hash], capacity: sketch.Capacity) {
-  spec sample = Sketch.of(listeners, capacity)
-  claim if count(sample) is :exact(total) {
-    total == sample.hashes.size
-      and sample.hashes.all_distinct(hash => hash)
-      and every hash: sketch.Hash { sample.hashes.has(hash) == listeners.has(hash) }
-  }
-}

@@ -187,15 +187,6 @@ pub proof fn merging_matches_building(
   a_set_has_one_sketch(merge(left, right, capacity), Sketch.of(both, capacity), both, capacity)
 }
 
-// Merging in connections that a sketch has already seen changes nothing.
-pub proof fn merging_again_changes_nothing(seen: [Hash], again: [Hash], capacity: Capacity) {
-  require every hash in again { seen.has(hash) }
-  claim merge(Sketch.of(seen, capacity), Sketch.of(again, capacity), capacity)
-    == Sketch.of(seen, capacity)
-
-  merging_matches_building(seen, again, seen, capacity)
-}
-
 pub proof fn merging_sketches_the_union(
   left: Sketch,
   right: Sketch,

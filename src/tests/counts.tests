@@ -140,6 +140,8 @@ test "a show's sketches are listed once for each different set of hours" with sc
   })
 }
 
+// The tests below always join two operands, and know listeners by the program's own hashes. This
+// one also counts a lone audience, and would notice if two tokens were given one hash.
 test "counts match a model that keeps every token" (
   drawn: List<Row>,
   one_end: Airtime,
