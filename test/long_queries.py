@@ -1,13 +1,10 @@
 #!/usr/bin/env python3
 """Times reports of a year by days, for 30,000 listeners, on queries of many shows or periods."""
-import datetime
 import hashlib
-import os
 import random
-import subprocess
 
-MAX_CPU_SECONDS = 5
-DAYS = [datetime.date(2026, 1, 1) + datetime.timedelta(days=day) for day in range(365)]
+from helpers import DAYS, MAX_REPORT_SECONDS, run, timed_report
+
 SHOWS = [f"s{number}" for number in range(168)]
 EVENINGS = [f"all during {day}T18..{day}T23" for day in DAYS]
 
@@ -24,11 +21,6 @@ CASES = [
 ]
 
 
-def run(*arguments):
-    command = [os.environ["PROGRAM"], *arguments]
-    return subprocess.run(command, check=True, stdout=subprocess.PIPE).stdout
-
-
 def import_year():
     rng = random.Random(1)
     with open("year.csv", "w") as log:
@@ -41,12 +33,10 @@ def import_year():
 
 
 def check_report(name, query, expected):
-    started = os.times().children_user
-    report = run("returning", query, "--from", str(DAYS[0]), "--through", str(DAYS[-1]))
-    seconds = os.times().children_user - started
-    digest = hashlib.sha256(report).hexdigest()[:12]
+    report, seconds = timed_report(query)
+    digest = hashlib.sha256(report.encode()).hexdigest()[:12]
     print(f"{name}: {seconds:.2f} s, {digest}, expected {expected}")
-    return seconds < MAX_CPU_SECONDS and digest == expected
+    return seconds < MAX_REPORT_SECONDS and digest == expected
 
 
 def main():

@@ -6,26 +6,17 @@ import signal
 import subprocess
 import time
 
-PROGRAM = os.environ["PROGRAM"]
+from helpers import PROGRAM, files_in, run
+
 SHOWS = 4000
-
-
-def run(store, *arguments, log=None):
-    command = [PROGRAM, "--store", store, *arguments]
-    return subprocess.run(command, check=True, input=log, stdout=subprocess.PIPE, text=True).stdout
-
-
-def files_in(store):
-    paths = pathlib.Path(store).rglob("*")
-    return {path.name: path.read_bytes() for path in paths if path.is_file()}
 
 
 def main():
     rows = (f"2026-10-05T20:00:00Z,s{number},t{number}\n" for number in range(SHOWS))
     pathlib.Path("big.csv").write_text("time,show,token\n" + "".join(rows))
-    run("audience", "init")
-    run("other", "init")
-    run("other", "import", "-", log="time,show,token\n2026-01-05T20:00:00Z,jazz,a\n")
+    run("init", store="audience")
+    run("init", store="other")
+    run("import", "-", store="other", log="time,show,token\n2026-01-05T20:00:00Z,jazz,a\n")
     before = files_in("other")
 
     with subprocess.Popen([PROGRAM, "import", "big.csv"]) as importer:
@@ -38,8 +29,8 @@ def main():
 
     assert files_in("audience") == before, "the other store was changed"
     assert importer.returncode == 0
-    assert run("last_term", "count", "all") == f"{SHOWS:,} listeners (exact)\n"
-    run("last_term", "verify")
+    assert run("count", "all", store="last_term") == f"{SHOWS:,} listeners (exact)\n"
+    run("verify", store="last_term")
 
 
 main()

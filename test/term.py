@@ -4,10 +4,10 @@ import datetime
 import hashlib
 import math
 import os
-import pathlib
 import random
 import re
-import subprocess
+
+from helpers import files_in, run
 
 CAPACITY = 4096
 HASH_SPACE = 2**62
@@ -25,11 +25,6 @@ AUDIENCES = {
 }
 
 
-def run(store, *arguments):
-    command = [os.environ["PROGRAM"], "--store", store, *arguments]
-    return subprocess.run(command, check=True, stdout=subprocess.PIPE, text=True).stdout
-
-
 def hour_name(hour):
     return f"{START + datetime.timedelta(hours=hour):%Y-%m-%dT%H}"
 
@@ -40,11 +35,6 @@ def write_log(path, hours):
         for hour, show, tokens in hours:
             time = f"{hour_name(hour)}:30:00Z"
             log.writelines(f"{time},{show},{token}\n" for token in tokens)
-
-
-def files_in(store):
-    paths = pathlib.Path(store).rglob("*")
-    return {path.name: path.read_bytes() for path in paths if path.is_file()}
 
 
 def hash_of(token):
@@ -109,11 +99,11 @@ def check_count(output, query):
 def check_ranking(heard, bounds):
     lines = []
     for name in sorted(show for show in heard if heard[show]) + ["all"]:
-        output = run("merged", "count", name, *bounds)
+        output = run("count", name, *bounds, store="merged")
         number, ends = re.match(r"(?:about )?(\S+) .*?(?:(95% range .*)|exact)\)", output).groups()
         lines.append([name, number] + ([f"(estimate, {ends})"] if ends else []))
     shows = sorted(lines[:-1], key=lambda line: -int(line[1].replace(",", "")))
-    output = run("merged", "ranking", *bounds)
+    output = run("ranking", *bounds, store="merged")
     print(output, end="")
     assert [line.split(maxsplit=2) for line in output.splitlines()[1:]] == shows + lines[-1:], output
 
@@ -137,7 +127,7 @@ def check_period(term, first, last):
         ("(jazz or polka) and (all except news)", (jazz | polka) & (everyone - news)),
         ("news except (jazz except polka)", news - (jazz - polka)),
     ]:
-        output = run("merged", "count", text, *bounds)
+        output = run("count", text, *bounds, store="merged")
         print(f"{text}, truly {len(query.truth):,}: {output}", end="")
         check_count(output, query)
     check_ranking(heard, bounds)
@@ -155,16 +145,16 @@ def main():
     for half, path in enumerate(logs):
         write_log(path, [(hour, show, tokens[half::2]) for hour, show, tokens in term])
 
-    run("direct", "init")
-    run("direct", "import", *logs)
-    run("merged", "init")
+    run("init", store="direct")
+    run("import", *logs, store="direct")
+    run("init", store="merged")
     for path in ["odd.csv", "even.csv", "odd.csv"]:
-        run("merged", "import", path)
+        run("import", path, store="merged")
     assert files_in("merged") == files_in("direct")
 
     for path in logs:
         os.remove(path)
-    run("merged", "verify")
+    run("verify", store="merged")
     for first, last in [(0, TERM_HOURS - 1), (45, 1700), (168, 335)]:
         check_period(term, first, last)
 

@@ -1,20 +1,12 @@
 #!/usr/bin/env python3
 """Reports a year by days for 30,000 listeners, and compares it with sets that keep everyone."""
 import csv
-import datetime
-import os
 import random
-import subprocess
+
+from helpers import DAYS, MAX_REPORT_SECONDS, run, timed_report
 
 CAPACITY = 4096
-DAYS = [datetime.date(2026, 1, 1) + datetime.timedelta(days=day) for day in range(365)]
 SHOWS = ["music", "news", "jazz", "polka", "talk", "sports"]
-MAX_CPU_SECONDS = 5
-
-
-def run(*arguments):
-    command = [os.environ["PROGRAM"], *arguments]
-    return subprocess.run(command, check=True, stdout=subprocess.PIPE, text=True).stdout
 
 
 def import_year():
@@ -47,10 +39,8 @@ def true_lines(heard):
 
 
 def check_report(query, heard):
-    started = os.times().children_user
-    report = run("returning", query, "--from", str(DAYS[0]), "--through", str(DAYS[-1]))
-    seconds = os.times().children_user - started
-    assert seconds < MAX_CPU_SECONDS, seconds
+    report, seconds = timed_report(query)
+    assert seconds < MAX_REPORT_SECONDS, seconds
 
     estimates = hits = 0
     for row, (day, measure, truth, largest) in zip(csv.DictReader(report.splitlines()), true_lines(heard), strict=True):
