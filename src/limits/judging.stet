@@ -145,7 +145,7 @@ fn confirm_held(edit verdicts: List<Verdict>, sample: Sketch, hashes: [Int], nee
 
   // Only `held` and `hashes[..reach]` can match. The side with fewer is looked up in the other.
   if is_known_to_need_fewer(needed[..reach], held.size) {
-    confirm_by_searching_sketch(edit verdicts, sample, hashes[..reach], needed)
+    confirm_by_searching_sketch(edit verdicts[..reach], sample, hashes[..reach], needed[..reach])
   } else {
     confirm_by_searching_hashes(edit verdicts, held, hashes, needed)
   }
@@ -156,22 +156,20 @@ fn is_known_to_need_fewer(needed: [Bool], searches: Size) -> Bool {
   searches > needed.size / flags_per_search and needed.count(is_needed => is_needed) < searches
 }
 
-// Makes one search for each needed hash. Any verdicts past the last hash are left alone.
+// Makes one search for each hash that's needed.
 fn confirm_by_searching_sketch(
-  edit verdicts: List<Verdict>,
+  edit verdicts: [Verdict],
   sample: Sketch,
   hashes: [Int],
   needed: [Bool],
 ) {
-  proved require hashes.size <= verdicts.size, hashes.size <= needed.size
-  claim verdicts.size == (old verdicts).size
-  claim every at, before in old verdicts {
-    is_confirmed = at < hashes.size and needed[at] and holds(sample, hashes[at])
-    verdicts[at] == if is_confirmed { :yes } else { before }
+  proved require verdicts.size == hashes.size, needed.size == hashes.size
+  claim every at, hash in hashes {
+    verdicts[at] == if needed[at] and holds(sample, hash) { :yes } else { (old verdicts)[at] }
   }
 
-  for at, hash in hashes {
-    if needed[at] and sample.holds(hash) { verdicts[at] = :yes }
+  for at, is_needed in needed {
+    if is_needed and sample.holds(hashes[at]) { verdicts[at] = :yes }
   }
 }
 
