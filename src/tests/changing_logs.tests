@@ -74,7 +74,7 @@ test "a log that's overwritten as it's read isn't spliced with the new one" with
   })
 }
 
-test "whenever a log changes, it's imported as it was when opened, or not at all" with scenarios {
+test "whenever a log changes, it's imported as it was, as it became or not at all" with scenarios {
   set_time_limit(120s)
   (change, operation) = (each(LogEdit.all), each(1..=max_file_operations))
   with_monday(() => {
