@@ -264,7 +264,8 @@ The proofs have two limits:
 
 A file's checksum is checked whenever it's read. So are the order of a sketch's hashes, and that
 each hour of a catalog has its day and week. `verify` checks no more than that, so it doesn't
-compare a day's sketch with those of its hours.
+compare a day's sketch with those of its hours, and it passes a catalog that was edited and given a new
+checksum.
 
 It's assumed that no two sketches share a SHA-256, and that no two tokens share a hash. Among a
 million listeners, the second fails about once in ten million stores. The two readings of a log are
