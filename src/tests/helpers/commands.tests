@@ -13,8 +13,10 @@ pub fn refusal(exit_code: Int, message: Str) -> CommandResult {
 
 pub const weekly_report = "returning jazz --from 2026-W41 --through 2026-W42"
 
+// Each of the commands that only read.
 pub const readers: List<Text> = ["count all", weekly_report, "ranking", "shows", "verify"]
 
+// The checks of faults and races tell a store's states apart by what these print.
 pub const state_reads: List<Text> = ["verify", "count jazz --explain", "count all --explain"]
 
 pub const too_few = "unreliable: this rests on fewer than 100 hashes\n"
