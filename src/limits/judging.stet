@@ -187,12 +187,7 @@ fn confirm_by_searching_hashes(
     verdicts[at] == if is_confirmed { :yes } else { (old verdicts)[at] }
   }
 
-  for done, sought in held {
-    invariant every at, hash in hashes {
-      is_confirmed = needed[at] and any i in 0..done { held[i] == hash }
-      verdicts[at] == if is_confirmed { :yes } else { (old verdicts)[at] }
-    }
-
+  for sought in held {
     at = hashes.partition_point(hash => hash < sought)
     if at < hashes.size and hashes[at] == sought and needed[at] { verdicts[at] = :yes }
   }

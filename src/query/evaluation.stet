@@ -135,13 +135,7 @@ fn narrowed(
   }
 
   var left = candidates
-  for at, operand in operands {
-    invariant every facts: Facts {
-      if are_samples(sketches, facts.past) {
-        is_narrowed(left, old candidates, operation, operands[..at], facts.past)
-      }
-    }
-
+  for operand in operands {
     left = sketch.combine(operation, left, operand.among(left, sketches))
   }
 
